@@ -1,0 +1,3 @@
+# plotrules
+
+Shows what draft building rules would allow on sample plots.
