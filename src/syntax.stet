@@ -45,3 +45,6 @@ fn unexpected(input: Scanner, start: Size, expected: Str, found: Str) -> scan.Pa
   instead = if found.is_empty() { "" } else { ", but found '{found}'" }
   input.error_at(start, "expected {expected}{instead}")
 }
+
+// Brackets may go this deep, which keeps reading them within the stack.
+pub const max_nesting = 200

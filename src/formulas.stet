@@ -1,0 +1,130 @@
+// The arithmetic in a rule, such as `max(3, 10% * plot.depth)`.
+import scan { Scanner }
+import ./fraction { Fraction }
+import ./geometry { Side }
+import ./syntax
+
+// What a formula can consult.
+pub type Quantity =
+  | width
+  | depth
+  | area
+  | plot_width
+  | plot_depth
+  | plot_area
+  | road(Side)
+  | setback(Side)
+
+fn quantity_named(name: Str) -> Quantity? {
+  match name.cut('.') {
+    ("width", none) => :width
+    ("depth", none) => :depth
+    ("area", none) => :area
+    ("plot", some("width")) => :plot_width
+    ("plot", some("depth")) => :plot_depth
+    ("plot", some("area")) => :plot_area
+    ("road", some(side)) => :road(try Side.from_name(side))
+    ("setback", some(side)) => :setback(try Side.from_name(side))
+    else => none
+  }
+}
+
+pub type Operator = plus | minus | times | divided_by | min | max
+pub data Step { operator: Operator, operand: Formula }
+
+// A run of operators is a list, so that only brackets make a formula deeper.
+pub type Formula = number(Fraction) | quantity(Quantity) | steps(first: Formula, List<Step>)
+
+pub data DivisionByZero {}
+
+pub fn Formula.value(self, look_up: fn(Quantity) -> Fraction) -> Fraction {
+  match self {
+    :number(number) => number
+    :quantity(quantity) => look_up(quantity)
+    :steps(first, steps) => {
+      var value = first.value(look_up)
+      for step in steps {
+        value = step.operator.apply(value, step.operand.value(look_up))
+      }
+
+      value
+    }
+  }
+}
+
+fn Operator.apply(self, left: Fraction, right: Fraction) -> Fraction {
+  match self {
+    :plus => left.plus(right)
+    :minus => left.minus(right)
+    :times => left.times(right)
+    :divided_by => left.divided_by(right) else fail DivisionByZero {}
+    :min => if left.compare(right) <= 0 { left } else { right }
+    :max => if left.compare(right) >= 0 { left } else { right }
+  }
+}
+
+pub fn parse(edit input: Scanner) -> Formula {
+  max_depth syntax.max_nesting
+
+  first = parse_product(edit input)
+  var steps = List<Step>()
+
+  // The arrow before a rule's action isn't a minus.
+  while input.skip_to_token() is some(sign)
+      and sign is '+' | '-'
+      and not input.rest.starts_with("->") {
+    operator: Operator = if input.eat("+") {
+      :plus
+    } else {
+      input.expect_token("-")
+      :minus
+    }
+
+    steps.push(Step { operator, operand: parse_product(edit input) })
+  }
+
+  :steps(first, steps)
+}
+
+fn parse_product(edit input: Scanner) -> Formula {
+  first = parse_operand(edit input)
+  var steps = List<Step>()
+  loop {
+    operator: Operator = if input.eat_token("*") {
+      :times
+    } else if input.eat_token("/") {
+      :divided_by
+    } else {
+      return :steps(first, steps)
+    }
+
+    steps.push(Step { operator, operand: parse_operand(edit input) })
+  }
+}
+
+fn parse_operand(edit input: Scanner) -> Formula {
+  if input.eat_token("(") {
+    inner = parse(edit input)
+    input.expect_token(")")
+    return inner
+  }
+
+  if syntax.eat_keyword(edit input, "min") { return parse_arguments(edit input, :min) }
+  if syntax.eat_keyword(edit input, "max") { return parse_arguments(edit input, :max) }
+  if input.skip_to_token() is some('0'..='9') {
+    number = syntax.read_number(edit input, "a number", digits => Fraction.read(digits))
+    return :number(if input.eat_token("%") { number.times(Fraction.of(1, 2)) } else { number })
+  }
+
+  expected = "a number or a measure such as width, plot.area or road.front"
+  :quantity(syntax.read_word(edit input, expected, word => quantity_named(word)))
+}
+
+fn parse_arguments(edit input: Scanner, operator: Operator) -> Formula {
+  input.expect_token("(")
+  first = parse(edit input)
+  var steps = List<Step>()
+  while input.eat_token(",") { steps.push(Step { operator, operand: parse(edit input) }) }
+  input.expect_token(")")
+  :steps(first, steps)
+}

@@ -1,0 +1,61 @@
+// Exact numbers for formulas, so that a condition is never decided by rounding or overflow.
+import big { Integer }
+
+// This isn't kept in lowest terms. It only grows with the length of one formula.
+pub type Fraction { numerator: Integer, denominator: Integer } where denominator.sign() > 0
+
+// Returns a count of units that have this many decimal places, such as millimetres as metres.
+pub fn Fraction.of(units: Int, places: Size = 0) -> Fraction {
+  Fraction { numerator: Integer.from_int(units), denominator: Integer.from_int(10.pow(places)) }
+}
+
+// Reads digits that may have a decimal point among them.
+pub fn Fraction.read(text: Str) -> Fraction? {
+  (whole, after_point) = text.cut('.')
+  decimals = after_point else ""
+  digits = whole + decimals
+  if not digits.bytes.all(digit => digit.is_digit()) { return none }
+  Fraction {
+    numerator: try Integer.parse_decimal(digits),
+    denominator: Integer.from_int(10).pow(decimals.size),
+  }
+}
+
+// Returns the value in units that have this many decimal places, or none if that's not an Int.
+pub fn Fraction.to_units(self, places: Size, rounding: Round) -> Int? {
+  units = @numerator.mul_int(10.pow(places)).div_rounded(@denominator, rounding)
+    else panic("a denominator isn't 0")
+  units.to_int()
+}
+
+pub fn Fraction.sign(self) -> Int { @numerator.sign() }
+
+pub fn Fraction.negated(self) -> Fraction { Fraction { ..self, numerator: @numerator.neg() } }
+
+pub fn Fraction.plus(self, other: Fraction) -> Fraction {
+  Fraction {
+    numerator: @numerator.mul(other.denominator).add(other.numerator.mul(@denominator)),
+    denominator: @denominator.mul(other.denominator),
+  }
+}
+
+pub fn Fraction.minus(self, other: Fraction) -> Fraction { @plus(other.negated()) }
+
+pub fn Fraction.times(self, other: Fraction) -> Fraction {
+  Fraction {
+    numerator: @numerator.mul(other.numerator),
+    denominator: @denominator.mul(other.denominator),
+  }
+}
+
+// Returns none if the divisor is 0.
+pub fn Fraction.divided_by(self, divisor: Fraction) -> Fraction? {
+  if divisor.sign() == 0 { return none }
+  Fraction {
+    numerator: @numerator.mul(divisor.denominator).mul_int(divisor.sign()),
+    denominator: @denominator.mul(divisor.numerator.abs()),
+  }
+}
+
+// Returns -1, 0 or 1 as this is less than, equal to or greater than the other.
+pub fn Fraction.compare(self, other: Fraction) -> Int { @minus(other).sign() }
