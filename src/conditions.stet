@@ -1,0 +1,87 @@
+// The test after a rule's `when`, such as `9 <= road.front < 12 and not width < 6`.
+import scan { Scanner }
+import ./formulas { Formula, Quantity }
+import ./fraction { Fraction }
+import ./syntax
+
+// A symbol comes before any shorter one that it begins with.
+pub table Comparison | symbol: Str | if_less: Bool | if_equal: Bool | if_greater: Bool {
+  at_most            | "<="        | true          | true           | false
+  at_least           | ">="        | false         | true           | true
+  unequal            | "!="        | true          | false          | true
+  less               | "<"         | true          | false          | false
+  greater            | ">"         | false         | false          | true
+  equal              | "="         | false         | true           | false
+}
+
+pub type Condition =
+  | compare(left: Formula, Comparison, right: Formula)
+  | negated(Condition)
+  | all_of(List<Condition>)
+  | any_of(List<Condition>)
+
+// Stops as soon as the answer is known, so `road.left > 0 and 6 / road.left < 1` is safe.
+pub fn Condition.holds(self, look_up: fn(Quantity) -> Fraction) -> Bool {
+  match self {
+    :compare(left, comparison, right) => match left.value(look_up).compare(right.value(look_up)) {
+      -1 => comparison.if_less
+      0 => comparison.if_equal
+      else => comparison.if_greater
+    }
+    :negated(inner) => not inner.holds(look_up)
+    :all_of(parts) => parts.all(part => part.holds(look_up))
+    :any_of(parts) => parts.any(part => part.holds(look_up))
+  }
+}
+
+pub fn parse(edit input: Scanner) -> Condition {
+  var choices = List<Condition>()
+  loop {
+    var parts: List<Condition> = [parse_test(edit input)]
+    while syntax.eat_keyword(edit input, "and") { parts.push(parse_test(edit input)) }
+    choices.push(:all_of(parts))
+    if not syntax.eat_keyword(edit input, "or") { return :any_of(choices) }
+  }
+}
+
+fn parse_test(edit input: Scanner) -> Condition {
+  max_depth syntax.max_nesting
+
+  if syntax.eat_keyword(edit input, "not") { return :negated(parse_test(edit input)) }
+
+  // A bracket opens either a formula, as in `(width - 2) > 5`, or a condition.
+  if input.skip_to_token() == '(' and not is_formula_next(input) {
+    input.expect_token("(")
+    inner = parse(edit input)
+    input.expect_token(")")
+    return inner
+  }
+
+  parse_comparisons(edit input)
+}
+
+fn is_formula_next(take input: Scanner) -> Bool {
+  _ = formulas.parse(edit input) catch scan.ParseError(_) { return false }
+  true
+}
+
+// Reads one comparison, or a chain of them.
+fn parse_comparisons(edit input: Scanner) -> Condition {
+  var left = formulas.parse(edit input), links = List<Condition>()
+  while eat_comparison(edit input) is some(comparison) {
+    right = formulas.parse(edit input)
+    links.push(:compare(left, comparison, right))
+    left = right
+  }
+
+  if links.is_empty() { fail input.error("expected <, <=, =, !=, >= or >") }
+  :all_of(links)
+}
+
+fn eat_comparison(edit input: Scanner) -> Comparison? {
+  for comparison in Comparison.all {
+    if input.eat_token(comparison.symbol) { return comparison }
+  }
+
+  none
+}
