@@ -15,7 +15,7 @@ test "a plot is described" with scenarios {
 test "a mistake in a file is reported with its place" with scenarios {
   with_files("plot a\n  wide 10", () => {
     expect run_command("plots")
-      == CommandResult { exit_code: 2, stderr: "plotrules: plots:2:3: expected 'width'\n" }
+      == CommandResult { exit_code: 2, stderr: "plotrules: plots:2:3: expected `width`\n" }
     expect run_command("x")
       == CommandResult { exit_code: 2, stderr: "plotrules: x: no such file or folder\n" }
   })

@@ -88,7 +88,7 @@ fn parse_allowance(edit input: Scanner, plot_area: Area) -> Area {
   }
 
   if not syntax.eat_keyword(edit input, "far") {
-    fail input.error("expected 'road', 'allowance' or 'far'")
+    fail input.error("expected `road`, `allowance` or `far`")
   }
 
   syntax.read_number(

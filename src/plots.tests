@@ -27,17 +27,17 @@ test "a floor area ratio is never rounded up" {
 test "a size has to be whole millimetres, and in range" {
   size = each("0", "0.0005", "1000000.001", "1.2.3", "99999999999999999999")
   expect problem("plot a width {size} depth 1 far 1")
-    == "1:14 expected metres from 0.001 to 1000000, with up to 3 decimals, but found '{size}'"
+    == "1:14 expected metres from 0.001 to 1000000, with up to 3 decimals, but found `{size}`"
 }
 
 test "mistakes are reported where they are" {
   plot = "plot a width 5 depth 5"
-  expect problem("") == "1:1 expected 'plot'"
-  expect problem(plot) == "1:23 expected 'road', 'allowance' or 'far'"
+  expect problem("") == "1:1 expected `plot`"
+  expect problem(plot) == "1:23 expected `road`, `allowance` or `far`"
   expect problem("{plot} far 1\n{plot} far 2") == "2:1 two plots are named a"
   expect problem("{plot}\nroad left 3 road left 4") == "2:18 the left already has a road"
   expect problem("{plot}\nroad north 3")
-    == "2:6 expected front, rear, left or right, but found 'north'"
+    == "2:6 expected front, rear, left or right, but found `north`"
   expect problem("{plot}\nfar 999999999999").starts_with("2:5 expected a ratio")
   expect problem("{plot}\nallowance -1").starts_with("2:11 expected square metres")
 }

@@ -20,7 +20,7 @@ pub fn eat_keyword(edit input: Scanner, keyword: Str) -> Bool {
 }
 
 pub fn expect_keyword(edit input: Scanner, keyword: Str) {
-  if not eat_keyword(edit input, keyword) { fail input.error("expected '{keyword}'") }
+  if not eat_keyword(edit input, keyword) { fail input.error("expected `{keyword}`") }
 }
 
 // Reads a word, and returns what `lookup` makes of it. Fails if that's none.
@@ -42,7 +42,7 @@ pub fn read_number<T>(edit input: Scanner, expected: Str, convert: fn(Str) -> T?
 }
 
 fn unexpected(input: Scanner, start: Size, expected: Str, found: Str) -> scan.ParseError {
-  instead = if found.is_empty() { "" } else { ", but found '{found}'" }
+  instead = if found.is_empty() { "" } else { ", but found `{found}`" }
   input.error_at(start, "expected {expected}{instead}")
 }
 

@@ -1,0 +1,140 @@
+// Draft rules, and the file that holds them.
+import scan { Scanner }
+import ./conditions { Condition }
+import ./formulas { Formula }
+import ./fraction { Fraction }
+import ./geometry { Axis, Side }
+import ./plots
+import ./syntax
+
+// The label of the box that each plot starts as.
+pub const plot_label = "plot"
+
+pub data Rule {
+  name: Text,
+  line: Int,
+  labels: List<Text>,  // the boxes that it's for
+  condition: Condition?,
+  action: Action,
+}
+
+pub type Action =
+  | trim(List<Edge>, rest: Text)
+  | split(Axis, List<Part>)
+  | repeat(Axis, size: Formula, label: Text, rest: Text?)
+  | open
+
+pub data Edge { side: Side, size: Formula, label: Text }
+
+// The amount is in metres, or else in shares of what the other parts leave.
+pub data Part { amount: Formula, is_share: Bool, label: Text }
+
+pub fn parse(text: Str) -> List<Rule> {
+  var input = syntax.scanner(text), rules = List<Rule>(), names = Set<Text>()
+  lines = scan.LineIndex.new(input.text)
+  while input.skip_to_token() is not none {
+    start = input.offset()
+    rule = parse_rule(edit input, lines.line_at(start)) catch TooDeep(_) {
+      fail input.error("this is nested too deeply")
+    }
+
+    if names.has(rule.name) {
+      fail input.error_at(start, "two rules are named {rule.name}")
+    }
+
+    names.add(rule.name)
+    rules.push(rule)
+  }
+
+  rules
+}
+
+fn parse_rule(edit input: Scanner, line: Int) -> Rule {
+  syntax.expect_keyword(edit input, "rule")
+  name = syntax.read_name(edit input, "the rule's name")
+  input.expect_token(":")
+  var labels: List<Text> = [parse_label(edit input)]
+  while input.eat_token(",") { labels.push_unique(parse_label(edit input)) }
+  condition = if syntax.eat_keyword(edit input, "when") {
+    some(conditions.parse(edit input))
+  } else {
+    none
+  }
+
+  input.expect_token("->")
+  Rule { name, line, labels, condition, action: parse_action(edit input) }
+}
+
+fn parse_action(edit input: Scanner) -> Action {
+  if syntax.eat_keyword(edit input, "trim") { return parse_trim(edit input) }
+  if syntax.eat_keyword(edit input, "split") { return parse_split(edit input) }
+  if syntax.eat_keyword(edit input, "repeat") { return parse_repeat(edit input) }
+  if syntax.eat_keyword(edit input, "open") { return :open }
+  fail input.error("expected trim, split, repeat or open")
+}
+
+// trim front 3 as yard, rear 2 as yard, rest as envelope
+fn parse_trim(edit input: Scanner) -> Action {
+  var edges = List<Edge>()
+  while not syntax.eat_keyword(edit input, "rest") {
+    side = plots.parse_side(edit input)
+    size = formulas.parse(edit input)
+    edges.push(Edge { side, size, label: parse_as_label(edit input) })
+    if not input.eat_token(",") {
+      fail input.error("expected `,` since a trim ends with `rest as`")
+    }
+  }
+
+  :trim(edges, parse_as_label(edit input))
+}
+
+// split width into 6 as wing, 2 shares as court, 1 share as wing
+fn parse_split(edit input: Scanner) -> Action {
+  axis = parse_axis(edit input)
+  syntax.expect_keyword(edit input, "into")
+  var parts: List<Part> = [parse_part(edit input)]
+  while input.eat_token(",") { parts.push(parse_part(edit input)) }
+  :split(axis, parts)
+}
+
+fn parse_part(edit input: Scanner) -> Part {
+  if syntax.eat_keyword(edit input, "rest") {
+    return Part {
+      amount: :number(Fraction.of(1)),
+      is_share: true,
+      label: parse_as_label(edit input),
+    }
+  }
+
+  amount = formulas.parse(edit input)
+  is_share = syntax.eat_keyword(edit input, "share") or syntax.eat_keyword(edit input, "shares")
+  Part { amount, is_share, label: parse_as_label(edit input) }
+}
+
+// repeat depth every 4 as flat, rest as store
+fn parse_repeat(edit input: Scanner) -> Action {
+  axis = parse_axis(edit input)
+  syntax.expect_keyword(edit input, "every")
+  size = formulas.parse(edit input)
+  label = parse_as_label(edit input)
+  :repeat(axis, size, label, parse_rest(edit input))
+}
+
+fn parse_rest(edit input: Scanner) -> Text? {
+  if not input.eat_token(",") { return none }
+  syntax.expect_keyword(edit input, "rest")
+  parse_as_label(edit input)
+}
+
+fn parse_axis(edit input: Scanner) -> Axis {
+  syntax.read_word(edit input, "width or depth", word => {
+    if word == "height" { none } else { Axis.from_name(word) }
+  })
+}
+
+fn parse_as_label(edit input: Scanner) -> Text {
+  syntax.expect_keyword(edit input, "as")
+  parse_label(edit input)
+}
+
+fn parse_label(edit input: Scanner) -> Text { syntax.read_name(edit input, "a label") }
