@@ -14,6 +14,8 @@ pub type Division {
 
 // Why a rule can't be used on a box.
 pub type Misfit =
+  | condition_false
+  | already_used
   | negative_size
   | nothing_left
   | too_small(Axis, Length)
@@ -22,6 +24,8 @@ pub type Misfit =
 
 pub fn Misfit.explanation(self) -> Text {
   match self {
+    :condition_false => "its condition is false"
+    :already_used => "it has already been used on this very box, and would go round in a circle"
     :negative_size => "one of its sizes is negative"
     :nothing_left => "its strips would leave nothing of the box"
     :too_small(axis, size) => "it needs more than the box's {axis} of {metres(size)} m"

@@ -26,6 +26,12 @@ pub fn Plot.block(self) -> Block {
   }
 }
 
+// Returns the distance from a block to the plot's edge on one side.
+pub fn Plot.setback(self, block: Block, side: Side) -> Int {
+  span = block.span(side.axis)
+  if side.is_at_start { span.start } else { @block().span(side.axis).end - span.end }
+}
+
 pub fn parse(text: Str) -> List<Plot> {
   var input = syntax.scanner(text), plots = List<Plot>(), names = Set<Text>()
   while input.skip_to_token() is not none or plots.is_empty() {

@@ -69,8 +69,9 @@ fn parse_action(edit input: Scanner) -> Action {
   if syntax.eat_keyword(edit input, "trim") { return parse_trim(edit input) }
   if syntax.eat_keyword(edit input, "split") { return parse_split(edit input) }
   if syntax.eat_keyword(edit input, "repeat") { return parse_repeat(edit input) }
+  if syntax.eat_keyword(edit input, "relabel") { return :trim([], parse_as_label(edit input)) }
   if syntax.eat_keyword(edit input, "open") { return :open }
-  fail input.error("expected trim, split, repeat or open")
+  fail input.error("expected trim, split, repeat, relabel or open")
 }
 
 // trim front 3 as yard, rear 2 as yard, rest as envelope
