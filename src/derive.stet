@@ -2,10 +2,10 @@
 import ./division { Misfit, TooManyPieces }
 import ./formulas { DivisionByZero, Formula, Quantity }
 import ./fraction { Fraction }
-import ./layout { Id, Layout }
+import ./layout { Floor, Id, Layout }
 import ./measure { area_places, length_places }
 import ./plots { Plot }
-import ./rules { Rule }
+import ./rules { Rule, Stack }
 
 // A rule that was for a box's label, and wasn't used on it.
 pub data Miss { rule: Text, reason: Misfit }
@@ -14,39 +14,69 @@ pub type Derivation {
   pub readonly plot: Plot,
   pub readonly layout: Layout,
   pub readonly misses: Map<Id, List<Miss>> = Map(),
+  growing: Map<Id, Growth> = Map(),  // the shapes that are the top of an unfinished stack
+}
+
+// A stack rises one floor at a time, so that the first wing can't take the whole allowance.
+data Growth {
+  rule: Size,  // its position in the draft
+  floors_left: Int?,
+  height: Int,
+  label: Text,
+  rest: Text?,
 }
 
 // The draft is at fault, and there's no result for this plot.
 pub data Stopped { rule: Text, line: Int, cause: Cause }
-pub type Cause = division_by_zero | too_many_boxes
+pub type Cause = division_by_zero | too_many_boxes | too_high
 
+// A stack would reach beyond the longest Length.
+data TooHigh {}
+
+// Takes the lowest shape first, and of those at one height the oldest.
 pub fn derive(plot: Plot, draft: [Rule], max_boxes: Int) -> Derivation {
-  var derivation = Derivation { plot, layout: Layout.new(plot.block(), rules.plot_label) }
-  var next = layout.root
-  while next < derivation.layout.shapes.size {
-    derivation.apply_first_fit(next, draft, max_boxes)
-    next += 1
-  }
+  start = Layout.new(plot.block(), plot.allowance, rules.plot_label)
+  var derivation = Derivation { plot, layout: start }, waiting = Heap<(Int, Id)>(), queued = 0
+  loop {
+    for id in queued..derivation.layout.shapes.size {
+      shape = derivation.layout.shapes[id]
+      if shape.fate is :unresolved {
+        waiting.push((shape.block.height.start, id), (a, b) => a < b)
+      }
+    }
 
-  derivation
+    queued = derivation.layout.shapes.size
+    (_, id) = waiting.pop((a, b) => a < b) else return derivation
+    rule = derivation.develop(id, draft, max_boxes) else continue
+    if derivation.layout.shapes.size > max_boxes { fail stopped(draft[rule], :too_many_boxes) }
+  }
 }
 
-fn Derivation.apply_first_fit(edit self, id: Id, draft: [Rule], max_boxes: Int) {
-  for rule in draft {
+// Goes on with the shape's stack, or else uses the first rule that fits it. Returns that rule.
+fn Derivation.develop(edit self, id: Id, draft: [Rule], max_boxes: Int) -> Size? {
+  if @growing.swap_remove(id) is some(growth) {
+    @grow(id, growth, draft[growth.rule], is_first: false)
+    return growth.rule
+  }
+
+  for position, rule in draft {
     if not rule.labels.has(@layout.shapes[id].label) { continue }
-    @apply(id, rule, max_boxes) catch e {
+    @apply(id, rule, position, max_boxes) catch e {
       match e {
         Misfit(reason) => @misses.get_or_insert(id, []).push(Miss { rule: rule.name, reason })
         DivisionByZero(_) => fail stopped(rule, :division_by_zero)
         TooManyPieces(_) => fail stopped(rule, :too_many_boxes)
+        TooHigh(_) => fail stopped(rule, :too_high)
+        Stopped(stop) => fail stop
       }
 
       continue
     }
 
-    if @layout.shapes.size > max_boxes { fail stopped(rule, :too_many_boxes) }
-    return
+    return position
   }
+
+  none
 }
 
 fn stopped(rule: Rule, cause: Cause) -> Stopped {
@@ -54,7 +84,7 @@ fn stopped(rule: Rule, cause: Cause) -> Stopped {
 }
 
 // Fails with a Misfit, and changes nothing, if the rule doesn't fit.
-fn Derivation.apply(edit self, id: Id, rule: Rule, max_boxes: Int) {
+fn Derivation.apply(edit self, id: Id, rule: Rule, position: Size, max_boxes: Int) {
   if rule.condition is some(condition) and not condition.holds(quantity => @look_up(id, quantity)) {
     fail Misfit.condition_false
   }
@@ -83,10 +113,48 @@ fn Derivation.apply(edit self, id: Id, rule: Rule, max_boxes: Int) {
     }
     :repeat(axis, size, label, rest) =>
       division.repeat(block, axis, @value(id, size), label, rest, max_boxes)
-    :open => return @layout.leave_open(id, rule.name)
+    :stack(stack) => return @grow(id, @plan_growth(id, stack, position), rule, is_first: true)
+    :open if @layout.shapes[id].is_indoors => fail Misfit.indoors
+    :built if not @layout.shapes[id].is_indoors => fail Misfit.not_indoors
+    :open | :built => return @layout.finish(id, rule.name)
   }
 
   @layout.divide(id, rule.name, pieces)
+}
+
+fn Derivation.plan_growth(self, id: Id, stack: Stack, rule: Size) -> Growth {
+  if @layout.shapes[id].is_indoors { fail Misfit.indoors }
+  height = @value(id, stack.height)
+  if height.compare(Fraction.of(1, length_places)) < 0 { fail Misfit.step_too_small }
+
+  var floors_left: Int? = none
+  if stack.count is some(formula) {
+    count = @value(id, formula)
+    if count.compare(Fraction.of(1)) < 0 { fail Misfit.no_floors }
+    floors_left = count.to_units(0, :down) else fail TooHigh {}
+  }
+
+  millimetres = height.to_units(length_places, :half_up) else fail TooHigh {}
+  Growth { rule, floors_left, height: millimetres, label: stack.label, rest: stack.rest }
+}
+
+// Adds one floor, if the allowance has room for it. A chain names a stack's rule only once.
+fn Derivation.grow(edit self, id: Id, growth: Growth, rule: Rule, is_first: Bool) {
+  if growth.height >= @layout.shapes[id].block.height.size() { fail stopped(rule, :too_high) }
+  is_last = growth.floors_left == 1
+  label_above: Text = if is_last {
+    growth.rest else rules.roof_label
+  } else {
+    @layout.shapes[id].label
+  }
+
+  floor = Floor { height: growth.height, label: growth.label, label_above }
+  above = @layout.add_floor(id, if is_first { rule.name } else { none }, floor) else return
+  if not is_last {
+    @growing[above] = Growth { ..growth, floors_left: growth.floors_left.map(count => count - 1) }
+  } else if growth.rest is none {
+    @layout.finish(above, none)
+  }
 }
 
 fn Derivation.value(self, id: Id, formula: Formula) -> Fraction {
@@ -99,6 +167,11 @@ fn Derivation.look_up(self, id: Id, quantity: Quantity) -> Fraction {
     :width => Fraction.of(block.width.size(), length_places)
     :depth => Fraction.of(block.depth.size(), length_places)
     :area => Fraction.of(block.footprint(), area_places)
+    :level => Fraction.of(@layout.shapes[id].level)
+    :elevation => Fraction.of(block.height.start, length_places)
+    :built => Fraction.of(@layout.built, area_places)
+    :covered => Fraction.of(@layout.covered, area_places)
+    :allowance => Fraction.of(@layout.allowance, area_places)
     :plot_width => Fraction.of(@plot.width, length_places)
     :plot_depth => Fraction.of(@plot.depth, length_places)
     :plot_area => Fraction.of(@plot.area(), area_places)

@@ -89,3 +89,97 @@ test "a draft that runs away or divides by zero is stopped" {
     cause: :division_by_zero,
   }
 }
+
+// Describes each part by the height that it starts at.
+fn Derivation.elevations(self) -> List<Text> {
+  parts = @layout.shapes.filter(shape => shape.is_part())
+  parts.map(part => "{part.label}@{metres(part.block.height.start)} {part.fate}")
+}
+
+test "a stack adds floors, and leaves a roof" {
+  derivation = run(
+    """
+      rule up: plot -> stack 2.9 floors of 3 as storey
+      rule use: storey -> built
+      """,
+    "plot a width 10 depth 20 far 9",
+  )
+  expect derivation.elevations() == ["storey@0 built", "storey@3 built", "roof@6 open"]
+  expect derivation.parts()[1] == "storey 10x20 built: up use"
+  expect derivation.layout.built == 400_000_000 and derivation.layout.covered == 200_000_000
+}
+
+test "a floor may use the last of the allowance, and not a square millimetre more" {
+  (allowance, floors) = each(("400", 2), ("399.999999", 1), ("599.999999", 2), ("0", 0))
+  plot = "plot a width 10 depth 20 allowance {allowance}"
+  result = run("rule up: plot -> stack floors of 3 as storey", plot).layout
+  expect result.built == floors * 200_000_000
+  expect result.shapes.last()?.fate == :refused(result.built)
+}
+
+test "wings rise together, and a small one can use what a large one can't" {
+  derivation = run(
+    """
+      rule wings: plot -> split width into 8 as large, 2 as small
+      rule up: large, small -> stack 3 floors of 3 as storey
+      rule use: storey -> built
+      """,
+    "plot a width 10 depth 10 allowance 220",
+  )
+  expect derivation.elevations() == [
+    "storey@0 built",
+    "storey@0 built",
+    "storey@3 built",
+    "large@6 refused(200000000)",
+    "storey@3 built",
+    "storey@6 built",
+    "roof@9 open",
+  ]
+}
+
+test "what's above a stack can step back, and consult the area built so far" {
+  derivation = run(
+    """
+      rule base: plot -> stack 1 floor of 4 as shop, rest as upper
+      rule step: upper when level = 1 and elevation = 4 and built = 200 and covered = 200 ->
+        trim front depth - (allowance - built) / width as terrace, rest as tower
+      rule top: tower -> stack 1 floor of 3 as flat
+      rule use: shop, flat -> built
+      rule air: terrace -> open
+      """,
+    "plot a width 10 depth 20 allowance 250",
+  )
+  expect derivation.parts() == [
+    "shop 10x20 built: base use",
+    "terrace 10x15 open: base step air",
+    "flat 10x5 built: base step top use",
+    "roof 10x5 open: base step top",
+  ]
+}
+
+test "only a floor can be built, and a floor can't be opened or stacked on from inside" {
+  derivation = run("""
+    rule a: plot -> built
+    rule b: plot -> stack 0.9 floors of 3 as storey
+    rule c: plot -> stack 1 floor of 0 as storey
+    rule d: plot -> stack 1 floor of 3 as storey
+    rule e: storey -> open
+    rule f: storey -> stack 1 floor of 1 as loft
+    """)
+  expect derivation.misses.values().flat_map(misses => misses.map(miss => miss.reason))
+    == [:not_indoors, :no_floors, :step_too_small, :indoors, :indoors]
+  expect derivation.elevations() == ["storey@0 unresolved", "roof@3 open"]
+}
+
+test "a stack that runs away is stopped" {
+  plot = "plot a width 1 depth 1 far 100000"
+  expect run("rule a: plot -> stack floors of 3 as x", plot) fails Stopped {
+    cause: :too_many_boxes,
+    ..,
+  }
+
+  expect run(
+    "rule a: plot -> stack floors of {each("500000", "9".repeat(30))} as x",
+    plot,
+  ) fails Stopped { cause: :too_high, .. }
+}

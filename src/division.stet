@@ -1,6 +1,6 @@
 // Turns a rule's sizes into the pieces of one box, or says why they don't fit it.
 import ./fraction { Fraction }
-import ./geometry { Axis, Block, Side, Strip, exactly_fill }
+import ./geometry { Axis, Block, Side, Strip, exactly_fill, share_footprint }
 import ./measure { Length, length_places, metres }
 
 pub type Division {
@@ -9,7 +9,7 @@ pub type Division {
   pub readonly labels: List<Text>,
   pub readonly row: Axis?,  // set if the pieces are in order along one axis
 }
-  claim exactly_fill(@pieces, @parent)
+  claim exactly_fill(@pieces, @parent) and share_footprint(@pieces, @parent)
   claim @labels.size == @pieces.size
 
 // Why a rule can't be used on a box.
@@ -21,6 +21,9 @@ pub type Misfit =
   | too_small(Axis, Length)
   | not_filled(Axis, Length)
   | step_too_small
+  | no_floors
+  | indoors
+  | not_indoors
 
 pub fn Misfit.explanation(self) -> Text {
   match self {
@@ -31,6 +34,9 @@ pub fn Misfit.explanation(self) -> Text {
     :too_small(axis, size) => "it needs more than the box's {axis} of {metres(size)} m"
     :not_filled(axis, size) => "its pieces don't fill the box's {axis} of {metres(size)} m"
     :step_too_small => "its size is less than a millimetre"
+    :no_floors => "it comes to less than one floor"
+    :indoors => "the box is part of a floor, so it can only be divided or built"
+    :not_indoors => "the box isn't part of a floor, since nothing has been stacked there"
   }
 }
 
@@ -106,6 +112,8 @@ data Cut { end: Fraction, label: Text }
 // Rounds where each piece ends, and not its size, so that roundings can't add up to a gap. Leaves
 // out a piece that comes to nothing.
 fn row(parent: Block, axis: Axis, cuts: [Cut]) -> Division {
+  require axis != :height
+
   var sizes = List<Length>(), labels = List<Text>(), start: Length = 0
   for cut in cuts {
     end = to_length(cut.end) else panic("a cut is within its box")

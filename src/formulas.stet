@@ -9,6 +9,11 @@ pub type Quantity =
   | width
   | depth
   | area
+  | level
+  | elevation
+  | built
+  | covered
+  | allowance
   | plot_width
   | plot_depth
   | plot_area
@@ -20,6 +25,11 @@ fn quantity_named(name: Str) -> Quantity? {
     ("width", none) => :width
     ("depth", none) => :depth
     ("area", none) => :area
+    ("level", none) => :level
+    ("elevation", none) => :elevation
+    ("built", none) => :built
+    ("covered", none) => :covered
+    ("allowance", none) => :allowance
     ("plot", some("width")) => :plot_width
     ("plot", some("depth")) => :plot_depth
     ("plot", some("area")) => :plot_area

@@ -52,10 +52,25 @@ pub spec fn exactly_fill(pieces: [Block], parent: Block) -> Bool {
   }
 }
 
+// Seen from above, the inner block lies within the outer one.
+pub spec fn is_within(inner: Block, outer: Block) -> Bool {
+  outer.width.start <= inner.width.start
+    and inner.width.end <= outer.width.end
+    and outer.depth.start <= inner.depth.start
+    and inner.depth.end <= outer.depth.end
+}
+
+// The pieces are as tall as the parent, and share out its footprint.
+pub spec fn share_footprint(pieces: [Block], parent: Block) -> Bool {
+  pieces.sum(piece => piece.footprint()) == parent.footprint()
+    and every piece in pieces { piece.height == parent.height and is_within(piece, parent) }
+}
+
 // Cuts the block in two. Returns the part from the start of the axis, and then the remainder.
 pub fn Block.cut(self, axis: Axis, size: Int) -> (Block, Block) {
   require 0 < size < @span(axis).size()
   claim exactly_fill([result.0, result.1], self)
+  claim if axis != :height { share_footprint([result.0, result.1], self) }
   claim result.0.span(axis).size() == size and result.0.span(axis).start == @span(axis).start
 
   span = @span(axis)
@@ -68,6 +83,7 @@ pub fn Block.split(self, axis: Axis, sizes: [Length]) -> List<Block>? {
   require sizes.all(size => size > 0)
   claim (result is not none) == (sizes.sum() == @span(axis).size())
   claim if result is some(pieces) { exactly_fill(pieces, self) }
+  claim if result is some(pieces) and axis != :height { share_footprint(pieces, self) }
   claim if result is some(pieces) {
     pieces.size == sizes.size and every i, piece in pieces { piece.span(axis).size() == sizes[i] }
   }
@@ -78,6 +94,12 @@ pub fn Block.split(self, axis: Axis, sizes: [Length]) -> List<Block>? {
   for at, size in sizes {
     invariant start == whole.start + sizes[..at].sum() and pieces.size == at
     invariant every i, piece in pieces { piece.span(axis).size() == sizes[i] }
+    invariant if axis != :height {
+      pieces.sum(piece => piece.footprint())
+          == (start - whole.start) * (if axis == :width { @depth.size() } else { @width.size() })
+        and every piece in pieces { piece.height == @height and is_within(piece, self) }
+    }
+
     invariant every point: Point {
       pieces.count(piece => covers(piece, point))
         == if covers(self, point) and coordinate(point, axis) < start { 1 } else { 0 }
@@ -105,7 +127,7 @@ pub data Strip { side: Side, size: Length } where size > 0
 pub fn Block.trim(self, strips: [Strip]) -> List<Block>? {
   claim (result is not none)
     == (trimmed(strips, :width) < @width.size() and trimmed(strips, :depth) < @depth.size())
-  claim if result is some(pieces) { exactly_fill(pieces, self) }
+  claim if result is some(pieces) { exactly_fill(pieces, self) and share_footprint(pieces, self) }
   claim if result is some(pieces) {
     pieces.size == strips.size + 1
       and every i, strip in strips { pieces[i].span(strip.side.axis).size() == strip.size }
@@ -117,7 +139,7 @@ pub fn Block.trim(self, strips: [Strip]) -> List<Block>? {
     invariant rest.width.size() == @width.size() - trimmed(strips[..at], :width)
     invariant rest.depth.size() == @depth.size() - trimmed(strips[..at], :depth)
     invariant every i, piece in pieces { piece.span(strips[i].side.axis).size() == strips[i].size }
-    invariant exactly_fill(pieces + [rest], self)
+    invariant exactly_fill(pieces + [rest], self) and share_footprint(pieces + [rest], self)
 
     axis = strip.side.axis
     left_over = rest.span(axis).size() - strip.size

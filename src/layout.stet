@@ -1,13 +1,19 @@
 // Every box that the rules have made on one plot, as a tree. Only this module can change one, so
 // what it claims holds whatever the rules say.
 import ./division { Division }
-import ./geometry { Axis, Block, Point, covers }
+import ./geometry { Axis, Block, Point, covers, is_within }
+import ./measure { Area }
 
 // A position in a Layout's shapes. A shape comes after its parent.
 pub type Id = Size
 
 // A shape is unresolved until a rule says otherwise, so none can be forgotten.
-pub type Fate = unresolved | divided(Children) | open
+pub type Fate =
+  | unresolved
+  | divided(Children)
+  | open
+  | built
+  | refused(built_so_far: Area)  // a floor here would have exceeded the allowance
 
 pub data Children { first: Id, end: Id, row: Axis? }
 
@@ -16,6 +22,8 @@ pub data Shape {
   block: Block,
   label: Text,
   parent: Id?,
+  level: Size = 0,           // how many floors are beneath it
+  is_indoors: Bool = false,  // it's a floor or a piece of one. Any other shape is open to the sky.
   fate: Fate = :unresolved,
   rule: Text? = none,  // the rule that was used on it
 }
@@ -23,11 +31,42 @@ pub data Shape {
 // A part is a shape that hasn't been divided, so it's what the plans show.
 pub fn Shape.is_part(self) -> Bool { @fate is not :divided(_) }
 
-pub type Layout { pub readonly site: Block, pub readonly shapes: List<Shape> }
+pub type Layout {
+  pub readonly site: Block,
+  pub readonly allowance: Area,
+  pub readonly shapes: List<Shape>,
+  pub readonly built: Area = 0,    // the area of all the floors
+  pub readonly covered: Area = 0,  // the area of those on the ground
+}
   // The parts exactly fill the site, with no overlap.
   claim every point: Point {
     parts_at(@shapes, point) == if covers(@site, point) { 1 } else { 0 }
   }
+
+  // The floor area on the plans is what was counted, and is within the allowance.
+  claim @built == @shapes.sum(shape => floor_area(shape)) and @built <= @allowance
+
+  // Nothing is built outside a floor, where it wouldn't be counted.
+  claim every shape in @shapes {
+    if shape.fate is :built { shape.is_indoors }
+  }
+
+  // Nothing hangs in the air.
+  claim every shape in @shapes {
+    shape.block.height.start == @site.height.start or is_supported(shape.block, @shapes)
+  }
+
+spec fn floor_area(shape: Shape) -> Int {
+  if shape.is_part() and shape.is_indoors { shape.block.footprint() } else { 0 }
+}
+
+spec fn is_supported(block: Block, shapes: [Shape]) -> Bool {
+  any below in shapes {
+    below.is_indoors
+      and below.block.height.end == block.height.start
+      and is_within(block, below.block)
+  }
+}
 
 spec fn parts_at(shapes: [Shape], point: Point) -> Int {
   shapes.count(shape => shape.is_part() and covers(shape.block, point))
@@ -35,8 +74,8 @@ spec fn parts_at(shapes: [Shape], point: Point) -> Int {
 
 pub const root: Id = 0
 
-pub fn Layout.new(site: Block, label: Str) -> Layout {
-  Layout { site, shapes: [Shape { block: site, label, parent: none }] }
+pub fn Layout.new(site: Block, allowance: Area, label: Str) -> Layout {
+  Layout { site, allowance, shapes: [Shape { block: site, label, parent: none }] }
 }
 
 pub fn Layout.divide(edit self, id: Id, rule: Str, division: Division) {
@@ -44,18 +83,51 @@ pub fn Layout.divide(edit self, id: Id, rule: Str, division: Division) {
   require division.parent == @shapes[id].block
 
   first = @shapes.size
+  level = @shapes[id].level
+  is_indoors = @shapes[id].is_indoors
   @shapes[id].fate =
     :divided(Children { first, end: first + division.pieces.size, row: division.row })
   @shapes[id].rule = rule
   for at, block in division.pieces {
-    @shapes.push(Shape { block, label: division.labels[at], parent: id })
+    @shapes.push(Shape { block, label: division.labels[at], parent: id, level, is_indoors })
   }
 }
 
-pub fn Layout.leave_open(edit self, id: Id, rule: Str) {
+// The next floor of a stack.
+pub data Floor { height: Int, label: Text, label_above: Text }
+
+// Divides a shape into a floor and the air above it, and returns the air. If that would exceed the
+// allowance, marks the shape as refused and returns none.
+pub fn Layout.add_floor(edit self, id: Id, rule: Str?, floor: Floor) -> Id? {
+  require id < @shapes.size and @shapes[id].fate is :unresolved and not @shapes[id].is_indoors
+  require 0 < floor.height < @shapes[id].block.height.size()
+  claim (result is not none) == (old @built + (old @shapes)[id].block.footprint() <= old @allowance)
+  claim @built == old @built + if result is none { 0 } else { @shapes[id].block.footprint() }
+  claim (@shapes[id].fate is :refused(_)) == (result is none)
+
+  block = @shapes[id].block
+  level = @shapes[id].level
+  @shapes[id].rule = rule
+  if @built + block.footprint() > @allowance {
+    @shapes[id].fate = :refused(@built)
+    return none
+  }
+
+  @built += block.footprint()
+  if level == 0 { @covered += block.footprint() }
+  (storey, air) = block.cut(:height, floor.height)
+  first = @shapes.size
+  @shapes[id].fate = :divided(Children { first, end: first + 2, row: :height })
+  @shapes.push(Shape { block: storey, label: floor.label, parent: id, level, is_indoors: true })
+  @shapes.push(Shape { block: air, label: floor.label_above, parent: id, level: level + 1 })
+  first + 1
+}
+
+// Leaves a shape as it is, which is built if it's indoors and otherwise open.
+pub fn Layout.finish(edit self, id: Id, rule: Str?) {
   require id < @shapes.size and @shapes[id].fate is :unresolved
 
-  @shapes[id].fate = :open
+  @shapes[id].fate = if @shapes[id].is_indoors { :built } else { :open }
   @shapes[id].rule = rule
 }
 

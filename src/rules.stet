@@ -10,6 +10,9 @@ import ./syntax
 // The label of the box that each plot starts as.
 pub const plot_label = "plot"
 
+// The label of what's above a stack, if its rule gives none.
+pub const roof_label = "roof"
+
 pub data Rule {
   name: Text,
   line: Int,
@@ -22,12 +25,17 @@ pub type Action =
   | trim(List<Edge>, rest: Text)
   | split(Axis, List<Part>)
   | repeat(Axis, size: Formula, label: Text, rest: Text?)
+  | stack(Stack)
   | open
+  | built
 
 pub data Edge { side: Side, size: Formula, label: Text }
 
 // The amount is in metres, or else in shares of what the other parts leave.
 pub data Part { amount: Formula, is_share: Bool, label: Text }
+
+// With no count, it goes on until the allowance stops it.
+pub data Stack { count: Formula?, height: Formula, label: Text, rest: Text? }
 
 pub fn parse(text: Str) -> List<Rule> {
   var input = syntax.scanner(text), rules = List<Rule>(), names = Set<Text>()
@@ -69,9 +77,11 @@ fn parse_action(edit input: Scanner) -> Action {
   if syntax.eat_keyword(edit input, "trim") { return parse_trim(edit input) }
   if syntax.eat_keyword(edit input, "split") { return parse_split(edit input) }
   if syntax.eat_keyword(edit input, "repeat") { return parse_repeat(edit input) }
+  if syntax.eat_keyword(edit input, "stack") { return parse_stack(edit input) }
   if syntax.eat_keyword(edit input, "relabel") { return :trim([], parse_as_label(edit input)) }
   if syntax.eat_keyword(edit input, "open") { return :open }
-  fail input.error("expected trim, split, repeat, relabel or open")
+  if syntax.eat_keyword(edit input, "built") { return :built }
+  fail input.error("expected trim, split, repeat, stack, relabel, open or built")
 }
 
 // trim front 3 as yard, rear 2 as yard, rest as envelope
@@ -119,6 +129,20 @@ fn parse_repeat(edit input: Scanner) -> Action {
   size = formulas.parse(edit input)
   label = parse_as_label(edit input)
   :repeat(axis, size, label, parse_rest(edit input))
+}
+
+// stack 4 floors of 3 as storey, rest as upper
+fn parse_stack(edit input: Scanner) -> Action {
+  var count: Formula? = none
+  if not syntax.eat_keyword(edit input, "floors") {
+    count = formulas.parse(edit input)
+    if not syntax.eat_keyword(edit input, "floor") { syntax.expect_keyword(edit input, "floors") }
+  }
+
+  syntax.expect_keyword(edit input, "of")
+  height = formulas.parse(edit input)
+  label = parse_as_label(edit input)
+  :stack(Stack { count, height, label, rest: parse_rest(edit input) })
 }
 
 fn parse_rest(edit input: Scanner) -> Text? {
