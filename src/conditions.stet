@@ -2,6 +2,8 @@
 import scan { Scanner }
 import ./formulas { Formula, Quantity }
 import ./fraction { Fraction }
+import ./geometry { Side }
+import ./plots
 import ./syntax
 
 // A symbol comes before any shorter one that it begins with.
@@ -14,23 +16,38 @@ pub table Comparison | symbol: Str | if_less: Bool | if_equal: Bool | if_greater
   equal              | "="         | false         | true           | false
 }
 
+// What a condition can ask about a box's surroundings. It's enough to touch on one of the sides.
+pub type Contact = road(List<Side>) | beside(label: Text, List<Side>) | over(label: Text)
+
 pub type Condition =
+  | contact(Contact)
   | compare(left: Formula, Comparison, right: Formula)
   | negated(Condition)
   | all_of(List<Condition>)
   | any_of(List<Condition>)
 
 // Stops as soon as the answer is known, so `road.left > 0 and 6 / road.left < 1` is safe.
-pub fn Condition.holds(self, look_up: fn(Quantity) -> Fraction) -> Bool {
+pub fn Condition.holds(self, look_up: fn(Quantity) -> Fraction, has: fn(Contact) -> Bool) -> Bool {
   match self {
+    :contact(contact) => has(contact)
     :compare(left, comparison, right) => match left.value(look_up).compare(right.value(look_up)) {
       -1 => comparison.if_less
       0 => comparison.if_equal
       else => comparison.if_greater
     }
-    :negated(inner) => not inner.holds(look_up)
-    :all_of(parts) => parts.all(part => part.holds(look_up))
-    :any_of(parts) => parts.any(part => part.holds(look_up))
+    :negated(inner) => not inner.holds(look_up, has)
+    :all_of(parts) => parts.all(part => part.holds(look_up, has))
+    :any_of(parts) => parts.any(part => part.holds(look_up, has))
+  }
+}
+
+// Returns the labels of the neighbours that it asks about.
+pub fn Condition.labels(self) -> List<Text> {
+  match self {
+    :contact(:beside(label, _) | :over(label)) => [label]
+    :contact(:road(_)) | :compare(_, _, _) => []
+    :negated(inner) => inner.labels()
+    :all_of(parts) | :any_of(parts) => parts.flat_map(part => part.labels())
   }
 }
 
@@ -48,6 +65,10 @@ fn parse_test(edit input: Scanner) -> Condition {
   max_depth syntax.max_nesting
 
   if syntax.eat_keyword(edit input, "not") { return :negated(parse_test(edit input)) }
+  if syntax.eat_keyword(edit input, "touches") { return :contact(parse_touch(edit input)) }
+  if syntax.eat_keyword(edit input, "over") {
+    return :contact(:over(syntax.read_name(edit input, "a label")))
+  }
 
   // A bracket opens either a formula, as in `(width - 2) > 5`, or a condition.
   if input.skip_to_token() == '(' and not is_formula_next(input) {
@@ -58,6 +79,18 @@ fn parse_test(edit input: Scanner) -> Condition {
   }
 
   parse_comparisons(edit input)
+}
+
+// touches court, touches road at left
+fn parse_touch(edit input: Scanner) -> Contact {
+  label = syntax.read_name(edit input, "a label or `road`")
+  sides: List<Side> = if syntax.eat_keyword(edit input, "at") {
+    [plots.parse_side(edit input)]
+  } else {
+    copy Side.all
+  }
+
+  if label == "road" { :road(sides) } else { :beside(label, sides) }
 }
 
 fn is_formula_next(take input: Scanner) -> Bool {

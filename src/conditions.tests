@@ -1,9 +1,9 @@
-// Tests a condition on a box that's 10 m wide, with no roads.
+// Tests a condition on a box that's 10 m wide, with no roads or neighbours.
 fn holds(text: Str) -> Bool {
   var input = syntax.scanner(text)
   condition = parse(edit input)
   input.expect_end()
-  condition.holds(quantity => Fraction.of(if quantity is :width { 10 } else { 0 }))
+  condition.holds(quantity => Fraction.of(if quantity is :width { 10 } else { 0 }), _ => false)
 }
 
 test "each comparison is right just below, at and just above a tie" {

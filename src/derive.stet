@@ -1,9 +1,11 @@
 // Applies the rules to a plot until no box is left to try.
+import ./conditions { Contact }
 import ./division { Misfit, TooManyPieces }
 import ./formulas { DivisionByZero, Formula, Quantity }
 import ./fraction { Fraction }
 import ./layout { Floor, Id, Layout }
 import ./measure { area_places, length_places }
+import ./neighbours
 import ./plots { Plot }
 import ./rules { Rule, Stack }
 
@@ -85,7 +87,8 @@ fn stopped(rule: Rule, cause: Cause) -> Stopped {
 
 // Fails with a Misfit, and changes nothing, if the rule doesn't fit.
 fn Derivation.apply(edit self, id: Id, rule: Rule, position: Size, max_boxes: Int) {
-  if rule.condition is some(condition) and not condition.holds(quantity => @look_up(id, quantity)) {
+  if rule.condition is some(condition)
+      and not condition.holds(quantity => @look_up(id, quantity), contact => @has(id, contact)) {
     fail Misfit.condition_false
   }
 
@@ -177,5 +180,14 @@ fn Derivation.look_up(self, id: Id, quantity: Quantity) -> Fraction {
     :plot_area => Fraction.of(@plot.area(), area_places)
     :road(side) => Fraction.of(@plot.roads.get(side) else 0, length_places)
     :setback(side) => Fraction.of(@plot.setback(block, side), length_places)
+  }
+}
+
+fn Derivation.has(self, id: Id, contact: Contact) -> Bool {
+  block = @layout.shapes[id].block
+  match contact {
+    :road(sides) => sides.any(side => @plot.roads.has(side) and @plot.setback(block, side) == 0)
+    :beside(label, sides) => sides.any(side => neighbours.is_beside(@layout, id, side, label))
+    :over(label) => neighbours.is_over(@layout, id, label)
   }
 }

@@ -183,3 +183,47 @@ test "a stack that runs away is stopped" {
     plot,
   ) fails Stopped { cause: :too_high, .. }
 }
+
+fn Derivation.labelled(self, label: Str) -> List<Text> {
+  shapes = @layout.shapes.filter(shape => shape.label == label)
+  shapes.map(shape => "{metres(shape.block.width.start)},{metres(shape.block.depth.start)}")
+}
+
+// The plot is two cells wide and two deep, and the front left one is a court.
+table Touch    | condition: Str                                  | cells: Str {
+  any_side     | "touches court"                                 | "5,0 0,10"
+  one_side     | "touches court at left"                         | "5,0"
+  wrong_side   | "touches court at right"                        | ""
+  at_front     | "touches court at front"                        | "0,10"
+  divided      | "touches row at rear"                           | "5,0"
+  own_ancestor | "touches half at left or touches half at right" | ""
+  any_road     | "touches road"                                  | "5,0 0,10"
+  one_road     | "touches road at left"                          | "0,10"
+  no_road      | "touches road at rear"                          | ""
+}
+
+test "a box touches what shares its wall, and not its corner" {
+  touch = each(Touch.all)
+  derivation = run("""
+    rule a: plot -> split depth into rest as half, rest as row
+    rule b: half -> split width into rest as court, rest as cell
+    rule c: row -> repeat width every 5 as cell
+    rule d: cell when {touch.condition} -> relabel as found
+    """)
+  expect derivation.labelled("found").join(" ") == touch.cells
+}
+
+test "an upper floor sees what it's over, and the open space beside it" {
+  derivation = run(
+    """
+      rule a: plot -> trim rear 5 as yard, rest as house
+      rule b: house -> stack 1 floor of 3 as ground, rest as upper
+      rule c: ground -> split width into rest as shop, rest as hall
+      rule d: upper -> stack 2 floors of 3 as storey
+      rule e: storey -> repeat width every 5 as flat
+      rule f: flat when over shop and touches yard at rear -> relabel as found
+      """,
+    "plot a width 10 depth 20 far 9",
+  )
+  expect derivation.labelled("found") == ["0,0"]
+}

@@ -36,6 +36,18 @@ fn Block.with_span(self, axis: Axis, span: Span) -> Block {
   }
 }
 
+pub fn Span.overlaps(self, other: Span) -> Bool { @start < other.end and other.start < @end }
+
+pub fn Block.overlaps(self, other: Block) -> Bool {
+  @width.overlaps(other.width) and @depth.overlaps(other.depth) and @height.overlaps(other.height)
+}
+
+// Returns the millimetre of space against one face, or none where space ends.
+pub fn Block.layer_outside(self, axis: Axis, is_at_start: Bool) -> Block? {
+  start = if is_at_start { @span(axis).start - 1 } else { @span(axis).end }
+  @with_span(axis, Span { start: try Length.of(start), end: try Length.of(start + 1) })
+}
+
 // A cube of one millimetre, named by its lowest front left corner.
 pub data Point { x: Int, y: Int, z: Int }
 

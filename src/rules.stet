@@ -37,8 +37,20 @@ pub data Part { amount: Formula, is_share: Bool, label: Text }
 // With no count, it goes on until the allowance stops it.
 pub data Stack { count: Formula?, height: Formula, label: Text, rest: Text? }
 
+// Returns the labels that it can give to boxes.
+fn Action.labels(self) -> List<Text> {
+  match self {
+    :trim(edges, rest) => edges.map(edge => edge.label) + [rest]
+    :split(_, parts) => parts.map(part => part.label)
+    :repeat(_, _, label, rest) => [label, rest else label]
+    :stack(stack) => [stack.label, stack.rest else roof_label]
+    :open | :built => []
+  }
+}
+
 pub fn parse(text: Str) -> List<Rule> {
   var input = syntax.scanner(text), rules = List<Rule>(), names = Set<Text>()
+  var starts = List<Size>()
   lines = scan.LineIndex.new(input.text)
   while input.skip_to_token() is not none {
     start = input.offset()
@@ -52,6 +64,17 @@ pub fn parse(text: Str) -> List<Rule> {
 
     names.add(rule.name)
     rules.push(rule)
+    starts.push(start)
+  }
+
+  // A misspelt neighbour would make its condition false everywhere, with nothing to show for it.
+  made = Set.of(rules.flat_map(rule => rule.action.labels()))
+  for position, rule in rules {
+    for label in rule.condition?.labels() else [] {
+      if made.has(label) { continue }
+      message = "rule {rule.name} looks for `{label}`, but no rule gives a box that label"
+      fail input.error_at(starts[position], message)
+    }
   }
 
   rules
@@ -162,4 +185,12 @@ fn parse_as_label(edit input: Scanner) -> Text {
   parse_label(edit input)
 }
 
-fn parse_label(edit input: Scanner) -> Text { syntax.read_name(edit input, "a label") }
+fn parse_label(edit input: Scanner) -> Text {
+  start = syntax.next_offset(edit input)
+  label = syntax.read_name(edit input, "a label")
+  if label == "road" {
+    fail input.error_at(start, "`road` means the plot's roads, so it can't be a label")
+  }
+
+  label
+}

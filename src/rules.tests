@@ -35,3 +35,10 @@ test "mistakes are reported where they are" {
     == "1:23 expected width or depth, but found `height`"
   expect problem("rule a: plot when " + "(".repeat(1000)).ends_with("this is nested too deeply")
 }
+
+test "a condition can't look for a label that no box could have" {
+  test_for_court = each("touches cuort", "not over cuort", "1 = 2 or (touches cuort at left)")
+  expect problem("rule a: plot -> relabel as court\nrule b: x when {test_for_court} -> open")
+    == "2:1 rule b looks for `cuort`, but no rule gives a box that label"
+  expect problem("rule a: plot -> relabel as road").starts_with("1:28 `road` means")
+}
