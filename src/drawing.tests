@@ -1,0 +1,43 @@
+fn region(
+  left: Length,
+  right: Length,
+  front: Length,
+  rear: Length,
+  fill: Fill,
+  key: Str,
+) -> Region {
+  width = Span { start: left, end: right }
+  Region { width, depth: Span { start: front, end: rear }, fill, key, label: "hall" }
+}
+
+test "a plan has walls, fills, keys and roads" {
+  plot = plots.parse("plot a width 10 depth 6 road front 9 road left 4 far 1")[0]
+  regions = [
+    region(0, 10_000, 0, 2000, :dots, "1"),
+    region(0, 5000, 2000, 6000, :blank, "2"),
+    region(5000, 7500, 2000, 4000, :queries, "?3"),
+  ]
+  expect draw(plot, regions, 20) == """
+    ░░ ┌─────────┬─────────┐
+    ░░ │         │·········│
+    ░░ │ 2 hall  ├────┐····│
+    ░░ │         │ ?3 │····│
+    ░░ ├─────────┴────┴────┤
+    ░░ │····· 1 hall ······│
+    ░░ └───────────────────┘
+    ░░░░░░░ road 9 m ░░░░░░░
+
+    """
+}
+
+test "a region of one millimetre still shows its key" {
+  plot = plots.parse("plot a width 1000 depth 100 far 1")[0]
+  expect draw(plot, [region(0, 1, 99_999, 100_000, :queries, "?12")], 10) == """
+    ┌───┬─────┐
+    │?12│·····│
+    ├───┘·····│
+    │·········│
+    └─────────┘
+
+    """
+}
