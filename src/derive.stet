@@ -54,6 +54,10 @@ pub fn derive(plot: Plot, draft: [Rule], max_boxes: Int) -> Derivation {
   }
 }
 
+pub fn Derivation.has_unresolved(self) -> Bool {
+  @layout.shapes.any(shape => shape.fate is :unresolved)
+}
+
 // Goes on with the shape's stack, or else uses the first rule that fits it. Returns that rule.
 fn Derivation.develop(edit self, id: Id, draft: [Rule], max_boxes: Int) -> Size? {
   if @growing.swap_remove(id) is some(growth) {

@@ -5,15 +5,24 @@ import cli
 import io
 import scan
 import system
-import ./plots
+import ./derive { Stopped }
+import ./plots { Plot }
 import ./report
+import ./rules
 
 // Shows what draft building rules would allow on sample plots.
 data Options {
-  plots: cli.File,  // the sample plots
+  plots: cli.File,                // the sample plots
+  rules: cli.File,                // the draft rules
+  plot: Text?,                    // try only this plot
+  columns: Columns = 48,          // draw a plot's longer side N characters long
+  max_boxes: MaxBoxes = 100_000,  // stop a draft that makes more than N boxes on one plot
 }
 
-Options is cli.Cli { plots as "PLOTS" }
+type Columns = Int where 1 <= it <= 1000
+type MaxBoxes = Int where it >= 1
+
+Options is cli.Cli { plots as "PLOTS", rules as "RULES", plot as "--plot NAME" }
 
 // Something is wrong with the planner's files or options.
 type BadInput { message: Text }
@@ -25,12 +34,40 @@ fn read_file<T: Owned>(file: cli.File, parse: fn(Str) -> T fails scan.ParseError
   }
 }
 
-fn run(options: Options) -> u8 {
-  for plot in read_file(options.plots, text => plots.parse(text)) {
-    io.write_stdout(report.heading(plot))
+fn chosen_plots(options: Options) -> List<Plot> {
+  all = read_file(options.plots, text => plots.parse(text))
+  name = options.plot else return all
+  plot = all.first_where(plot => plot.name == name)
+    else fail BadInput { message: "{options.plots} has no plot named {name}" }
+  [plot]
+}
+
+fn explain(stop: Stopped, plot: Plot, options: Options) -> BadInput {
+  what: Text = match stop.cause {
+    :division_by_zero => "divides by zero"
+    :too_high => "stacks floors to 1,000 km or more"
+    :too_many_boxes => "goes past {options.max_boxes} boxes (see --max-boxes)"
   }
 
-  0
+  BadInput { message: "{options.rules}:{stop.line}: on plot {plot.name}, rule {stop.rule} {what}" }
+}
+
+// Returns 1 if any box is unresolved.
+fn run(options: Options) -> u8 {
+  samples = chosen_plots(options)
+  draft = read_file(options.rules, text => rules.parse(text))
+
+  // A draft that has to be stopped on any plot prints no results.
+  derivations = samples.map(plot => {
+    derive.derive(plot, draft, options.max_boxes) catch stop { fail explain(stop, plot, options) }
+  })
+
+  io.write_stdout(report.legend)
+  for derivation in derivations {
+    io.write_stdout("\n" + report.describe(derivation, options.columns))
+  }
+
+  if derivations.any(derivation => derivation.has_unresolved()) { 1 } else { 0 }
 }
 
 fn main() -> u8 {

@@ -1,22 +1,84 @@
 // These tests run the real main on a simulated machine.
 import server/scenarios { CommandResult, run_command }
 
-fn with_files(plots: Str, scene: fn()) {
-  scenarios.run(main, autostart: false, files: [("plots", plots)], scene)
+fn with_files(plots: Str, draft: Str, scene: fn()) {
+  scenarios.run(main, autostart: false, files: [("plots", plots), ("rules", draft)], scene)
 }
 
-test "a plot is described" with scenarios {
-  with_files("plot a width 10 depth 12.5 road front 9 far 1", () => {
-    expect run_command("plots")
-      == CommandResult { stdout: "PLOT a\n10 m wide, 12.5 m deep, 125 m²\nRoads: front 9 m\n" }
+const two_plots = """
+  plot a width 10 depth 8 road front 9 allowance 200
+  plot b width 5 depth 2 far 1
+  """
+
+const house = """
+  rule setback: plot -> trim front 2 as yard, rest as house
+  rule up: house -> stack floors of 3 as storey
+  rule use: storey -> built
+  rule air: yard -> open
+  """
+
+test "a plot's plans are printed, with the rules behind each part" with scenarios {
+  expected = """
+    {report.legend}
+    PLOT a
+    10 m wide, 8 m deep, 80 m²
+    Roads: front 9 m
+
+    Ground plan
+    ┌───────────────────┐
+    │                   │
+    │                   │
+    │     2 storey      │
+    │                   │
+    │                   │
+    ├───────────────────┤
+    │····· 1 yard ······│
+    └───────────────────┘
+    ░░░░░ road 9 m ░░░░░░
+    Part  Label   State  Size m      Area m²  Place m  Rules
+       1  yard    open   10 × 2           20  0, 0     setback > air
+       2  storey  built  10 × 6 × 3       60  0, 2     setback > up > use
+
+    Plan at 3, 6 m
+    ┌───────────────────┐
+    │                   │
+    │                   │
+    │     1 storey      │
+    │                   │
+    │                   │
+    ├───────────────────┤
+    │···················│
+    └───────────────────┘
+    ░░░░░ road 9 m ░░░░░░
+    Part  Label   State  Size m      Area m²  Place m  Rules
+       1  storey  built  10 × 6 × 3       60  0, 2     setback > up > use
+
+    """
+  with_files(two_plots, house, () => {
+    expect run_command("plots rules --plot a --columns 20") == CommandResult { stdout: expected }
   })
 }
 
-test "a mistake in a file is reported with its place" with scenarios {
-  with_files("plot a\n  wide 10", () => {
-    expect run_command("plots")
-      == CommandResult { exit_code: 2, stderr: "plotrules: plots:2:3: expected `width`\n" }
-    expect run_command("x")
-      == CommandResult { exit_code: 2, stderr: "plotrules: x: no such file or folder\n" }
+test "an unresolved box makes the exit code 1" with scenarios {
+  with_files(two_plots, house, () => {
+    result = run_command("plots rules")
+    expect result.exit_code == 1 and result.stdout.contains("?1  plot   UNRESOLVED")
+  })
+}
+
+table Mistake | arguments: Str               | draft: Str             | message: Str {
+  no_file     | "plots x"                    | ""                     | "x: no such file or folder"
+  swapped     | "rules plots"                | "rule a: plot -> open" | "rules:1:1: expected `plot`"
+  bad_rule    | "plots rules"                | "\nrule a plot"        | "rules:2:8: expected `:`"
+  no_plot     | "plots rules --plot c"       | ""                     | "plots has no plot named c"
+  zero        | "plots rules"                | "rule a: plot when 1 / road.front > 0 -> open" | "rules:1: on plot b, rule a divides by zero"
+  runaway     | "plots rules --max-boxes 10" | "rule a: plot -> repeat width every 1 as x" | "rules:1: on plot a, rule a goes past 10 boxes (see --max-boxes)"
+}
+
+test "a mistake is reported with its place, and no results are printed" with scenarios {
+  mistake = each(Mistake.all)
+  with_files(two_plots, mistake.draft, () => {
+    expect run_command(mistake.arguments)
+      == CommandResult { exit_code: 2, stderr: "plotrules: {mistake.message}\n" }
   })
 }

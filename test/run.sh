@@ -19,10 +19,11 @@ expect_text() {
 }
 
 echo 'plot a width 10 depth 12 road front 9 far 1' > plots
-expect_exit 0 "$PROGRAM" plots
+echo 'rule park: plot -> open' > rules
+expect_exit 0 "$PROGRAM" plots rules
 expect_text out '120 m²'
 
-expect_exit 2 "$PROGRAM" missing
+expect_exit 2 "$PROGRAM" plots missing
 expect_text err 'no such file or folder'
 
 expect_exit 0 "$PROGRAM" --help
