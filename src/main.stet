@@ -15,6 +15,7 @@ data Options {
   plots: cli.File,                // the sample plots
   rules: cli.File,                // the draft rules
   plot: Text?,                    // try only this plot
+  summary: Bool,                  // print only the table that compares the plots
   columns: Columns = 48,          // draw a plot's longer side N characters long
   max_boxes: MaxBoxes = 100_000,  // stop a draft that makes more than N boxes on one plot
 }
@@ -62,11 +63,14 @@ fn run(options: Options) -> u8 {
     derive.derive(plot, draft, options.max_boxes) catch stop { fail explain(stop, plot, options) }
   })
 
-  io.write_stdout(report.legend)
-  for derivation in derivations {
-    io.write_stdout("\n" + report.describe(derivation, options.columns))
+  if not options.summary {
+    io.write_stdout(report.legend + "\n")
+    for derivation in derivations {
+      io.write_stdout(report.describe(derivation, options.columns) + "\n")
+    }
   }
 
+  io.write_stdout(report.summary(derivations, draft))
   if derivations.any(derivation => derivation.has_unresolved()) { 1 } else { 0 }
 }
 

@@ -23,6 +23,9 @@ test "a plot's plans are printed, with the rules behind each part" with scenario
     PLOT a
     10 m wide, 8 m deep, 80 m²
     Roads: front 9 m
+    Floor area: 180 m² of 200 m² allowed, FAR 2.25
+    Height: 9 m, in 3 floors
+    Ground: 60 m² covered, 20 m² open
 
     Ground plan
     ┌───────────────────┐
@@ -53,6 +56,15 @@ test "a plot's plans are printed, with the rules behind each part" with scenario
     Part  Label   State  Size m      Area m²  Place m  Rules
        1  storey  built  10 × 6 × 3       60  0, 2     setback > up > use
 
+    Floors not added
+      house, 10 × 6 m, at (0, 2), 9 m up
+        Rules: setback > up
+        Another 60 m² would make 240 m², and 200 m² is allowed.
+
+    SUMMARY
+    Plot  Area m²  Allowed m²  Built m²   FAR  Floors  Height m  Open m²  Refused  Unresolved
+    a          80         200       180  2.25       3         9       20        1           0
+
     """
   with_files(two_plots, house, () => {
     expect run_command("plots rules --plot a --columns 20") == CommandResult { stdout: expected }
@@ -63,6 +75,20 @@ test "an unresolved box makes the exit code 1" with scenarios {
   with_files(two_plots, house, () => {
     result = run_command("plots rules")
     expect result.exit_code == 1 and result.stdout.contains("?1  plot   UNRESOLVED")
+  })
+}
+
+test "the summary compares the plots, and names the rules that weren't used" with scenarios {
+  stdout = """
+    SUMMARY
+    Plot  Area m²  Allowed m²  Built m²   FAR  Floors  Height m  Open m²  Refused  Unresolved
+    a          80         200       180  2.25       3         9       20        1           0
+    b          10          10         0  0.00       0         0        0        0           1
+    Rules never used: spare
+
+    """
+  with_files(two_plots, house + " rule spare: court -> open", () => {
+    expect run_command("plots rules --summary") == CommandResult { exit_code: 1, stdout }
   })
 }
 

@@ -1,11 +1,14 @@
 // What's printed for a plot.
+import decimal
 import unicode
-import ./derive { Derivation }
+import ./derive { Derivation, Miss }
 import ./drawing { Fill, Region }
 import ./layout { Id, Layout, Shape }
 import ./measure { metres, square_metres }
 import ./plans { Plan }
 import ./plots { Plot }
+import ./rules { Rule }
+import ./totals
 
 pub const legend = """
   Plans have the front at the bottom. Blank is built, · is open, ? is unresolved, and x is a floor
@@ -14,14 +17,16 @@ pub const legend = """
   """
 
 pub fn describe(derivation: Derivation, columns: Int) -> Text {
-  var text = heading(derivation.plot)
+  var text = heading(derivation.plot) + figures(derivation)
   for sheet in sheets(derivation.layout) {
     text.add("\n{sheet.title()}\n")
     text.add(drawing.draw(derivation.plot, sheet.regions, columns))
     text.add(unicode.format_table([copy part_headings] + sheet.rows, part_alignments))
   }
 
-  text
+  text.add(section("Floors not added", refusals(derivation.layout)))
+  text.add(section("Unresolved", unresolved(derivation)))
+  text + section("Rules that didn't fit, where a later one was used", passed_over(derivation))
 }
 
 fn heading(plot: Plot) -> Text {
@@ -32,6 +37,134 @@ fn heading(plot: Plot) -> Text {
     Roads: {if roads.is_empty() { "none" } else { roads.join(", ") }}
 
     """
+}
+
+fn figures(derivation: Derivation) -> Text {
+  site = derivation.layout
+  sums = totals.of(site)
+  var ground = "{square_metres(site.covered)} m² covered, {square_metres(sums.open_ground)} m² open"
+  if sums.refused_ground > 0 {
+    ground.add(", {square_metres(sums.refused_ground)} m² refused")
+  }
+
+  if sums.unresolved_ground > 0 {
+    ground.add(", {square_metres(sums.unresolved_ground)} m² unresolved")
+  }
+
+  allowed = "{square_metres(site.allowance)} m² allowed"
+  """
+    Floor area: {square_metres(site.built)} m² of {allowed}, FAR {floor_area_ratio(derivation)}
+    Height: {metres(sums.height)} m, in {sums.floors.with_noun("floor", "floors")}
+    Ground: {ground}
+
+    """
+}
+
+// This rounds down, so that it never seems to exceed the ratio that the plot allows.
+fn floor_area_ratio(derivation: Derivation) -> Text {
+  decimal.text(i128(derivation.layout.built) * 100 / derivation.plot.area(), 2)
+}
+
+fn section(title: Str, lines: [Text]) -> Text {
+  if lines.is_empty() { "" } else { "\n{title}\n{lines.map(line => "  {line}\n").join("")}" }
+}
+
+fn refusals(site: Layout) -> List<Text> {
+  var lines = List<Text>()
+  for id, shape in site.shapes {
+    :refused(built_so_far) = shape.fate else continue
+    area = shape.block.footprint()
+    lines.extend(identify(site, id))
+    lines.push(
+      "  Another {square_metres(area)} m² would make {square_metres(built_so_far + area)} m², "
+        + "and {square_metres(site.allowance)} m² is allowed."
+    )
+  }
+
+  lines
+}
+
+fn unresolved(derivation: Derivation) -> List<Text> {
+  var lines = List<Text>()
+  for id, shape in derivation.layout.shapes {
+    if shape.fate is not :unresolved { continue }
+    lines.extend(identify(derivation.layout, id))
+    match derivation.misses.get(id) {
+      some(misses) => for miss in misses { lines.push("  {explain(miss)}") }
+      none => lines.push("  There is no rule for the label {shape.label}.")
+    }
+  }
+
+  lines
+}
+
+// A strict rule that's too large for a box lets a laxer one in, which its author may not expect.
+fn passed_over(derivation: Derivation) -> List<Text> {
+  var cases = Map<Text, List<(Id, Miss)>>()
+  for id, misses in derivation.misses {
+    if derivation.layout.shapes[id].fate is :unresolved { continue }
+    for miss in misses {
+      if miss.reason is not :condition_false { cases.get_or_insert(miss.rule, []).push((id, miss)) }
+    }
+  }
+
+  var lines = List<Text>()
+  for _, of_one_rule in cases {
+    (id, miss) = of_one_rule[0]
+    lines.extend(identify(derivation.layout, id))
+    lines.push("  {explain(miss)}")
+    others = of_one_rule.size - 1
+    if others > 0 {
+      lines.push("  Nor did it fit {others.with_noun("other box", "other boxes")}.")
+    }
+  }
+
+  lines
+}
+
+fn identify(site: Layout, id: Id) -> List<Text> {
+  shape = site.shapes[id]
+  start = shape.block.height.start
+  elevation = if start == 0 { "on the ground" } else { "{metres(start)} m up" }
+  ["{shape.label}, {size(shape)} m, at ({place(shape)}), {elevation}", "  Rules: {chain(site, id)}"]
+}
+
+fn explain(miss: Miss) -> Text { "Rule {miss.rule} doesn't fit: {miss.reason.explanation()}." }
+
+// Compares the plots, and names the rules that none of them tried out.
+pub fn summary(derivations: [Derivation], draft: [Rule]) -> Text {
+  var rows: List<List<Text>> = [
+    [
+      "Plot", "Area m²", "Allowed m²", "Built m²", "FAR", "Floors", "Height m", "Open m²",
+      "Refused", "Unresolved",
+    ],
+  ]
+  var used = Set<Text>()
+  for derivation in derivations {
+    site = derivation.layout
+    sums = totals.of(site)
+    rows.push([
+      derivation.plot.name,
+      square_metres(derivation.plot.area()),
+      square_metres(site.allowance),
+      square_metres(site.built),
+      floor_area_ratio(derivation),
+      "{sums.floors}",
+      metres(sums.height),
+      square_metres(sums.open_ground),
+      "{sums.refused}",
+      "{sums.unresolved}",
+    ])
+    for shape in site.shapes {
+      if shape.rule is some(rule) { used.add(rule) }
+    }
+  }
+
+  alignments =
+    List<unicode.Align>.filled_by(rows[0].size, at => if at == 0 { :left } else { :right })
+  unused = draft.map(rule => rule.name).filter(name => not used.has(name))
+  footnote = if unused.is_empty() { "" } else { "Rules never used: {unused.join(", ")}\n" }
+  "SUMMARY\n{unicode.format_table(rows, alignments)}{footnote}"
 }
 
 // One drawing with its table of parts, which stands for a run of floors that are alike.

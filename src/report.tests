@@ -1,5 +1,3 @@
-import ./rules
-
 fn run(plot: Str, draft: Str) -> Derivation {
   derive.derive(plots.parse(plot)[0], rules.parse(draft), max_boxes: 1000)
 }
@@ -50,4 +48,60 @@ test "a rule that's used again and again is named once" {
       """,
   )
   expect chain(derivation.layout, derivation.layout.shapes.size - 1) == "peel ×4 > air"
+}
+
+test "an unresolved box is reported with why each rule didn't fit" {
+  derivation = run(
+    "plot a width 9 depth 5 far 1",
+    """
+      rule a: plot -> split width into 4 as house, rest as shed
+      rule b: house when width > 4 -> open
+      rule c: house -> repeat depth every 6 as bay
+      """,
+  )
+  expect unresolved(derivation) == [
+    "house, 4 × 5 m, at (0, 0), on the ground",
+    "  Rules: a",
+    "  Rule b doesn't fit: its condition is false.",
+    "  Rule c doesn't fit: it needs more than the box's depth of 5 m.",
+    "shed, 5 × 5 m, at (4, 0), on the ground",
+    "  Rules: a",
+    "  There is no rule for the label shed.",
+  ]
+  expect passed_over(derivation).is_empty()
+}
+
+test "falling back on a laxer rule is pointed out, unless a condition asked for it" {
+  derivation = run(
+    "plot a width 9 depth 5 far 1",
+    """
+      rule a: plot -> repeat width every 3 as bay
+      rule wide: bay when width > 3 -> open
+      rule strict: bay -> trim front 5 as yard, rest as house
+      rule lax: bay -> open
+      """,
+  )
+  expect passed_over(derivation) == [
+    "bay, 3 × 5 m, at (0, 0), on the ground",
+    "  Rules: a > lax",
+    "  Rule strict doesn't fit: its strips would leave nothing of the box.",
+    "  Nor did it fit 2 other boxes.",
+  ]
+}
+
+test "ground that's refused or unresolved isn't counted as open" {
+  derivation = run(
+    "plot a width 10 depth 10 allowance 15",
+    """
+      rule a: plot -> split width into 1 as wing, 2 as wing, 3 as odd, 4 as yard
+      rule b: wing -> stack 1 floor of 3 as flat
+      rule c: yard -> open
+      """,
+  )
+  expect figures(derivation) == """
+    Floor area: 10 m² of 15 m² allowed, FAR 0.10
+    Height: 3 m, in 1 floor
+    Ground: 10 m² covered, 40 m² open, 20 m² refused, 30 m² unresolved
+
+    """
 }
