@@ -18,6 +18,7 @@ pub type Derivation {
   pub readonly misses: Map<Id, List<Miss>> = Map(),
   growing: Map<Id, Growth> = Map(),  // the shapes that are the top of an unfinished stack
 }
+  claim @layout.allowance == @plot.allowance and @layout.site == @plot.block()
 
 // A stack rises one floor at a time, so that the first wing can't take the whole allowance.
 data Growth {
@@ -37,6 +38,11 @@ data TooHigh {}
 
 // Takes the lowest shape first, and of those at one height the oldest.
 pub fn derive(plot: Plot, draft: [Rule], max_boxes: Int) -> Derivation {
+  // No draft can build more than the plot allows.
+  claim if succeeds {
+    result.plot == plot and result.layout.built <= plot.allowance
+  }
+
   start = Layout.new(plot.block(), plot.allowance, rules.plot_label)
   var derivation = Derivation { plot, layout: start }, waiting = Heap<(Int, Id)>(), queued = 0
   loop {
