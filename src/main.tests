@@ -108,3 +108,22 @@ test "a mistake is reported with its place, and no results are printed" with sce
       == CommandResult { exit_code: 2, stderr: "plotrules: {mistake.message}\n" }
   })
 }
+
+const sample_plots: Str = embed "../examples/sample.plots"
+const sample_draft: Str = embed "../examples/draft.rules"
+
+test "the examples give the summary that README.md shows" with scenarios {
+  summary = """
+    SUMMARY
+    Plot    Area m²  Allowed m²  Built m²   FAR  Floors  Height m  Open m²  Refused  Unresolved
+    house       135       202.5       168  1.24       2         6       51        1           0
+    corner      720        1440      1365  1.89       5        15      405        2           0
+    sliver       42          50         0  0.00       0         0        0        0           1
+    Rules never used: full
+
+    """
+  with_files(sample_plots, sample_draft, () => {
+    result = run_command("plots rules")
+    expect result.exit_code == 1 and result.stdout.ends_with(summary)
+  })
+}

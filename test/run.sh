@@ -28,3 +28,27 @@ expect_text err 'no such file or folder'
 
 expect_exit 0 "$PROGRAM" --help
 expect_text out usage
+
+# Nearly as many boxes as one plot may have, each of which consults its neighbours.
+echo 'plot big width 300 depth 300 road front 30 far 1' > plots
+cat > rules <<'END'
+rule up: plot -> stack floors of 3 as storey
+rule rows: storey -> repeat depth every 1 as row
+rule cells: row -> repeat width every 1 as cell
+rule rooms: cell when touches cell -> built
+END
+expect_exit 0 "$PROGRAM" plots rules
+expect_text out 'Floor area: 90000 m² of 90000 m² allowed'
+[ "$(grep -c 'up > rows > cells > rooms' out)" = 90000 ]
+
+# A draft that would make millions is stopped.
+echo 'rule halves: plot -> split width into rest as strip, rest as plot
+      rule dust: strip -> repeat depth every 0.001 as strip' > rules
+expect_exit 2 "$PROGRAM" plots rules
+expect_text err 'rule dust goes past 100000 boxes'
+
+# The largest plot, with the largest allowance.
+echo 'plot vast width 1000000 depth 1000000 far 1' > plots
+echo 'rule up: plot -> stack floors of 3 as storey  rule use: storey -> built' > rules
+expect_exit 0 "$PROGRAM" plots rules
+expect_text out 'would make 2000000000000 m²'
