@@ -17,3 +17,21 @@
 5. The chain printed for a part is the rules that really made it, in order.
 6. A condition means what it says, even at a tie: a 9 m road is "at least 9", and a third of a
    width, times three, is that width.
+
+## Other rules
+- Formulas are exact. A cut is then rounded to the nearest millimetre, so equal shares may differ by
+  one, and a piece that comes to nothing is left out.
+- A plot's sizes have to be whole millimetres, up to 1,000 km. An allowance from a FAR is rounded
+  down to a square millimetre, and the FAR that's printed is rounded down to two places.
+- A refused floor ends its stack, and no other rule is tried for it. It doesn't change the exit code.
+- A floor that's unresolved inside still counts as floor area.
+- A negative size means that the rule doesn't fit. When a rule's condition holds but its action
+  doesn't fit, and a later rule is used, the report points that out.
+- A rule isn't used twice on the very same box, so rules that relabel in a circle leave it unresolved.
+- A draft that divides by zero, stacks to 1,000 km or makes more than `--max-boxes` boxes on any plot
+  (100,000 unless it's given) is stopped with exit code 2, and no results are printed.
+- A draft is refused if a condition names a neighbour's label that no rule gives, if two rules share
+  a name, or if brackets nest about 200 deep. `road` can't be a label.
+- There's a plan of the ground, and one at each height where a floor or an unresolved box begins. A
+  run of upper plans that are alike is printed once.
+- A plan is to scale, except that a part too thin for its number is drawn wider. Its table is exact.

@@ -1,3 +1,128 @@
 # plotrules
 
-Shows what draft building rules would allow on sample plots.
+Shows what a draft building rule would allow. You describe some rectangular plots, and write rules
+that carve a labelled box into smaller ones. It prints the floor plans, the open ground and the
+chain of rules behind each part.
+
+    stet build                                             # writes tmp/main
+    tmp/main examples/sample.plots examples/draft.rules
+    tmp/main examples/sample.plots examples/draft.rules --plot corner --columns 72
+    tmp/main examples/sample.plots examples/draft.rules --summary
+
+The last of those prints:
+
+    SUMMARY
+    Plot    Area m²  Allowed m²  Built m²   FAR  Floors  Height m  Open m²  Refused  Unresolved
+    house       135       202.5       168  1.24       2         6       51        1           0
+    corner      720        1440      1365  1.89       5        15      405        2           0
+    sliver       42          50         0  0.00       0         0        0        0           1
+    Rules never used: full
+
+It exits with 0 if every box is resolved, 1 if any isn't (as on `sliver`), 2 for a mistake in the
+files or options, and 3 if the output couldn't be written.
+
+## A first draft
+
+    # my.plots
+    plot a width 10 depth 8 road front 9 allowance 200
+
+    # my.rules
+    rule setback: plot -> trim front 2 as yard, rest as house
+    rule up: house -> stack floors of 3 as storey
+    rule use: storey -> built
+    rule air: yard -> open
+
+`tmp/main my.plots my.rules --columns 20` prints, among other things:
+
+    Ground plan
+    ┌───────────────────┐
+    │                   │
+    │                   │
+    │     2 storey      │
+    │                   │
+    │                   │
+    ├───────────────────┤
+    │····· 1 yard ······│
+    └───────────────────┘
+    ░░░░░ road 9 m ░░░░░░
+    Part  Label   State  Size m      Area m²  Place m  Rules
+       1  yard    open   10 × 2           20  0, 0     setback > air
+       2  storey  built  10 × 6 × 3       60  0, 2     setback > up > use
+
+    Floors not added
+      house, 10 × 6 m, at (0, 2), 9 m up
+        Rules: setback > up
+        Another 60 m² would make 240 m², and 200 m² is allowed.
+
+## Plots
+
+    plot NAME width 24 depth 30 road front 18 road left 9 far 2
+
+Give the parts in that order. Any of the sides `front`, `rear`, `left` and `right` may have a road.
+End with `far RATIO` (the floor area ratio) or `allowance SQUARE_METRES`.
+
+In both files, lengths are in metres, `#` starts a comment, and lines may break between any words.
+Names and labels are made of the letters A to Z, digits, `_` and `.`.
+
+## Rules
+
+    rule NAME: LABEL, LABEL when CONDITION -> ACTION
+
+Each plot starts as one box labelled `plot`, which reaches up to the sky. A box gets the first rule
+that has its label, whose condition (if any) holds, and whose action fits it. If there's none, the
+box is **unresolved**: it's drawn with `?`, and listed with the reason why each rule didn't fit.
+
+| Action | What it does |
+|-|-|
+| `trim front 3 as yard, left 1 as lane, rest as core` | Takes strips off in that order. Something has to be left. |
+| `split width into 6 as wing, 2 shares as court, 1 share as wing` | Cuts along `width` from the left, or `depth` from the front. Shares divide what the fixed sizes leave, and `rest` is one share. |
+| `repeat depth every 4 as flat` | Makes as many pieces as fit, and stretches them evenly. With `, rest as store` they keep their size, and what's over gets that label. |
+| `stack 4 floors of 3 as storey` | Adds floors, and counts each one's footprint against the allowance. The count is rounded down, and without one it goes on until a floor is refused. What's above is left open as `roof`, or with `, rest as upper` goes on to other rules. |
+| `relabel as shop` | Gives the box another label. |
+| `open` | Leaves the box open to the sky. |
+| `built` | Accepts a floor, or a piece of one, as it is. |
+
+A floor can be divided, but all of it is indoors. So cut courts and terraces before stacking.
+
+Any size can be a formula, with `+ - * /`, brackets, `10%`, `min(…)`, `max(…)` and these measures:
+
+| Measure | Meaning |
+|-|-|
+| `width`, `depth`, `area` | of this box |
+| `level`, `elevation` | the floors and the metres beneath it, so 0 on the ground |
+| `setback.front` and so on | its distance from that edge of the plot |
+| `plot.width`, `plot.depth`, `plot.area`, `allowance` | of the plot |
+| `road.front` and so on | that road's width, or 0 if there's none |
+| `built`, `covered` | the floor area added so far, and the part of it that's on the ground |
+
+A condition joins these tests with `and`, `or`, `not` and brackets:
+
+| Test | True when |
+|-|-|
+| `9 <= road.front < 12` | the comparisons hold. There are `<`, `<=`, `=`, `!=`, `>=` and `>`. |
+| `touches court`, `touches court at left` | a box with that label shares some of a wall |
+| `touches road`, `touches road at front` | it's at an edge of the plot that has a road |
+| `over shop` | a box with that label is directly under some of it |
+
+**Order.** The lowest box is taken first, and at one height the oldest, so wings rise together.
+A condition sees only the boxes made so far. One that has since been divided still counts under its
+old label. Everything but a floor reaches the sky, so a fifth-floor flat touches the yard beside it,
+and to ask about a neighbouring floor you name that floor's label.
+
+## What's proved
+
+For every plot and every draft:
+- The pieces of a trim, a split or a repeat exactly fill their parent, and the parts of a finished
+  layout exactly fill the plot and the air above it, with no overlap.
+- The footprints of all the indoor parts add up to the floor area that was counted, and that is never
+  more than the plot's allowance. Nothing is marked as built outside a floor.
+- When a stack tries a floor, it's refused if, and only if, it would exceed the allowance.
+- Everything above the ground stands wholly on an indoor box directly beneath it.
+
+These are about the layout that's worked out, in runs that finish. That a split's rounded sizes
+still add up is checked on every call.
+
+The rest is only tested: reading the files (including turning a FAR into an allowance), formulas and
+conditions, finding neighbours, choosing rules and sizes, chains, totals, and all that's printed,
+including that each unresolved box is listed and drawn. Generated drafts are compared with a separate,
+plain model in src/model.tests.
