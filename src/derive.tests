@@ -157,6 +157,45 @@ test "what's above a stack can step back, and consult the area built so far" {
   ]
 }
 
+test "`covered` is the ground floors alone, however many are above them" {
+  derivation = run(
+    """
+      rule wings: plot -> split width into 4 as wing, 2 as yard, 4 as wing
+      rule base: wing -> stack 2 floors of 3 as storey, rest as upper
+      rule coverage: upper when covered = 80 and built = 160 -> open
+      """,
+    "plot a width 10 depth 10 far 9",
+  )
+  expect derivation.elevations().count(part => part == "upper@6 open") == 2
+}
+
+test "the pieces of an upper floor, or of the air above one, keep its level" {
+  action = each(
+    "split width into rest as piece, rest as piece",
+    "trim front 1 as piece, rest as piece",
+    "repeat depth every 10 as piece",
+  )
+  derivation = run(
+    """
+      rule base: plot -> stack 2 floors of 3 as storey, rest as upper
+      rule cut: storey, upper -> {action}
+      rule check: piece when level = elevation / 3 -> relabel as found
+      """,
+    "plot a width 10 depth 20 far 9",
+  )
+  found = derivation.layout.shapes.filter(shape => shape.label == "found")
+  expect found.map(shape => shape.level) == [0, 0, 1, 1, 2, 2]
+}
+
+test "a floor's height is rounded to the nearest millimetre, and a half goes up" {
+  (height, millimetres) =
+    each(("8 / 3", 2667), ("10 / 3", 3333), ("3.0005", 3001), ("3.00049", 3000), ("0.001", 1))
+  derivation =
+    run("rule up: plot -> stack 2 floors of {height} as storey", "plot a width 1 depth 1 far 9")
+  floors = derivation.layout.shapes.filter(shape => shape.is_indoors)
+  expect floors.map(floor => floor.block.height.end) == [millimetres, 2 * millimetres]
+}
+
 test "only a floor can be built, and a floor can't be opened or stacked on from inside" {
   derivation = run("""
     rule a: plot -> built

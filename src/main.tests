@@ -78,6 +78,18 @@ test "an unresolved box makes the exit code 1" with scenarios {
   })
 }
 
+test "an unresolved box on any plot makes the exit code 1, and nothing else does" with scenarios {
+  // The setback leaves nothing of a plot that's 2 m deep. A deeper one has a floor refused.
+  depths = [each(2, 8), each(2, 8), each(2, 8)]
+  lines = List.filled_by(3, at => "plot p{at} width 10 depth {depths[at]} far 1\n")
+  with_files(lines.join(""), house, () => {
+    expected = if depths.has(2) { 1 } else { 0 }
+    expect run_command("plots rules").exit_code == expected
+    expect run_command("plots rules --summary").exit_code == expected
+    expect run_command("plots rules --plot p1").exit_code == if depths[1] == 2 { 1 } else { 0 }
+  })
+}
+
 test "the summary compares the plots, and names the rules that weren't used" with scenarios {
   stdout = """
     SUMMARY
