@@ -10,11 +10,68 @@ type Small = Int where 1 <= it <= 4
 type Wall = front | rear | left | right
 type Way = width | depth
 
+// The spare millimetres make shares come out uneven.
+data Extent { metres: Metres, spare: Spare }
+type Metres = Int where 1 <= it <= 12
+type Spare = Int where 0 <= it <= 2
+type Limit = allowance(u8) | far(Small)
+data Sample { width: Extent, depth: Extent, roads: [Small?; 4], limit: Limit }
+
+fn Extent.millimetres(self) -> Int { @metres * 1000 + @spare }
+
+fn Extent.text(self) -> Text { "{@metres}.00{@spare}" }
+
+fn Sample.text(self) -> Text {
+  roads = Wall.all.filter_map(wall => @roads[Int(wall)].map(width => "road {wall} {width}"))
+  limit: Text = match @limit {
+    :allowance(area) => "allowance {area}"
+    :far(ratio) => "far {ratio}"
+  }
+
+  "plot a width {@width.text()} depth {@depth.text()} {roads.join(" ")} {limit}"
+}
+
+fn Sample.area(self) -> Int { @width.millimetres() * @depth.millimetres() }
+
+fn Sample.allowance(self) -> Int {
+  match @limit {
+    :allowance(area) => Int(area) * 1_000_000
+    :far(ratio) => ratio * @area()
+  }
+}
+
 // A rule only makes later labels than its own, so every draft ends. Label 0 is the plot.
 type Tier = Int where 0 <= it <= 4
 type Jump = Int where 1 <= it <= 2
 
-type When = always | wider(Small) | built_under(Small) | on_road | beside(Tier, Wall) | over(Tier)
+type Measure =
+  | number(Small)
+  | width
+  | depth
+  | area
+  | level
+  | elevation
+  | built
+  | covered
+  | quarters_allowed(Small)
+  | plot_width
+  | plot_depth
+  | plot_area
+  | road(Wall)
+  | setback(Wall)
+
+table Relation | symbol: Str {
+  less         | "<"
+  at_most      | "<="
+  equal        | "="
+  unequal      | "!="
+  at_least     | ">="
+  greater      | ">"
+}
+
+type Test = compare(Measure, Relation, Measure) | on_road(Wall?) | beside(Tier, Wall?) | over(Tier)
+
+type When = always | given(Test) | unless(Test) | both(Test, Test) | either(Test, Test)
 type Do = trim(Wall, Small) | split(Way, Small) | repeat(Way) | stack(Small, Small) | open | built
 data Sketch { tier: Tier, when: When, action: Do, first: Jump, second: Jump }
 
@@ -22,14 +79,34 @@ fn label(tier: Int) -> Text {
   if tier == 0 { "plot" } else { "t{tier}" }
 }
 
+fn Measure.words(self) -> Text {
+  match self {
+    :number(number) => "{number}"
+    :quarters_allowed(quarters) => "{quarters} / 4 * allowance"
+    :road(wall) => "road.{wall}"
+    :setback(wall) => "setback.{wall}"
+    else => "{self}".replace("_", ".")
+  }
+}
+
+fn at_wall(wall: Wall?) -> Text { wall.map(named => " at {named}") else "" }
+
+fn Test.words(self) -> Text {
+  match self {
+    :compare(left, relation, right) => "{left.words()} {relation.symbol} {right.words()}"
+    :on_road(wall) => "touches road{at_wall(wall)}"
+    :beside(tier, wall) => "touches {label(tier + 1)}{at_wall(wall)}"
+    :over(tier) => "over {label(tier + 1)}"
+  }
+}
+
 fn Sketch.text(self, name: Int) -> Text {
   condition: Text = match @when {
-    :always => "1 = 1"
-    :wider(size) => "width > {size}"
-    :built_under(quarters) => "built < {quarters} / 4 * allowance"
-    :on_road => "touches road"
-    :beside(tier, wall) => "touches {label(tier + 1)} at {wall}"
-    :over(tier) => "over {label(tier + 1)}"
+    :always => ""
+    :given(only) => "when {only.words()}"
+    :unless(only) => "when not {only.words()}"
+    :both(one, other) => "when {one.words()} and {other.words()}"
+    :either(one, other) => "when {one.words()} or {other.words()}"
   }
 
   (first, second) = (label(@tier + @first), label(@tier + @second))
@@ -42,7 +119,7 @@ fn Sketch.text(self, name: Int) -> Text {
     :built => "built"
   }
 
-  "rule r{name}: {label(@tier)} when {condition} -> {action}\n"
+  "rule r{name}: {label(@tier)} {condition} -> {action}\n"
 }
 
 // Every tier ends with rules that nearly always fit, so that a short list still makes a building.
@@ -57,12 +134,11 @@ fn with_fallbacks(sketches: [Sketch]) -> List<Sketch> {
   })
 }
 
-fn run_real(draft: [Sketch], allowance: u8) -> Derivation {
+fn run_real(draft: [Sketch], sample: Sample) -> Derivation {
   // Nothing has the label `spare`. This only lets any condition name any tier.
   var text = "rule x: spare -> split width into 1 as t1, 1 as t2, 1 as t3, 1 as t4, 1 as t5\n"
   for name, sketch in draft { text.add(sketch.text(name)) }
-  plot = plots.parse("plot a width 8 depth 7 road front 9 allowance {allowance}")[0]
-  derive.derive(plot, rules.parse(text), max_boxes: 100_000)
+  derive.derive(plots.parse(sample.text())[0], rules.parse(text), max_boxes: 100_000)
 }
 
 // The corners are in millimetres, as left to right, front to rear and upward.
@@ -76,7 +152,7 @@ data Piece {
   stack: (Sketch, Int)? = none,  // its rule, and how many floors are still to come
 }
 
-type Model { pieces: List<Piece>, allowance: Int, built: Int = 0 }
+type Model { sample: Sample, pieces: List<Piece>, built: Int = 0 }
 
 fn wall_axis(wall: Wall) -> Int {
   if wall is :left | :right { 0 } else { 1 }
@@ -90,17 +166,86 @@ fn Piece.meets(self, other: Piece, axis: Int) -> Bool {
     and [0, 1, 2].all(i => i == axis or max(@low[i], other.low[i]) < min(@high[i], other.high[i]))
 }
 
+fn Model.setback(self, piece: Piece, wall: Wall) -> Int {
+  match wall {
+    :front => piece.low[1]
+    :rear => @sample.depth.millimetres() - piece.high[1]
+    :left => piece.low[0]
+    :right => @sample.width.millimetres() - piece.high[0]
+  }
+}
+
+// Counts what's on the ground and indoors, without a running total.
+fn Model.covered(self) -> Int {
+  ground = @pieces.filter(piece => piece.low[2] == 0 and piece.state != "divided")
+  ground.filter(piece => piece.is_indoors).sum(piece => piece.area())
+}
+
+fn Model.floors_beneath(self, piece: Piece) -> Int {
+  @pieces.count(other => {
+    other.is_indoors
+      and other.state != "divided"
+      and other.high[2] <= piece.low[2]
+      and [0, 1].all(i => other.low[i] <= piece.low[i] < other.high[i])
+  })
+}
+
+// In millionths, so that lengths, areas and plain numbers can all be compared.
+fn Model.value(self, piece: Piece, measure: Measure) -> Int {
+  match measure {
+    :number(number) => number * 1_000_000
+    :width => (piece.high[0] - piece.low[0]) * 1000
+    :depth => (piece.high[1] - piece.low[1]) * 1000
+    :area => piece.area()
+    :level => @floors_beneath(piece) * 1_000_000
+    :elevation => piece.low[2] * 1000
+    :built => @built
+    :covered => @covered()
+    :quarters_allowed(_) => @sample.allowance()
+    :plot_width => @sample.width.millimetres() * 1000
+    :plot_depth => @sample.depth.millimetres() * 1000
+    :plot_area => @sample.area()
+    :road(wall) => (@sample.roads[Int(wall)] else 0) * 1_000_000
+    :setback(wall) => @setback(piece, wall) * 1000
+  }
+}
+
+fn Model.in_quarters(self, piece: Piece, measure: Measure) -> Int {
+  @value(piece, measure) * if measure is :quarters_allowed(quarters) { quarters } else { 4 }
+}
+
+fn walls(only: Wall?) -> List<Wall> { Wall.all.filter(wall => only is none or only == wall) }
+
+fn Model.passes(self, piece: Piece, question: Test) -> Bool {
+  match question {
+    :compare(one, relation, other) => {
+      (left, right) = (@in_quarters(piece, one), @in_quarters(piece, other))
+      match relation {
+        :less => left < right
+        :at_most => left <= right
+        :equal => left == right
+        :unequal => left != right
+        :at_least => left >= right
+        :greater => left > right
+      }
+    }
+    :on_road(only) =>
+      walls(only).any(wall => @sample.roads[Int(wall)] is not none and @setback(piece, wall) == 0)
+    :over(tier) => @pieces.any(other => other.tier == tier + 1 and other.meets(piece, 2))
+    :beside(tier, only) => walls(only).any(wall => @pieces.any(other => {
+      (near, far) = if wall is :front | :left { (other, piece) } else { (piece, other) }
+      other.tier == tier + 1 and near.meets(far, wall_axis(wall))
+    }))
+  }
+}
+
 fn Model.holds(self, piece: Piece, when: When) -> Bool {
   match when {
     :always => true
-    :wider(size) => piece.high[0] - piece.low[0] > size * 1000
-    :built_under(quarters) => 4 * @built < quarters * @allowance
-    :on_road => piece.low[1] == 0
-    :over(tier) => @pieces.any(other => other.tier == tier + 1 and other.meets(piece, 2))
-    :beside(tier, wall) => @pieces.any(other => {
-      (near, far) = if wall is :front | :left { (other, piece) } else { (piece, other) }
-      other.tier == tier + 1 and near.meets(far, wall_axis(wall))
-    })
+    :given(only) => @passes(piece, only)
+    :unless(only) => not @passes(piece, only)
+    :both(one, other) => @passes(piece, one) and @passes(piece, other)
+    :either(one, other) => @passes(piece, one) or @passes(piece, other)
   }
 }
 
@@ -144,7 +289,7 @@ fn Piece.cut_up(self, sketch: Sketch) -> List<Piece>? {
 
 fn Model.add_floor(edit self, take piece: Piece, sketch: Sketch, count: Int) -> Text {
   :stack(_, height) = sketch.action else panic("only a stack adds floors")
-  if @built + piece.area() > @allowance { return "refused" }
+  if @built + piece.area() > @sample.allowance() { return "refused" }
   @built += piece.area()
   top = piece.low[2] + height * 1000
   @pieces.push(Piece {
@@ -180,9 +325,9 @@ fn Model.develop(edit self, take piece: Piece, draft: [Sketch]) -> (Text, List<T
   ("unresolved", piece.chain)
 }
 
-fn run_model(draft: [Sketch], allowance: u8) -> Model {
-  plot = Piece { low: [0, 0, 0], high: [8000, 7000, 1_000_000_000], tier: 0 }
-  var model = Model { pieces: [plot], allowance: Int(allowance) * 1_000_000 }
+fn run_model(draft: [Sketch], sample: Sample) -> Model {
+  high = [sample.width.millimetres(), sample.depth.millimetres(), 1_000_000_000]
+  var model = Model { sample, pieces: [Piece { low: [0, 0, 0], high, tier: 0 }] }
   loop {
     at = model.pieces.find_min_by(piece => (piece.state != "waiting", piece.low[2]))
       else return model
@@ -193,47 +338,48 @@ fn run_model(draft: [Sketch], allowance: u8) -> Model {
   }
 }
 
-test "every box, its state and its chain are the model's" (sketches: List<Sketch>, allowance: u8) {
+test "every box, its state and its chain are the model's" (sketches: List<Sketch>, sample: Sample) {
   draft = with_fallbacks(sketches)
-  site = run_real(draft, allowance).layout
-  model = run_model(draft, allowance)
+  site = run_real(draft, sample).layout
+  model = run_model(draft, sample)
   expect site.built == model.built and site.shapes.size == model.pieces.size
   for id, piece in model.pieces {
     shape = site.shapes[id]
     spans = [shape.block.width, shape.block.depth, shape.block.height]
     expect spans.map(span => span.start) == piece.low and spans.map(span => span.end) == piece.high
     expect shape.label == label(piece.tier) and "{shape.fate}".starts_with(piece.state)
+    expect shape.level == model.floors_beneath(piece)
     expect site.chain(id).join(" ") == piece.chain.join(" ")
   }
 }
 
-test "the totals are the model's" (sketches: List<Sketch>, allowance: u8) {
+test "the totals are the model's" (sketches: List<Sketch>, sample: Sample) {
   draft = with_fallbacks(sketches)
-  site = run_real(draft, allowance).layout
+  site = run_real(draft, sample).layout
   sums = totals.of(site)
-  parts = run_model(draft, allowance).pieces.filter(piece => piece.state != "divided")
+  parts = run_model(draft, sample).pieces.filter(piece => piece.state != "divided")
   ground = parts.filter(part => part.low[2] == 0)
   expect site.covered == ground.filter(part => part.is_indoors).sum(part => part.area())
   expect sums.open_ground == ground.filter(part => part.state == "open").sum(part => part.area())
   expect site.covered + sums.open_ground + sums.refused_ground + sums.unresolved_ground
-    == 56_000_000
+    == sample.area()
   expect sums.height == (parts.map(part => part.low[2]).max() else 0)
   expect sums.unresolved == parts.count(part => part.state == "unresolved")
 }
 
 test "every unresolved box is reported, and every key in a table is on its plan" (
   sketches: List<Sketch>,
-  allowance: u8,
+  sample: Sample,
   columns: Small,
 ) {
   draft = with_fallbacks(sketches)
-  text = report.describe(run_real(draft, allowance), columns * columns)
+  text = report.describe(run_real(draft, sample), columns * columns)
   var drawn = Set<Text>(), copies = 0, shown = 0
   for line in text.lines() {
     if line.starts_with("Ground plan") or line.starts_with("Plan at") {
       drawn = Set()
       copies = line.count(",") + 1
-    } else if line.starts_with("│") or line.starts_with("├") {
+    } else if line.contains("│") or line.contains("├") {
       drawn.extend(keys_in(line))
     } else if copies > 0 and line.words().first() is some(key) and keys_in(key) == [key] {
       expect drawn.has(key)
@@ -241,7 +387,7 @@ test "every unresolved box is reported, and every key in a table is on its plan"
     }
   }
 
-  unresolved = run_model(draft, allowance).pieces.count(piece => piece.state == "unresolved")
+  unresolved = run_model(draft, sample).pieces.count(piece => piece.state == "unresolved")
   listed = (text.cut_text("\nUnresolved\n").1 else "").cut_text("\n\n").0.count("    Rules: ")
   expect shown == unresolved and listed == unresolved
 }
