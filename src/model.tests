@@ -40,9 +40,34 @@ fn Sample.allowance(self) -> Int {
   }
 }
 
-// A rule only makes later labels than its own, so every draft ends. Label 0 is the plot.
+// Label 0 is the plot. A rule mostly makes later labels than its own, so that most drafts end.
 type Tier = Int where 0 <= it <= 4
-type Jump = Int where 1 <= it <= 2
+
+table Jump | tiers: Int {
+  next     | 1
+  onward   | 1
+  further  | 1
+  skip     | 2
+  same     | 0
+}
+
+// The model works in ticks, so that it has no fractions. Every size here is a whole number of them.
+const ticks_per_mm = 30
+
+table Amount | formula: Str | ticks: Int | per_mm_wide: Int | per_mm_deep: Int {
+  one        | "1"          | 30_000     | 0                | 0
+  two        | "2"          | 60_000     | 0                | 0
+  three      | "3"          | 90_000     | 0                | 0
+  rounds_up  | "8 / 3"      | 80_000     | 0                | 0
+  rounds_off | "4 / 3"      | 40_000     | 0                | 0
+  tie        | "2.5005"     | 75_015     | 0                | 0
+  half_width | "width / 2"  | 0          | 15               | 0
+  third_deep | "depth / 3"  | 0          | 0                | 10
+  all_width  | "width"      | 0          | 30               | 0
+  speck      | "0.0004"     | 12         | 0                | 0
+  zero       | "0"          | 0          | 0                | 0
+  may_be_low | "depth - 3"  | -90_000    | 0                | 30
+}
 
 type Measure =
   | number(Small)
@@ -72,11 +97,32 @@ table Relation | symbol: Str {
 type Test = compare(Measure, Relation, Measure) | on_road(Wall?) | beside(Tier, Wall?) | over(Tier)
 
 type When = always | given(Test) | unless(Test) | both(Test, Test) | either(Test, Test)
-type Do = trim(Wall, Small) | split(Way, Small) | repeat(Way) | stack(Small, Small) | open | built
-data Sketch { tier: Tier, when: When, action: Do, first: Jump, second: Jump }
+data Strip { wall: Wall, size: Amount, jump: Jump }
+type Strips = List<Strip> where it.size <= 4
+type Portion = fixed(Amount, Jump) | shares(Small, Jump) | rest(Jump)
+type Portions = List<Portion> where it.size <= 3
 
-fn label(tier: Int) -> Text {
-  if tier == 0 { "plot" } else { "t{tier}" }
+// The count is in halves of a floor.
+data Stack { halves: Halves?, height: Amount, floor: Jump, rest: Jump? }
+type Halves = Int where 1 <= it <= 8
+
+type Do =
+  | trim(Strips, rest: Jump)
+  | split(Way, first: Portion, more: Portions)
+  | repeat(Way, Amount, Jump, rest: Jump?)
+  | stack(Stack)
+  | relabel(Jump)
+  | open
+  | built
+
+data Sketch { tier: Tier, when: When, action: Do }
+
+const roof_tier = -1
+
+table label(tier: Int) -> Text {
+  -1   => "roof"
+  0    => "plot"
+  else => "t{tier}"
 }
 
 fn Measure.words(self) -> Text {
@@ -100,6 +146,12 @@ fn Test.words(self) -> Text {
   }
 }
 
+fn Sketch.names(self, jump: Jump) -> Text { "as {label(@tier + jump.tiers)}" }
+
+fn Sketch.names_rest(self, rest: Jump?) -> Text {
+  rest.map(jump => ", rest {@names(jump)}") else ""
+}
+
 fn Sketch.text(self, name: Int) -> Text {
   condition: Text = match @when {
     :always => ""
@@ -109,12 +161,28 @@ fn Sketch.text(self, name: Int) -> Text {
     :either(one, other) => "when {one.words()} or {other.words()}"
   }
 
-  (first, second) = (label(@tier + @first), label(@tier + @second))
   action: Text = match @action {
-    :trim(wall, size) => "trim {wall} {size} as {first}, rest as {second}"
-    :split(way, shares) => "split {way} into 1 share as {first}, {shares} shares as {second}"
-    :repeat(way) => "repeat {way} every 3 as {first}, rest as {second}"
-    :stack(count, height) => "stack {count} floors of {height} as {first}, rest as {second}"
+    :trim(strips, rest) => {
+      edges = strips.map(strip => "{strip.wall} {strip.size.formula} {@names(strip.jump)}, ")
+      "trim {edges.join("")}rest {@names(rest)}"
+    }
+    :split(way, first, more) => {
+      parts = ([first] + more).map(portion => match portion {
+        :fixed(size, jump) => "{size.formula} {@names(jump)}"
+        :shares(count, jump) => "{count} shares {@names(jump)}"
+        :rest(jump) => "rest {@names(jump)}"
+      })
+
+      "split {way} into {parts.join(", ")}"
+    }
+    :repeat(way, size, jump, rest) =>
+      "repeat {way} every {size.formula} {@names(jump)}{@names_rest(rest)}"
+    :stack(stack) => {
+      count = stack.halves.map(halves => "{halves} / 2") else ""
+      floors = "{count} floors of {stack.height.formula}"
+      "stack {floors} {@names(stack.floor)}{@names_rest(stack.rest)}"
+    }
+    :relabel(jump) => "relabel {@names(jump)}"
     :open => "open"
     :built => "built"
   }
@@ -124,21 +192,24 @@ fn Sketch.text(self, name: Int) -> Text {
 
 // Every tier ends with rules that nearly always fit, so that a short list still makes a building.
 fn with_fallbacks(sketches: [Sketch]) -> List<Sketch> {
-  actions: List<Do> = [:repeat(:width), :split(:depth, 2), :stack(2, 3), :repeat(:depth), :built]
-  sketches + List.filled_by(5, tier => Sketch {
-    tier,
-    when: :always,
-    action: actions[tier],
-    first: 1,
-    second: 1,
-  })
+  actions: List<Do> = [
+    :repeat(:width, :three, :next, :next),
+    :split(:depth, :rest(:next), [:shares(2, :next)]),
+    :stack(Stack { halves: 4, height: :three, floor: :next, rest: :next }),
+    :repeat(:depth, :three, :next, :next),
+    :built,
+  ]
+  sketches + List.filled_by(5, tier => Sketch { tier, when: :always, action: actions[tier] })
 }
+
+// A draft may run away, and then both the real code and the model have to stop it.
+const max_boxes = 400
 
 fn run_real(draft: [Sketch], sample: Sample) -> Derivation {
   // Nothing has the label `spare`. This only lets any condition name any tier.
   var text = "rule x: spare -> split width into 1 as t1, 1 as t2, 1 as t3, 1 as t4, 1 as t5\n"
   for name, sketch in draft { text.add(sketch.text(name)) }
-  derive.derive(plots.parse(sample.text())[0], rules.parse(text), max_boxes: 100_000)
+  derive.derive(plots.parse(sample.text())[0], rules.parse(text), max_boxes)
 }
 
 // The corners are in millimetres, as left to right, front to rear and upward.
@@ -149,8 +220,15 @@ data Piece {
   chain: List<Text> = [],
   is_indoors: Bool = false,
   state: Text = "waiting",
-  stack: (Sketch, Int)? = none,  // its rule, and how many floors are still to come
+  rise: Rise? = none,
+  used: List<Int> = [],     // the rules that have been used on this very box
+  misses: List<Text> = [],  // each rule that was tried and didn't fit, with the reason
 }
+
+// What's still to come of a stack.
+data Rise { floors: Int?, height: Int, floor_tier: Int, rest_tier: Int }
+
+data Misfit { reason: Text }
 
 type Model { sample: Sample, pieces: List<Piece>, built: Int = 0 }
 
@@ -250,98 +328,180 @@ fn Model.holds(self, piece: Piece, when: When) -> Bool {
 }
 
 fn Piece.slice(self, axis: Int, from: Int, to: Int, tier: Int) -> Piece {
-  var piece = Piece { ..self, tier, state: "waiting", stack: none }
+  var piece = Piece { ..self, tier, state: "waiting", rise: none, misses: [] }
   piece.low[axis] = from
   piece.high[axis] = to
+  if piece.low != @low or piece.high != @high { piece.used = [] }
   piece
 }
 
-// Returns none if the rule doesn't fit.
-fn Piece.cut_up(self, sketch: Sketch) -> List<Piece>? {
-  (first, second) = (sketch.tier + sketch.first, sketch.tier + sketch.second)
-  axis = match sketch.action {
-    :trim(wall, _) => wall_axis(wall)
-    :split(way, _) | :repeat(way) => if way is :width { 0 } else { 1 }
-    else => return none
-  }
+fn Piece.size(self, axis: Int) -> Int { @high[axis] - @low[axis] }
 
-  (low, high) = (@low[axis], @high[axis])
-  var ranges = List<(Int, Int, Int)>()
-  if sketch.action is :trim(wall, size) {
-    if size * 1000 >= high - low { return none }
-    ranges = if wall is :front | :left {
-      [(low, low + size * 1000, first), (low + size * 1000, high, second)]
-    } else {
-      [(high - size * 1000, high, first), (low, high - size * 1000, second)]
-    }
-  } else if sketch.action is :split(_, shares) {
-    at = low + (2 * (high - low) + shares + 1) / (2 * (shares + 1))
-    ranges = [(low, at, first), (at, high, second)]
-  } else {
-    count = (high - low) / 3000
-    if count == 0 { return none }
-    for i in 0..count { ranges.push((low + i * 3000, low + (i + 1) * 3000, first)) }
-    ranges.push((low + count * 3000, high, second))
-  }
-
-  ranges.filter(range => range.0 < range.1).map(range => @slice(axis, range.0, range.1, range.2))
+fn Piece.ticks(self, amount: Amount) -> Int {
+  amount.ticks + amount.per_mm_wide * @size(0) + amount.per_mm_deep * @size(1)
 }
 
-fn Model.add_floor(edit self, take piece: Piece, sketch: Sketch, count: Int) -> Text {
-  :stack(_, height) = sketch.action else panic("only a stack adds floors")
-  if @built + piece.area() > @sample.allowance() { return "refused" }
-  @built += piece.area()
-  top = piece.low[2] + height * 1000
-  @pieces.push(Piece {
-    ..piece.slice(2, piece.low[2], top, sketch.tier + sketch.first),
-    is_indoors: true,
+// Rounds ticks / divisor to the nearest millimetre.
+fn nearest_mm(ticks: Int, divisor: Int = 1) -> Int {
+  (2 * ticks + divisor * ticks_per_mm) / (2 * divisor * ticks_per_mm)
+}
+
+fn Piece.trimmed(self, strips: [Strip], rest: Jump) -> List<Piece> {
+  if strips.any(strip => @ticks(strip.size) < 0) { fail Misfit { reason: "negative_size" } }
+  var pieces = List<Piece>(), left = self
+  for strip in strips {
+    (axis, size) = (wall_axis(strip.wall), nearest_mm(@ticks(strip.size)))
+    if size >= left.size(axis) { fail Misfit { reason: "nothing_left" } }
+    (low, high, tier) = (left.low[axis], left.high[axis], @tier + strip.jump.tiers)
+    if strip.wall is :front | :left {
+      pieces.push(left.slice(axis, low, low + size, tier))
+      left = left.slice(axis, low + size, high, @tier)
+    } else {
+      pieces.push(left.slice(axis, high - size, high, tier))
+      left = left.slice(axis, low, high - size, @tier)
+    }
+  }
+
+  pieces + [left.slice(0, left.low[0], left.high[0], @tier + rest.tiers)]
+}
+
+// Each piece is given by how far along the box it ends, in millimetres.
+fn Piece.row(self, axis: Int, ends: [(Int, Jump)]) -> List<Piece> {
+  List.filled_by(ends.size, at => {
+    from = if at == 0 { 0 } else { ends[at - 1].0 }
+    @slice(axis, @low[axis] + from, @low[axis] + ends[at].0, @tier + ends[at].1.tiers)
+  })
+}
+
+fn Piece.split(self, axis: Int, portions: [Portion]) -> List<Piece> {
+  parts: List<(Int, Int, Jump)> = portions.map(portion => match portion {
+    :fixed(size, jump) => (@ticks(size), 0, jump)
+    :shares(count, jump) => (0, Int(count), jump)
+    :rest(jump) => (0, 1, jump)
   })
 
-  var above = piece.slice(2, top, piece.high[2], sketch.tier)
-  if count > 1 { above.stack = (sketch, count - 1) } else { above.tier += sketch.second }
+  if parts.any(part => part.0 < 0) { fail Misfit { reason: "negative_size" } }
+  spare = @size(axis) * ticks_per_mm - parts.sum(part => part.0)
+  shares = parts.sum(part => part.1)
+  if spare < 0 { fail Misfit { reason: "too_small" } }
+  if spare > 0 and shares == 0 { fail Misfit { reason: "not_filled" } }
+  divisor = max(shares, 1)
+  @row(axis, List.filled_by(parts.size, at => {
+    end = parts[..=at].sum(part => part.0 * divisor + part.1 * spare)
+    (nearest_mm(end, divisor), parts[at].2)
+  }))
+}
+
+fn Piece.repeated(self, axis: Int, step: Int, jump: Jump, rest: Jump?) -> List<Piece> {
+  if step < ticks_per_mm { fail Misfit { reason: "step_too_small" } }
+  whole = @size(axis) * ticks_per_mm
+  count = whole / step
+  if count == 0 { fail Misfit { reason: "too_small" } }
+  @row(axis, match rest {
+    some(over) =>
+      List.filled_by(count, at => (nearest_mm((at + 1) * step), jump)) + [(@size(axis), over)]
+    none => List.filled_by(count, at => (nearest_mm((at + 1) * whole, count), jump))
+  })
+}
+
+fn Piece.begin_stack(self, stack: Stack) -> Rise {
+  if @is_indoors { fail Misfit { reason: "indoors" } }
+  if @ticks(stack.height) < ticks_per_mm { fail Misfit { reason: "step_too_small" } }
+  if stack.halves == 1 { fail Misfit { reason: "no_floors" } }
+  Rise {
+    floors: stack.halves.map(halves => halves / 2),
+    height: nearest_mm(@ticks(stack.height)),
+    floor_tier: @tier + stack.floor.tiers,
+    rest_tier: stack.rest.map(jump => @tier + jump.tiers) else roof_tier,
+  }
+}
+
+fn Model.add_floor(edit self, piece: Piece, rise: Rise) -> Text {
+  if @built + piece.area() > @sample.allowance() { return "refused" }
+  @built += piece.area()
+  top = piece.low[2] + rise.height
+  @pieces.push(Piece { ..piece.slice(2, piece.low[2], top, rise.floor_tier), is_indoors: true })
+  var above = piece.slice(2, top, piece.high[2], piece.tier)
+  if rise.floors == 1 {
+    above.tier = rise.rest_tier
+    if above.tier == roof_tier { above.state = "open" }
+  } else {
+    above.rise = Rise { ..rise, floors: rise.floors.map(floors => floors - 1) }
+  }
+
   @pieces.push(above)
   "divided"
 }
 
-// Returns the piece's new state and chain.
-fn Model.develop(edit self, take piece: Piece, draft: [Sketch]) -> (Text, List<Text>) {
-  if piece.stack is some((sketch, count)) { return (@add_floor(piece, sketch, count), piece.chain) }
-  for name, sketch in draft {
-    if sketch.tier != piece.tier or not @holds(piece, sketch.when) { continue }
-    ruled = Piece { ..piece, chain: piece.chain + ["r{name}"] }
-    state: Text = match sketch.action {
-      :open if not piece.is_indoors => "open"
-      :built if piece.is_indoors => "built"
-      :stack(count, _) if not piece.is_indoors => @add_floor(ruled, sketch, count)
-      else => {
-        @pieces.append(ruled.cut_up(sketch) else continue)
-        "divided"
-      }
-    }
-
-    return (state, ruled.chain)
+// Returns the piece's new state.
+fn Model.act(edit self, piece: Piece, action: Do) -> Text {
+  pieces = match action {
+    :open if piece.is_indoors => fail Misfit { reason: "indoors" }
+    :built if not piece.is_indoors => fail Misfit { reason: "not_indoors" }
+    :open => return "open"
+    :built => return "built"
+    :stack(stack) => return @add_floor(piece, piece.begin_stack(stack))
+    :relabel(jump) => piece.trimmed([], jump)
+    :trim(strips, rest) => piece.trimmed(strips, rest)
+    :split(way, first, more) => piece.split(Int(way), [first] + more)
+    :repeat(way, size, jump, rest) => piece.repeated(Int(way), piece.ticks(size), jump, rest)
   }
 
-  ("unresolved", piece.chain)
+  @pieces.append(pieces.filter(part => part.area() > 0))
+  "divided"
 }
 
-fn run_model(draft: [Sketch], sample: Sample) -> Model {
+// Returns the piece as it is once it has had its turn.
+fn Model.develop(edit self, take piece: Piece, draft: [Sketch]) -> Piece {
+  if piece.rise is some(rise) { return Piece { ..piece, state: @add_floor(piece, rise) } }
+  for name, sketch in draft {
+    if sketch.tier != piece.tier { continue }
+    ruled = Piece { ..piece, chain: piece.chain + ["r{name}"], used: piece.used + [name] }
+    state = {
+      if not @holds(piece, sketch.when) { fail Misfit { reason: "condition_false" } }
+      if piece.used.has(name) { fail Misfit { reason: "already_used" } }
+      @act(ruled, sketch.action)
+    } catch misfit {
+      piece.misses.push("r{name} {misfit.reason}")
+      continue
+    }
+
+    return Piece { ..ruled, state }
+  }
+
+  Piece { ..piece, state: "unresolved" }
+}
+
+// Returns none if the draft runs away.
+fn run_model(draft: [Sketch], sample: Sample) -> Model? {
   high = [sample.width.millimetres(), sample.depth.millimetres(), 1_000_000_000]
   var model = Model { sample, pieces: [Piece { low: [0, 0, 0], high, tier: 0 }] }
-  loop {
+  while model.pieces.size <= max_boxes {
     at = model.pieces.find_min_by(piece => (piece.state != "waiting", piece.low[2]))
       else return model
     if model.pieces[at].state != "waiting" { return model }
-    (state, chain) = model.develop(model.pieces[at], draft)
-    model.pieces[at].state = state
-    model.pieces[at].chain = chain
+    developed = model.develop(model.pieces[at], draft)
+    model.pieces[at] = developed
   }
+
+  none
+}
+
+// Runs a draft both ways. Returns none if it runs away, once the real code has been seen to stop
+// it.
+fn run_both(sketches: [Sketch], sample: Sample) -> (Derivation, Model)? {
+  draft = with_fallbacks(sketches)
+  model = run_model(draft, sample) else {
+    expect run_real(draft, sample) fails derive.Stopped { cause: :too_many_boxes, .. }
+    return none
+  }
+
+  (run_real(draft, sample), model)
 }
 
 test "every box, its state and its chain are the model's" (sketches: List<Sketch>, sample: Sample) {
-  draft = with_fallbacks(sketches)
-  site = run_real(draft, sample).layout
-  model = run_model(draft, sample)
+  (derivation, model) = run_both(sketches, sample) else return
+  site = derivation.layout
   expect site.built == model.built and site.shapes.size == model.pieces.size
   for id, piece in model.pieces {
     shape = site.shapes[id]
@@ -350,14 +510,16 @@ test "every box, its state and its chain are the model's" (sketches: List<Sketch
     expect shape.label == label(piece.tier) and "{shape.fate}".starts_with(piece.state)
     expect shape.level == model.floors_beneath(piece)
     expect site.chain(id).join(" ") == piece.chain.join(" ")
+    misses = derivation.misses.get(id) else []
+    expect misses.map(miss => "{miss.rule} {"{miss.reason}".cut('(').0}") == piece.misses
   }
 }
 
 test "the totals are the model's" (sketches: List<Sketch>, sample: Sample) {
-  draft = with_fallbacks(sketches)
-  site = run_real(draft, sample).layout
+  (derivation, model) = run_both(sketches, sample) else return
+  site = derivation.layout
   sums = totals.of(site)
-  parts = run_model(draft, sample).pieces.filter(piece => piece.state != "divided")
+  parts = model.pieces.filter(piece => piece.state != "divided")
   ground = parts.filter(part => part.low[2] == 0)
   expect site.covered == ground.filter(part => part.is_indoors).sum(part => part.area())
   expect sums.open_ground == ground.filter(part => part.state == "open").sum(part => part.area())
@@ -372,8 +534,8 @@ test "every unresolved box is reported, and every key in a table is on its plan"
   sample: Sample,
   columns: Small,
 ) {
-  draft = with_fallbacks(sketches)
-  text = report.describe(run_real(draft, sample), columns * columns)
+  (derivation, model) = run_both(sketches, sample) else return
+  text = report.describe(derivation, columns * columns)
   var drawn = Set<Text>(), copies = 0, shown = 0
   for line in text.lines() {
     if line.starts_with("Ground plan") or line.starts_with("Plan at") {
@@ -387,7 +549,7 @@ test "every unresolved box is reported, and every key in a table is on its plan"
     }
   }
 
-  unresolved = run_model(draft, sample).pieces.count(piece => piece.state == "unresolved")
+  unresolved = model.pieces.count(piece => piece.state == "unresolved")
   listed = (text.cut_text("\nUnresolved\n").1 else "").cut_text("\n\n").0.count("    Rules: ")
   expect shown == unresolved and listed == unresolved
 }
