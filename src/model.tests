@@ -6,18 +6,18 @@ import ./report
 import ./rules
 import ./totals
 
-type Small = Int where 1 <= it <= 4
-type Wall = front | rear | left | right
-type Way = width | depth
+pub type Small = Int where 1 <= it <= 4
+pub type Wall = front | rear | left | right
+pub type Way = width | depth
 
 // The spare millimetres make shares come out uneven.
-data Extent { metres: Metres, spare: Spare }
-type Metres = Int where 1 <= it <= 12
-type Spare = Int where 0 <= it <= 2
-type Limit = allowance(u8) | far(Small)
-data Sample { width: Extent, depth: Extent, roads: [Small?; 4], limit: Limit }
+pub data Extent { metres: Metres, spare: Spare }
+pub type Metres = Int where 1 <= it <= 12
+pub type Spare = Int where 0 <= it <= 2
+pub type Limit = allowance(u8) | far(Small)
+pub data Sample { width: Extent, depth: Extent, roads: [Small?; 4], limit: Limit }
 
-fn Extent.millimetres(self) -> Int { @metres * 1000 + @spare }
+pub fn Extent.millimetres(self) -> Int { @metres * 1000 + @spare }
 
 fn Extent.text(self) -> Text { "{@metres}.00{@spare}" }
 
@@ -33,7 +33,7 @@ fn Sample.text(self) -> Text {
 
 fn Sample.area(self) -> Int { @width.millimetres() * @depth.millimetres() }
 
-fn Sample.allowance(self) -> Int {
+pub fn Sample.allowance(self) -> Int {
   match @limit {
     :allowance(area) => Int(area) * 1_000_000
     :far(ratio) => ratio * @area()
@@ -41,35 +41,35 @@ fn Sample.allowance(self) -> Int {
 }
 
 // Label 0 is the plot. A rule mostly makes later labels than its own, so that most drafts end.
-type Tier = Int where 0 <= it <= 4
+pub type Tier = Int where 0 <= it <= 4
 
-table Jump | tiers: Int {
-  next     | 1
-  onward   | 1
-  further  | 1
-  skip     | 2
-  same     | 0
+pub table Jump | tiers: Int {
+  next         | 1
+  onward       | 1
+  further      | 1
+  skip         | 2
+  same         | 0
 }
 
 // The model works in ticks, so that it has no fractions. Every size here is a whole number of them.
 const ticks_per_mm = 30
 
-table Amount | formula: Str | ticks: Int | per_mm_wide: Int | per_mm_deep: Int {
-  one        | "1"          | 30_000     | 0                | 0
-  two        | "2"          | 60_000     | 0                | 0
-  three      | "3"          | 90_000     | 0                | 0
-  rounds_up  | "8 / 3"      | 80_000     | 0                | 0
-  rounds_off | "4 / 3"      | 40_000     | 0                | 0
-  tie        | "2.5005"     | 75_015     | 0                | 0
-  half_width | "width / 2"  | 0          | 15               | 0
-  third_deep | "depth / 3"  | 0          | 0                | 10
-  all_width  | "width"      | 0          | 30               | 0
-  speck      | "0.0004"     | 12         | 0                | 0
-  zero       | "0"          | 0          | 0                | 0
-  may_be_low | "depth - 3"  | -90_000    | 0                | 30
+pub table Amount | formula: Str | ticks: Int | per_mm_wide: Int | per_mm_deep: Int {
+  one            | "1"          | 30_000     | 0                | 0
+  two            | "2"          | 60_000     | 0                | 0
+  three          | "3"          | 90_000     | 0                | 0
+  rounds_up      | "8 / 3"      | 80_000     | 0                | 0
+  rounds_off     | "4 / 3"      | 40_000     | 0                | 0
+  tie            | "2.5005"     | 75_015     | 0                | 0
+  half_width     | "width / 2"  | 0          | 15               | 0
+  third_deep     | "depth / 3"  | 0          | 0                | 10
+  all_width      | "width"      | 0          | 30               | 0
+  speck          | "0.0004"     | 12         | 0                | 0
+  zero           | "0"          | 0          | 0                | 0
+  may_be_low     | "depth - 3"  | -90_000    | 0                | 30
 }
 
-type Measure =
+pub type Measure =
   | number(Small)
   | width
   | depth
@@ -85,28 +85,32 @@ type Measure =
   | road(Wall)
   | setback(Wall)
 
-table Relation | symbol: Str {
-  less         | "<"
-  at_most      | "<="
-  equal        | "="
-  unequal      | "!="
-  at_least     | ">="
-  greater      | ">"
+pub table Relation | symbol: Str {
+  less             | "<"
+  at_most          | "<="
+  equal            | "="
+  unequal          | "!="
+  at_least         | ">="
+  greater          | ">"
 }
 
-type Test = compare(Measure, Relation, Measure) | on_road(Wall?) | beside(Tier, Wall?) | over(Tier)
+pub type Test =
+  | compare(Measure, Relation, Measure)
+  | on_road(Wall?)
+  | beside(Tier, Wall?)
+  | over(Tier)
 
-type When = always | given(Test) | unless(Test) | both(Test, Test) | either(Test, Test)
-data Strip { wall: Wall, size: Amount, jump: Jump }
-type Strips = List<Strip> where it.size <= 4
-type Portion = fixed(Amount, Jump) | shares(Small, Jump) | rest(Jump)
-type Portions = List<Portion> where it.size <= 3
+pub type When = always | given(Test) | unless(Test) | both(Test, Test) | either(Test, Test)
+pub data Strip { wall: Wall, size: Amount, jump: Jump }
+pub type Strips = List<Strip> where it.size <= 4
+pub type Portion = fixed(Amount, Jump) | shares(Small, Jump) | rest(Jump)
+pub type Portions = List<Portion> where it.size <= 3
 
 // The count is in halves of a floor.
-data Stack { halves: Halves?, height: Amount, floor: Jump, rest: Jump? }
-type Halves = Int where 1 <= it <= 8
+pub data Stack { halves: Halves?, height: Amount, floor: Jump, rest: Jump? }
+pub type Halves = Int where 1 <= it <= 8
 
-type Do =
+pub type Do =
   | trim(Strips, rest: Jump)
   | split(Way, first: Portion, more: Portions)
   | repeat(Way, Amount, Jump, rest: Jump?)
@@ -115,11 +119,11 @@ type Do =
   | open
   | built
 
-data Sketch { tier: Tier, when: When, action: Do }
+pub data Sketch { tier: Tier, when: When, action: Do }
 
 const roof_tier = -1
 
-table label(tier: Int) -> Text {
+pub table label(tier: Int) -> Text {
   -1   => "roof"
   0    => "plot"
   else => "t{tier}"
@@ -213,7 +217,7 @@ fn run_real(draft: [Sketch], sample: Sample) -> Derivation {
 }
 
 // The corners are in millimetres, as left to right, front to rear and upward.
-data Piece {
+pub data Piece {
   low: [Int; 3],
   high: [Int; 3],
   tier: Int,
@@ -222,21 +226,22 @@ data Piece {
   state: Text = "waiting",
   rise: Rise? = none,
   used: List<Int> = [],     // the rules that have been used on this very box
+  built_before: Int = 0,    // the floor area when its turn came
   misses: List<Text> = [],  // each rule that was tried and didn't fit, with the reason
 }
 
 // What's still to come of a stack.
-data Rise { floors: Int?, height: Int, floor_tier: Int, rest_tier: Int }
+pub data Rise { floors: Int?, height: Int, floor_tier: Int, rest_tier: Int }
 
 data Misfit { reason: Text }
 
-type Model { sample: Sample, pieces: List<Piece>, built: Int = 0 }
+pub data Model { sample: Sample, pieces: List<Piece>, built: Int = 0 }
 
 fn wall_axis(wall: Wall) -> Int {
   if wall is :left | :right { 0 } else { 1 }
 }
 
-fn Piece.area(self) -> Int { (@high[0] - @low[0]) * (@high[1] - @low[1]) }
+pub fn Piece.area(self) -> Int { (@high[0] - @low[0]) * (@high[1] - @low[1]) }
 
 // Returns whether this piece's far face on that axis shares some area with the other's near face.
 fn Piece.meets(self, other: Piece, axis: Int) -> Bool {
@@ -335,7 +340,7 @@ fn Piece.slice(self, axis: Int, from: Int, to: Int, tier: Int) -> Piece {
   piece
 }
 
-fn Piece.size(self, axis: Int) -> Int { @high[axis] - @low[axis] }
+pub fn Piece.size(self, axis: Int) -> Int { @high[axis] - @low[axis] }
 
 fn Piece.ticks(self, amount: Amount) -> Int {
   amount.ticks + amount.per_mm_wide * @size(0) + amount.per_mm_deep * @size(1)
@@ -480,7 +485,7 @@ fn run_model(draft: [Sketch], sample: Sample) -> Model? {
     at = model.pieces.find_min_by(piece => (piece.state != "waiting", piece.low[2]))
       else return model
     if model.pieces[at].state != "waiting" { return model }
-    developed = model.develop(model.pieces[at], draft)
+    developed = model.develop(Piece { ..model.pieces[at], built_before: model.built }, draft)
     model.pieces[at] = developed
   }
 
@@ -489,7 +494,7 @@ fn run_model(draft: [Sketch], sample: Sample) -> Model? {
 
 // Runs a draft both ways. Returns none if it runs away, once the real code has been seen to stop
 // it.
-fn run_both(sketches: [Sketch], sample: Sample) -> (Derivation, Model)? {
+pub fn run_both(sketches: [Sketch], sample: Sample) -> (Derivation, Model)? {
   draft = with_fallbacks(sketches)
   model = run_model(draft, sample) else {
     expect run_real(draft, sample) fails derive.Stopped { cause: :too_many_boxes, .. }
@@ -526,7 +531,11 @@ test "the totals are the model's" (sketches: List<Sketch>, sample: Sample) {
   expect site.covered + sums.open_ground + sums.refused_ground + sums.unresolved_ground
     == sample.area()
   expect sums.height == (parts.map(part => part.low[2]).max() else 0)
+  expect sums.floors == (parts.map(part => model.floors_beneath(part)).max() else 0)
   expect sums.unresolved == parts.count(part => part.state == "unresolved")
+  expect sums.refused == parts.count(part => part.state == "refused")
+  expect sums.refused_ground
+    == ground.filter(part => part.state == "refused").sum(part => part.area())
 }
 
 test "every unresolved box is reported, and every key in a table is on its plan" (

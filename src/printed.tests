@@ -1,0 +1,203 @@
+// Reads back what's printed for generated drafts, as a planner would, and compares it with the
+// model's boxes.
+import ./model { Model, Piece, Sample, Sketch, Small, label, run_both }
+import ./report
+
+fn decimal(units: Int, places: Size) -> Text {
+  one = 10.pow(places)
+  "{units / one}.{(units % one).zero_pad(places)}".without_trailing_zeros()
+}
+
+fn size_of(piece: Piece) -> Text {
+  axes: List<Int> = if piece.is_indoors { [0, 1, 2] } else { [0, 1] }
+  axes.map(axis => decimal(piece.size(axis), 3)).join(" × ")
+}
+
+fn place_of(piece: Piece) -> Text { "{decimal(piece.low[0], 3)}, {decimal(piece.low[1], 3)}" }
+
+fn chain_of(piece: Piece) -> Text {
+  var links = List<Text>(), times = 0
+  for at, rule in piece.chain {
+    times += 1
+    if piece.chain.get(at + 1) == rule { continue }
+    links.push(if times == 1 { rule } else { "{rule} ×{times}" })
+    times = 0
+  }
+
+  if links.is_empty() { "(none)" } else { links.join(" > ") }
+}
+
+fn must_be_seen(piece: Piece) -> Bool { piece.state is "built" | "unresolved" }
+
+// What begins at that height, and each floor or unresolved box that passes through it.
+fn parts_on_plan(boxes: Model, elevation: Int) -> List<Piece> {
+  parts = boxes.pieces.filter(piece => {
+    piece.low[2] == elevation and piece.state != "divided"
+      or must_be_seen(piece) and piece.low[2] < elevation < piece.high[2]
+  })
+
+  parts.sorted_by(part => (part.low[1], part.low[0]))
+}
+
+table marking(state: Str) -> (Str, Char) {
+  "unresolved" => ("?", '?')
+  "refused"    => ("x", 'x')
+  "open"       => ("", '·')
+  else         => ("", ' ')
+}
+
+fn key_of(part: Piece, position: Int) -> Text { "{marking(part.state).0}{position + 1}" }
+
+fn row_of(part: Piece, position: Int, elevation: Int) -> Text {
+  state: Text = if part.state == "unresolved" { "UNRESOLVED" } else { part.state }
+  origin = if part.low[2] < elevation { " from below" } else { "" }
+  figures = "{size_of(part)} {decimal(part.area(), 6)} {place_of(part)}"
+  "{key_of(part, position)} {label(part.tier)} {state}{origin} {figures} {chain_of(part)}"
+}
+
+// The picture is without its roads, and has the front row first.
+data Sheet { elevations: List<Int>, picture: List<List<Char>>, rows: List<Text> }
+
+fn read_sheets(text: Str) -> List<Sheet> {
+  text.split_text("\n\n").filter_map(paragraph => {
+    lines = paragraph.lines()
+    title = if lines[0] == "Ground plan" { "0 m" } else { try lines[0].strip_prefix("Plan at ") }
+    heights = title.trim_suffix(" m").split_text(", ").map(metres => millimetres(metres))
+    table_at = lines.find_where(line => line.starts_with("Part ")) else panic("a plan has a table")
+    drawn = lines[1..table_at].filter(line => not line.contains(" road "))
+    some(Sheet {
+      elevations: heights,
+      picture: drawn.reversed().map(line => line.replace("░", "").trim().char_list()),
+      rows: lines[table_at + 1..].map(line => line.words().list().join(" ")),
+    })
+  })
+}
+
+fn millimetres(metres: Str) -> Int {
+  (whole, decimals) = metres.cut('.')
+  "{whole}{(decimals else "").pad_end(3, '0')}".to_int() else panic("a height is a number")
+}
+
+test "the plans and their tables are the model's" (sketches: List<Sketch>, sample: Sample) {
+  (derivation, boxes) = run_both(sketches, sample) else return
+  sheets = read_sheets(report.describe(derivation, columns: 1))
+  var heights = [0] + boxes.pieces.filter(must_be_seen).map(piece => piece.low[2]).sorted()
+  heights.dedup()
+  expect sheets.flat_map(sheet => sheet.elevations) == heights
+  expect sheets[0].elevations == [0]
+  for sheet in sheets {
+    for elevation in sheet.elevations {
+      parts = parts_on_plan(boxes, elevation)
+      expect sheet.rows == List.filled_by(parts.size, at => row_of(parts[at], at, elevation))
+    }
+  }
+}
+
+fn is_wall(character: Char) -> Bool { character is '─'..='┼' }
+
+// Finds each part's number, which follows no letter of a label, and gives its column and row.
+fn find_numbers(picture: [List<Char>]) -> Map<Int, [Int; 2]> {
+  var found = Map<Int, [Int; 2]>()
+  for y, row in picture {
+    for x in 1..row.size {
+      if not row[x].is_digit() or row[x - 1].is_digit() or row[x - 1] == 't' { continue }
+      var number = 0
+      for character in row[x..] { number = 10 * number + (character.to_digit(10) else break) }
+      expect not found.has(number)
+      found[number] = [x, y]
+    }
+  }
+
+  found
+}
+
+// Walks from a cell to the first wall.
+fn wall_from(picture: [List<Char>], start: [Int; 2], axis: Int, step: Int) -> Int {
+  var at = start
+  while not is_wall(picture[at[1]][at[0]]) { at[axis] += step }
+  at[axis]
+}
+
+test "each part is drawn in its place, with its key and its fill, however thin it is" (
+  sketches: List<Sketch>,
+  sample: Sample,
+  scale: Small,
+) {
+  (derivation, boxes) = run_both(sketches, sample) else return
+  for sheet in read_sheets(report.describe(derivation, columns: scale * scale * scale)) {
+    parts = parts_on_plan(boxes, sheet.elevations[0])
+    numbers = find_numbers(sheet.picture)
+    expect numbers.size == parts.size
+
+    // For each axis, the edges in millimetres, with where they were drawn.
+    var edges: [List<(Int, Int)>; 2] = [
+      [(0, 0), (sample.width.millimetres(), sheet.picture[0].size - 1)],
+      [(0, 0), (sample.depth.millimetres(), sheet.picture.size - 1)],
+    ]
+    for position, part in parts {
+      at = numbers.get(position + 1) else panic("part {position + 1} isn't drawn")
+      low = [0, 1].map(axis => wall_from(sheet.picture, at, axis, -1))
+      high = [0, 1].map(axis => wall_from(sheet.picture, at, axis, 1))
+      for axis in 0..2 {
+        edges[axis].extend([(part.low[axis], low[axis]), (part.high[axis], high[axis])])
+      }
+
+      (key, fill) = (key_of(part, position), marking(part.state).1)
+      for y in low[1] + 1..high[1] {
+        inside = sheet.picture[y][low[0] + 1..high[0]]
+        if y == at[1] {
+          expect inside.map(character => "{character}").join("").contains(key)
+        } else {
+          expect inside.all(character => character == fill)
+        }
+      }
+    }
+
+    // An edge is drawn in one place, and edges keep their order.
+    for edit along in edges {
+      along.sort()
+      along.dedup()
+      for at in 1..along.size {
+        expect along[at - 1].0 < along[at].0 and along[at - 1].1 < along[at].1
+      }
+    }
+  }
+}
+
+fn lines_under(text: Str, title: Str) -> List<Text> {
+  section = (text.cut_text("\n{title}\n").1 else "").cut_text("\n\n").0
+  section.lines().map(line => "{line.trim().cut_text(" doesn't fit: ").0}")
+}
+
+fn entry_for(piece: Piece) -> List<Text> {
+  height = if piece.low[2] == 0 { "on the ground" } else { "{decimal(piece.low[2], 3)} m up" }
+  [
+    "{label(piece.tier)}, {size_of(piece)} m, at ({place_of(piece)}), {height}",
+    "Rules: {chain_of(piece)}",
+  ]
+}
+
+test "each unresolved box and refused floor is listed" (sketches: List<Sketch>, sample: Sample) {
+  (derivation, boxes) = run_both(sketches, sample) else return
+  var unresolved = List<Text>(), refused = List<Text>()
+  for piece in boxes.pieces {
+    if piece.state == "unresolved" {
+      unresolved.extend(entry_for(piece) + piece.misses.map(miss => "Rule {miss.cut(' ').0}"))
+      if piece.misses.is_empty() {
+        unresolved.push("There is no rule for the label {label(piece.tier)}.")
+      }
+    } else if piece.state == "refused" {
+      [more, total, allowed] = [
+        piece.area(),
+        piece.built_before + piece.area(),
+        sample.allowance(),
+      ].map(area => "{decimal(area, 6)} m²") else panic("there are three")
+      refused.extend(entry_for(piece))
+      refused.push("Another {more} would make {total}, and {allowed} is allowed.")
+    }
+  }
+
+  text = report.describe(derivation, columns: 1)
+  expect lines_under(text, "Unresolved") == unresolved
+  expect lines_under(text, "Floors not added") == refused
+}
