@@ -46,23 +46,38 @@ pub type Layout {
   // The floor area on the plans is what was counted, and is within the allowance.
   claim @built == @shapes.sum(shape => floor_area(shape)) and @built <= @allowance
 
+  // What's covered is the floor area on the ground, and none that's higher.
+  claim @covered == @shapes.sum(shape => ground_floor_area(shape, @site))
+
   // Nothing is built outside a floor, where it wouldn't be counted.
   claim every shape in @shapes {
     if shape.fate is :built { shape.is_indoors }
   }
 
-  // Nothing hangs in the air.
+  // Level 0 is the ground, and nothing is below that.
   claim every shape in @shapes {
-    shape.block.height.start == @site.height.start or is_supported(shape.block, @shapes)
+    shape.block.height.start >= @site.height.start
+      and (shape.level == 0) == (shape.block.height.start == @site.height.start)
+  }
+
+  // Nothing hangs in the air, and a level counts the floors beneath.
+  claim every shape in @shapes {
+    shape.block.height.start == @site.height.start
+      or is_supported(shape.block, shape.level, @shapes)
   }
 
 spec fn floor_area(shape: Shape) -> Int {
   if shape.is_part() and shape.is_indoors { shape.block.footprint() } else { 0 }
 }
 
-spec fn is_supported(block: Block, shapes: [Shape]) -> Bool {
+spec fn ground_floor_area(shape: Shape, site: Block) -> Int {
+  if shape.block.height.start == site.height.start { floor_area(shape) } else { 0 }
+}
+
+spec fn is_supported(block: Block, level: Int, shapes: [Shape]) -> Bool {
   any below in shapes {
     below.is_indoors
+      and below.level + 1 == level
       and below.block.height.end == block.height.start
       and is_within(block, below.block)
   }
