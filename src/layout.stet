@@ -66,6 +66,11 @@ pub type Layout {
       or is_supported(shape.block, shape.level, @shapes)
   }
 
+  // Every shape but the root was cut from an earlier one.
+  claim @shapes.size > 0 and every id, shape in @shapes {
+    if shape.parent is some(parent) { parent < id } else { id == root }
+  }
+
 spec fn floor_area(shape: Shape) -> Int {
   if shape.is_part() and shape.is_indoors { shape.block.footprint() } else { 0 }
 }
@@ -87,6 +92,31 @@ spec fn parts_at(shapes: [Shape], point: Point) -> Int {
   shapes.count(shape => shape.is_part() and covers(shape.block, point))
 }
 
+// One shape has been dealt with by this rule. Any new shapes are its pieces, which no rule has been
+// used on yet, and nothing else has changed.
+pub spec fn is_step(before: [Shape], after: [Shape], id: Id, rule: Text?) -> Bool {
+  id < before.size <= after.size
+    and after[id].fate is not :unresolved
+    and after[id] == Shape { ..before[id], fate: after[id].fate, rule }
+    and (every other in 0..before.size { other == id or after[other] == before[other] })
+    and every piece in before.size..after.size {
+      after[piece].parent == id and after[piece].fate is :unresolved and after[piece].rule is none
+    }
+}
+
+// The rules that were used on a shape's ancestors, from the root down, and then on the shape.
+spec fn rules_behind(shapes: [Shape], id: Int) -> [Text] {
+  decreases id
+
+  shape = shapes.get(id) else return []
+  own: [Text] = if shape.rule is some(rule) { [rule] } else { [] }
+  if shape.parent is some(parent) and parent < id {
+    rules_behind(shapes, parent) + own
+  } else {
+    own
+  }
+}
+
 pub const root: Id = 0
 
 pub fn Layout.new(site: Block, allowance: Area, label: Str) -> Layout {
@@ -96,6 +126,12 @@ pub fn Layout.new(site: Block, allowance: Area, label: Str) -> Layout {
 pub fn Layout.divide(edit self, id: Id, rule: Str, division: Division) {
   require id < @shapes.size and @shapes[id].fate is :unresolved
   require division.parent == @shapes[id].block
+  claim is_step(old @shapes, @shapes, id, rule)
+  claim @shapes.size == old @shapes.size + division.pieces.size
+  claim every at, block in division.pieces {
+    piece = @shapes[old @shapes.size + at]
+    piece.block == block and piece.label == division.labels[at]
+  }
 
   first = @shapes.size
   level = @shapes[id].level
@@ -119,6 +155,12 @@ pub fn Layout.add_floor(edit self, id: Id, rule: Str?, floor: Floor) -> Id? {
   claim (result is not none) == (old @built + (old @shapes)[id].block.footprint() <= old @allowance)
   claim @built == old @built + if result is none { 0 } else { @shapes[id].block.footprint() }
   claim (@shapes[id].fate is :refused(_)) == (result is none)
+  claim is_step(old @shapes, @shapes, id, rule)
+  claim @shapes.size == old @shapes.size + if result is none { 0 } else { 2 }
+  claim if result is some(air) {
+    storey = @shapes[old @shapes.size]
+    air == old @shapes.size + 1 and storey.is_indoors and storey.block.height.size() == floor.height
+  }
 
   block = @shapes[id].block
   level = @shapes[id].level
@@ -141,6 +183,7 @@ pub fn Layout.add_floor(edit self, id: Id, rule: Str?, floor: Floor) -> Id? {
 // Leaves a shape as it is, which is built if it's indoors and otherwise open.
 pub fn Layout.finish(edit self, id: Id, rule: Str?) {
   require id < @shapes.size and @shapes[id].fate is :unresolved
+  claim is_step(old @shapes, @shapes, id, rule) and @shapes.size == old @shapes.size
 
   @shapes[id].fate = if @shapes[id].is_indoors { :built } else { :open }
   @shapes[id].rule = rule
@@ -148,8 +191,12 @@ pub fn Layout.finish(edit self, id: Id, rule: Str?) {
 
 // Returns the rules that led to a shape and then the one used on it, starting from the plot.
 pub fn Layout.chain(self, id: Id) -> List<Str> {
+  claim result == rules_behind(@shapes, id)
+
   var rules = List<Str>(), next: Id? = id
   while next is some(current) {
+    invariant rules_behind(@shapes, id) == rules_behind(@shapes, next else -1) + rules.reversed()
+
     if @shapes[current].rule is some(rule) { rules.push(rule) }
     next = @shapes[current].parent
   }
