@@ -1,6 +1,6 @@
 // Applies the rules to a plot until no box is left to try.
 import ./conditions { Contact }
-import ./division { Misfit, TooManyPieces }
+import ./division { Division, Misfit, TooManyPieces }
 import ./formulas { DivisionByZero, Formula, Quantity }
 import ./fraction { Fraction }
 import ./layout { Floor, Id, Layout }
@@ -28,6 +28,13 @@ data Growth {
   label: Text,
   rest: Text?,
 }
+
+// What a rule that fits a box would do to it.
+type Step = divide(Division) | stack(Growth) | finish
+
+// The first rule that fits a box, by its position in the draft, and those that were tried before
+// it.
+data Choice { misses: List<Miss>, fit: (Size, Step)? }
 
 // The draft is at fault, and there's no result for this plot.
 pub data Stopped { rule: Text, line: Int, cause: Cause }
@@ -71,32 +78,46 @@ fn Derivation.develop(edit self, id: Id, draft: [Rule], max_boxes: Int) -> Size?
     return growth.rule
   }
 
+  Choice { misses, fit } = @choose(id, draft, max_boxes)
+  if not misses.is_empty() { @misses[id] = misses }
+  (position, step) = try fit
+  rule = draft[position]
+  match step {
+    :divide(pieces) => @layout.divide(id, rule.name, pieces)
+    :stack(growth) => @grow(id, growth, rule, is_first: true)
+    :finish => @layout.finish(id, rule.name)
+  }
+
+  position
+}
+
+fn Derivation.choose(self, id: Id, draft: [Rule], max_boxes: Int) -> Choice {
+  var misses = List<Miss>()
   for position, rule in draft {
     if not rule.labels.has(@layout.shapes[id].label) { continue }
-    @apply(id, rule, position, max_boxes) catch e {
+    step = @step_for(id, rule, position, max_boxes) catch e {
       match e {
-        Misfit(reason) => @misses.get_or_insert(id, []).push(Miss { rule: rule.name, reason })
+        Misfit(reason) => misses.push(Miss { rule: rule.name, reason })
         DivisionByZero(_) => fail stopped(rule, :division_by_zero)
         TooManyPieces(_) => fail stopped(rule, :too_many_boxes)
         TooHigh(_) => fail stopped(rule, :too_high)
-        Stopped(stop) => fail stop
       }
 
       continue
     }
 
-    return position
+    return Choice { misses, fit: (position, step) }
   }
 
-  none
+  Choice { misses, fit: none }
 }
 
 fn stopped(rule: Rule, cause: Cause) -> Stopped {
   Stopped { rule: rule.name, line: rule.line, cause }
 }
 
-// Fails with a Misfit, and changes nothing, if the rule doesn't fit.
-fn Derivation.apply(edit self, id: Id, rule: Rule, position: Size, max_boxes: Int) {
+// Fails with a Misfit if the rule doesn't fit.
+fn Derivation.step_for(self, id: Id, rule: Rule, position: Size, max_boxes: Int) -> Step {
   if rule.condition is some(condition)
       and not condition.holds(quantity => @look_up(id, quantity), contact => @has(id, contact)) {
     fail Misfit.condition_false
@@ -126,13 +147,13 @@ fn Derivation.apply(edit self, id: Id, rule: Rule, position: Size, max_boxes: In
     }
     :repeat(axis, size, label, rest) =>
       division.repeat(block, axis, @value(id, size), label, rest, max_boxes)
-    :stack(stack) => return @grow(id, @plan_growth(id, stack, position), rule, is_first: true)
+    :stack(stack) => return :stack(@plan_growth(id, stack, position))
     :open if @layout.shapes[id].is_indoors => fail Misfit.indoors
     :built if not @layout.shapes[id].is_indoors => fail Misfit.not_indoors
-    :open | :built => return @layout.finish(id, rule.name)
+    :open | :built => return :finish
   }
 
-  @layout.divide(id, rule.name, pieces)
+  :divide(pieces)
 }
 
 fn Derivation.plan_growth(self, id: Id, stack: Stack, rule: Size) -> Growth {
