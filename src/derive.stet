@@ -50,10 +50,24 @@ pub fn derive(plot: Plot, draft: [Rule], max_boxes: Int) -> Derivation {
     result.plot == plot and result.layout.built <= plot.allowance
   }
 
+  // No box is left unresolved without every rule for its label having been tried on it.
+  claim if succeeds {
+    every id in 0..result.layout.shapes.size { has_had_its_turn(result, id, draft) }
+  }
+
   start = Layout.new(plot.block(), plot.allowance, rules.plot_label)
   var derivation = Derivation { plot, layout: start }, waiting = Heap<(Int, Id)>(), queued = 0
   loop {
+    invariant derivation.plot == plot and 0 <= queued <= derivation.layout.shapes.size
+    invariant every id in 0..queued {
+      has_had_its_turn(derivation, id, draft) or is_waiting(waiting.items(), id)
+    }
+
     for id in queued..derivation.layout.shapes.size {
+      invariant every earlier in 0..id {
+        has_had_its_turn(derivation, earlier, draft) or is_waiting(waiting.items(), earlier)
+      }
+
       shape = derivation.layout.shapes[id]
       if shape.fate is :unresolved {
         waiting.push((shape.block.height.start, id), (a, b) => a < b)
@@ -67,12 +81,48 @@ pub fn derive(plot: Plot, draft: [Rule], max_boxes: Int) -> Derivation {
   }
 }
 
+// The box has been dealt with, or else there's a reason on record for each rule that's for it.
+pub spec fn has_had_its_turn(derivation: Derivation, id: Int, draft: [Rule]) -> Bool {
+  shape = derivation.layout.shapes.get(id) else return false
+  shape.fate is not :unresolved or explains(derivation.misses.get(id) else [], draft, shape.label)
+}
+
+spec fn explains(misses: [Miss], tried: [Rule], label: Str) -> Bool {
+  every rule in tried {
+    if rule.labels.has(label) {
+      any miss in misses { miss.rule == rule.name }
+    }
+  }
+}
+
+spec fn is_waiting(waiting: [(Int, Id)], id: Int) -> Bool {
+  any entry in waiting { entry.1 == id }
+}
+
 pub fn Derivation.has_unresolved(self) -> Bool {
   @layout.shapes.any(shape => shape.fate is :unresolved)
 }
 
 // Goes on with the shape's stack, or else uses the first rule that fits it. Returns that rule.
 fn Derivation.develop(edit self, id: Id, draft: [Rule], max_boxes: Int) -> Size? {
+  require id < @layout.shapes.size and @layout.shapes[id].fate is :unresolved
+
+  // The box stays unresolved just when no rule fits it.
+  claim if succeeds { (@layout.shapes[id].fate is :unresolved) == (result is none) }
+  claim if succeeds and result is none { are_all_misfits(old self, id, draft, max_boxes) }
+  claim if succeeds and not (old @growing).has(id) and result is some(position) {
+    is_first_fit(old self, id, draft, position, max_boxes)
+      and @layout.shapes[id].rule == draft[position].name
+  }
+
+  claim if succeeds { has_had_its_turn(self, id, draft) }
+  claim @plot == old @plot and @layout.shapes.size >= old @layout.shapes.size
+  claim every other in 0..old @layout.shapes.size {
+    other == id
+      or (@layout.shapes[other] == (old @layout.shapes)[other]
+        and @misses.get(other) == (old @misses).get(other))
+  }
+
   if @growing.swap_remove(id) is some(growth) {
     @grow(id, growth, draft[growth.rule], is_first: false)
     return growth.rule
@@ -91,9 +141,44 @@ fn Derivation.develop(edit self, id: Id, draft: [Rule], max_boxes: Int) -> Size?
   position
 }
 
+// Each of these rules is either for other labels, or doesn't fit the box.
+spec fn are_all_misfits(derivation: Derivation, id: Id, tried: [Rule], max_boxes: Int) -> Bool {
+  every position, rule in tried {
+    if rule.labels.has(derivation.layout.shapes[id].label) {
+      derivation.step_for(id, rule, position, max_boxes) fails Misfit
+    }
+  }
+}
+
+spec fn is_first_fit(
+  derivation: Derivation,
+  id: Id,
+  draft: [Rule],
+  position: Size,
+  max_boxes: Int,
+) -> Bool {
+  position < draft.size
+    and draft[position].labels.has(derivation.layout.shapes[id].label)
+    and derivation.step_for(id, draft[position], position, max_boxes) succeeds
+    and are_all_misfits(derivation, id, draft[..position], max_boxes)
+}
+
 fn Derivation.choose(self, id: Id, draft: [Rule], max_boxes: Int) -> Choice {
+  require id < @layout.shapes.size
+  claim if succeeds and result.fit is some((position, _)) {
+    is_first_fit(self, id, draft, position, max_boxes)
+  }
+
+  claim if succeeds and result.fit is none {
+    are_all_misfits(self, id, draft, max_boxes)
+      and explains(result.misses, draft, @layout.shapes[id].label)
+  }
+
   var misses = List<Miss>()
   for position, rule in draft {
+    invariant are_all_misfits(self, id, draft[..position], max_boxes)
+    invariant explains(misses, draft[..position], @layout.shapes[id].label)
+
     if not rule.labels.has(@layout.shapes[id].label) { continue }
     step = @step_for(id, rule, position, max_boxes) catch e {
       match e {
