@@ -53,8 +53,22 @@ fn explain(stop: Stopped, plot: Plot, options: Options) -> BadInput {
   BadInput { message: "{options.rules}:{stop.line}: on plot {plot.name}, rule {stop.rule} {what}" }
 }
 
-// Returns 1 if any box is unresolved.
 fn run(options: Options) -> u8 {
+  // The exit code is 1 if a box is unresolved on any plot in the summary, and otherwise 0.
+  claim if succeeds {
+    any report.summary(derivations, _) returned _ {
+      result == if are_all_resolved(derivations) { 0 } else { 1 }
+    }
+  }
+
+  // The summary has every plot that was chosen.
+  claim before report.summary(derivations, _) {
+    any chosen_plots(_) returned samples {
+      derivations.size == samples.size
+        and every at, plot in samples { derivations[at].plot == plot }
+    }
+  }
+
   samples = chosen_plots(options)
   draft = read_file(options.rules, text => rules.parse(text))
 
@@ -72,6 +86,12 @@ fn run(options: Options) -> u8 {
 
   io.write_stdout(report.summary(derivations, draft))
   if derivations.any(derivation => derivation.has_unresolved()) { 1 } else { 0 }
+}
+
+spec fn are_all_resolved(derivations: [derive.Derivation]) -> Bool {
+  every derivation in derivations {
+    every shape in derivation.layout.shapes { shape.fate is not :unresolved }
+  }
 }
 
 fn main() -> u8 {

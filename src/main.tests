@@ -90,6 +90,13 @@ test "an unresolved box on any plot makes the exit code 1, and nothing else does
   })
 }
 
+test "one unresolved box among resolved ones makes the exit code 1" with scenarios {
+  with_files(two_plots, house.replace("rule air: yard -> open", ""), () => {
+    result = run_command("plots rules --plot a")
+    expect result.exit_code == 1 and result.stdout.contains("?1  yard    UNRESOLVED")
+  })
+}
+
 test "the summary compares the plots, and names the rules that weren't used" with scenarios {
   stdout = """
     SUMMARY
