@@ -6,15 +6,53 @@ pub data Plan { elevation: Int, parts: List<Id> }
 
 // There's a plan of the ground, and one wherever a floor or an unresolved box begins.
 pub fn plans(site: Layout) -> List<Plan> {
+  // Each floor and each unresolved box is on a plan at the height where it begins.
+  claim every id, shape in site.shapes {
+    if must_be_seen(shape) { is_planned(result, id, shape.block.height.start) }
+  }
+
+  // A plan shows only parts that are really at its height.
+  claim every plan in result {
+    every id in plan.parts { is_part_at(site.shapes, id, plan.elevation) }
+  }
+
   var starting_at = Map<Int, List<Id>>()
   for id, shape in site.shapes {
+    invariant every earlier in 0..id {
+      if site.shapes[earlier].is_part() {
+        starting_at.get(site.shapes[earlier].block.height.start) is some(ids) and ids.has(earlier)
+      }
+    }
+
+    invariant every elevation, ids in starting_at {
+      every part in ids { is_part_at(site.shapes, part, elevation) }
+    }
+
     if shape.is_part() {
       starting_at.get_or_insert(shape.block.height.start, []).push(id)
     }
   }
 
   var found = List<Plan>(), rising = List<Id>()
-  for elevation in starting_at.keys().sorted() {
+  elevations = starting_at.keys().sorted()
+  for at, elevation in elevations {
+    invariant every id, shape in site.shapes {
+      if must_be_seen(shape) and elevations[..at].has(shape.block.height.start) {
+        is_planned(found, id, shape.block.height.start)
+      }
+    }
+
+    invariant every plan in found {
+      every id in plan.parts { is_part_at(site.shapes, id, plan.elevation) }
+    }
+
+    invariant every id in rising {
+      at > 0
+        and id < site.shapes.size
+        and site.shapes[id].is_part()
+        and site.shapes[id].block.height.start <= elevations[at - 1]
+    }
+
     starting = starting_at.get(elevation) else panic("it's one of the keys")
     rising.retain(id => site.shapes[id].block.height.end > elevation)
     if elevation == 0 or starting.any(id => needs_plan(site.shapes[id])) {
@@ -33,3 +71,14 @@ pub fn plans(site: Layout) -> List<Plan> {
 }
 
 fn needs_plan(part: Shape) -> Bool { part.is_indoors or part.fate is :unresolved }
+
+spec fn must_be_seen(shape: Shape) -> Bool { shape.fate is :unresolved | :built }
+
+pub spec fn is_planned(all: [Plan], id: Id, elevation: Int) -> Bool {
+  any plan in all { plan.elevation == elevation and plan.parts.has(id) }
+}
+
+spec fn is_part_at(shapes: [Shape], id: Id, elevation: Int) -> Bool {
+  shape = shapes.get(id) else return false
+  shape.is_part() and shape.block.height.start <= elevation < shape.block.height.end
+}
