@@ -92,6 +92,24 @@ spec fn parts_at(shapes: [Shape], point: Point) -> Int {
   shapes.count(shape => shape.is_part() and covers(shape.block, point))
 }
 
+// Two parts never overlap.
+pub proof fn parts_are_apart(site: Layout, one: Id, other: Id) {
+  require one < site.shapes.size and other < site.shapes.size and one != other
+  require site.shapes[one].is_part() and site.shapes[other].is_part()
+  claim not site.shapes[one].block.overlaps(site.shapes[other].block)
+
+  a = site.shapes[one].block
+  b = site.shapes[other].block
+  corner = Point {
+    x: max(a.width.start, b.width.start),
+    y: max(a.depth.start, b.depth.start),
+    z: max(a.height.start, b.height.start),
+  }
+
+  prove parts_at(site.shapes, corner) <= 1
+  prove not (covers(a, corner) and covers(b, corner))
+}
+
 // One shape has been dealt with by this rule. Any new shapes are its pieces, which no rule has been
 // used on yet, and nothing else has changed.
 pub spec fn is_step(before: [Shape], after: [Shape], id: Id, rule: Text?) -> Bool {

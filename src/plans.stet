@@ -16,8 +16,17 @@ pub fn plans(site: Layout) -> List<Plan> {
     every id in plan.parts { is_part_at(site.shapes, id, plan.elevation) }
   }
 
+  // No part is on a plan twice.
+  claim every plan in result { are_distinct(plan.parts) }
+
   var starting_at = Map<Int, List<Id>>()
   for id, shape in site.shapes {
+    invariant every elevation, ids in starting_at {
+      are_distinct(ids) and every part in ids {
+        part < id and site.shapes[part].block.height.start == elevation
+      }
+    }
+
     invariant every earlier in 0..id {
       if site.shapes[earlier].is_part() {
         starting_at.get(site.shapes[earlier].block.height.start) is some(ids) and ids.has(earlier)
@@ -36,6 +45,7 @@ pub fn plans(site: Layout) -> List<Plan> {
   var found = List<Plan>(), rising = List<Id>()
   elevations = starting_at.keys().sorted()
   for at, elevation in elevations {
+    invariant are_distinct(rising) and every plan in found { are_distinct(plan.parts) }
     invariant every id, shape in site.shapes {
       if must_be_seen(shape) and elevations[..at].has(shape.block.height.start) {
         is_planned(found, id, shape.block.height.start)
@@ -81,4 +91,10 @@ pub spec fn is_planned(all: [Plan], id: Id, elevation: Int) -> Bool {
 spec fn is_part_at(shapes: [Shape], id: Id, elevation: Int) -> Bool {
   shape = shapes.get(id) else return false
   shape.is_part() and shape.block.height.start <= elevation < shape.block.height.end
+}
+
+pub spec fn are_distinct(ids: [Id]) -> Bool {
+  every i in 0..ids.size {
+    every j in 0..i { ids[i] != ids[j] }
+  }
 }
