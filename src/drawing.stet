@@ -9,8 +9,28 @@ pub type Fill = blank | dots | crosses | queries
 // The key is always drawn, and the label if there's room. Both are ASCII.
 pub data Region { width: Span, depth: Span, fill: Fill, key: Text, label: Text }
 
-// The regions mustn't overlap. The plot's longer side is drawn `columns` characters long.
+pub spec fn are_apart(regions: [Region]) -> Bool {
+  every i in 0..regions.size {
+    every j in 0..i {
+      not (regions[i].width.overlaps(regions[j].width)
+        and regions[i].depth.overlaps(regions[j].depth))
+    }
+  }
+}
+
+// The plot's longer side is drawn `columns` characters long.
 pub fn draw(plot: Plot, regions: [Region], columns: Int) -> Text {
+  proved require are_apart(regions)
+
+  (whole, frames) = lay_out(plot, regions, columns)
+  paint(whole, regions, frames).text_with_roads(plot)
+}
+
+// Returns the plot's frame, and each region's.
+fn lay_out(plot: Plot, regions: [Region], columns: Int) -> (Frame, List<Frame>) {
+  claim have_room_for_keys(result.1, regions)
+  claim if are_apart(regions) { share_only_walls(result.1) }
+
   longer_side = max(plot.width, plot.depth)
   widest_key = regions.map(region => region.key.size).max() else 0
   across = place_edges(regions.map(region => region.width), plot.width, Scale {
@@ -27,30 +47,99 @@ pub fn draw(plot: Plot, regions: [Region], columns: Int) -> Text {
   })
 
   whole = frame_of(plot.block().width, plot.block().depth, across, up)
+  (whole, regions.map(region => frame_of(region.width, region.depth, across, up)))
+}
+
+spec fn have_room_for_keys(frames: [Frame], regions: [Region]) -> Bool {
+  frames.size == regions.size and every at, frame in frames { has_room_for(frame, regions[at].key) }
+}
+
+spec fn has_room_for(frame: Frame, key: Str) -> Bool {
+  frame.right - frame.left > key.size and frame.top - frame.bottom >= 2
+}
+
+spec fn share_only_walls(frames: [Frame]) -> Bool {
+  every i in 0..frames.size {
+    every j in 0..i {
+      frames[i].right <= frames[j].left
+        or frames[j].right <= frames[i].left
+        or frames[i].top <= frames[j].bottom
+        or frames[j].top <= frames[i].bottom
+    }
+  }
+}
+
+fn paint(whole: Frame, regions: [Region], frames: [Frame]) -> Canvas {
+  proved require have_room_for_keys(frames, regions) and share_only_walls(frames)
+
+  // Every key ends up between its own region's walls, and nothing is drawn over it.
+  claim every at, region in regions { shows(result, frames[at], region.key) }
+
   var canvas = Canvas { rows: List.filled(whole.top + 1, List.filled(whole.right + 1, u8(0))) }
   canvas.outline(whole)
   canvas.fill(whole, :dots)
-  for region in regions {
-    frame = frame_of(region.width, region.depth, across, up)
-    canvas.outline(frame)
-    canvas.fill(frame, region.fill)
-    canvas.caption(frame, region.key, region.label)
+  for at, region in regions {
+    invariant every earlier in 0..at { shows(canvas, frames[earlier], regions[earlier].key) }
+
+    canvas.outline(frames[at])
+    canvas.fill(frames[at], region.fill)
+    canvas.caption(frames[at], region.key, region.label)
   }
 
-  canvas.text_with_roads(plot)
+  canvas
+}
+
+spec fn shows(canvas: Canvas, frame: Frame, key: Str) -> Bool {
+  row = (frame.bottom + frame.top) / 2
+  frame.bottom < row < frame.top
+    and any start in frame.left + 1..=frame.right - key.size { is_written(canvas, row, start, key) }
+}
+
+spec fn is_written(canvas: Canvas, row: Int, start: Int, text: [u8]) -> Bool {
+  every column in start..start + text.size { cell_at(canvas, row, column) == text[column - start] }
+}
+
+spec fn cell_at(canvas: Canvas, row: Int, column: Int) -> u8? {
+  (try canvas.rows.get(row)).get(column)
+}
+
+spec fn is_same_outside(before: Canvas, after: Canvas, frame: Frame) -> Bool {
+  every row: Int {
+    every column: Int {
+      (frame.bottom <= row <= frame.top and frame.left <= column <= frame.right)
+        or cell_at(after, row, column) == cell_at(before, row, column)
+    }
+  }
 }
 
 data Scale { characters: Int, length: Int, min_gap: Int }
 
 // Gives each edge a position of its own, as near to scale as the gap between edges allows.
 fn place_edges(spans: [Span], whole: Length, scale: Scale) -> Map<Int, Int> {
+  require scale.min_gap > 0
+  claim every edge, position in result {
+    every later, later_position in result {
+      if edge < later { position + scale.min_gap <= later_position }
+    }
+  }
+
   var edges: List<Int> = [0, whole]
   for span in spans { edges.extend([span.start, span.end]) }
   edges.sort()
   edges.dedup()
 
   var positions = Map<Int, Int>(), earliest = 0
-  for edge in edges {
+  for at, edge in edges {
+    invariant every placed, position in positions {
+      at > 0 and placed <= edges[at - 1] and position + scale.min_gap <= earliest
+    }
+
+    invariant every placed, position in positions {
+      every later, later_position in positions {
+        if placed < later { position + scale.min_gap <= later_position }
+      }
+    }
+
     position = max(earliest, (edge * scale.characters + scale.length / 2) / scale.length)
     positions[edge] = position
     earliest = position + scale.min_gap
@@ -92,6 +181,10 @@ table fill_byte(fill: Fill) -> u8 {
 }
 
 fn Canvas.outline(edit self, frame: Frame) {
+  claim if frame.left <= frame.right and frame.bottom <= frame.top {
+    is_same_outside(old self, self, frame)
+  }
+
   for row in [frame.bottom, frame.top] {
     for column in frame.left..frame.right {
       @add_wall(row, column, runs_right)
@@ -113,17 +206,32 @@ fn Canvas.add_wall(edit self, row: Int, column: Int, direction: u8) {
 }
 
 fn Canvas.fill(edit self, frame: Frame, fill: Fill) {
+  claim is_same_outside(old self, self, frame)
+
   for row in frame.bottom + 1..frame.top {
     for column in frame.left + 1..frame.right { @rows[row][column] = fill_byte(fill) }
   }
 }
 
 fn Canvas.caption(edit self, frame: Frame, key: Str, label: Str) {
+  proved require has_room_for(frame, key)
+  claim shows(self, frame, key) and is_same_outside(old self, self, frame)
+
   room = frame.right - frame.left - 1
   choices: List<Text> = [" {key} {label} ", "{key} {label}", " {key} "]
   text: Text = choices.first_where(choice => choice.size <= room) else key
   start = frame.left + 1 + (room - text.size) / 2
-  for offset, byte in text.bytes { @rows[(frame.bottom + frame.top) / 2][start + offset] = byte }
+  row = (frame.bottom + frame.top) / 2
+  for offset, byte in text.bytes {
+    invariant is_written(self, row, start, text.bytes[..offset])
+    invariant is_same_outside(old self, self, frame)
+
+    @rows[row][start + offset] = byte
+  }
+
+  // The key comes first, or after a space.
+  prove (text.size >= key.size and is_written(self, row, start, key))
+    or (text.size > key.size and is_written(self, row, start + 1, key))
 }
 
 fn Canvas.text_with_roads(self, plot: Plot) -> Text {

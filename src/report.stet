@@ -171,9 +171,21 @@ pub fn summary(derivations: [Derivation], draft: [Rule]) -> Text {
 data Sheet { elevations: List<Int>, regions: List<Region>, rows: List<List<Text>> }
 
 fn sheets(site: Layout) -> List<Sheet> {
+  claim every sheet in result { drawing.are_apart(sheet.regions) }
+
   var all = List<Sheet>()
   for plan in plans.plans(site) {
+    invariant every sheet in all { drawing.are_apart(sheet.regions) }
+
     sheet = sheet_for(site, plan)
+    prove every i in 0..plan.parts.size {
+      every j in 0..i {
+        not site.shapes[plan.parts[i]].block.overlaps(site.shapes[plan.parts[j]].block)
+      }
+    } by {
+      layout.parts_are_apart(site, plan.parts[i], plan.parts[j])
+    }
+
     if all.size > 1 and all[all.size - 1].rows == sheet.rows {
       all[all.size - 1].elevations.push(plan.elevation)
     } else {
@@ -212,9 +224,23 @@ fn state_of(part: Shape) -> State {
   }
 }
 
+// The region is where the part is, and is marked with question marks just if that's unresolved.
+spec fn stands_for(region: Region, part: Shape) -> Bool {
+  region.width == part.block.width
+    and region.depth == part.block.depth
+    and (region.fill is :queries) == (part.fate is :unresolved)
+    and if part.fate is :unresolved { region.key.starts_with("?") } else { true }
+}
+
 fn sheet_for(site: Layout, plan: Plan) -> Sheet {
+  claim result.elevations == [plan.elevation] and result.regions.size == plan.parts.size
+  claim every at, id in plan.parts { stands_for(result.regions[at], site.shapes[id]) }
+
   var sheet = Sheet { elevations: [plan.elevation], regions: [], rows: [] }
   for position, id in plan.parts {
+    invariant sheet.elevations == [plan.elevation] and sheet.regions.size == position
+    invariant every at, region in sheet.regions { stands_for(region, site.shapes[plan.parts[at]]) }
+
     part = site.shapes[id]
     block = part.block
     state = state_of(part)
