@@ -17,8 +17,22 @@ pub const legend = """
   """
 
 pub fn describe(derivation: Derivation, columns: Int) -> Text {
+  // Each unresolved box is marked on one of the plans that are drawn.
+  claim every shape in derivation.layout.shapes {
+    if shape.fate is :unresolved {
+      any drawing.draw(_, regions, _) returned _ {
+        any region in regions { stands_for(region, shape) }
+      }
+    }
+  }
+
   var text = heading(derivation.plot) + figures(derivation)
-  for sheet in sheets(derivation.layout) {
+  all = sheets(derivation.layout)
+  for at, sheet in all {
+    invariant every done in 0..at {
+      any drawing.draw(_, regions, _) returned _ { regions == all[done].regions }
+    }
+
     text.add("\n{sheet.title()}\n")
     text.add(drawing.draw(derivation.plot, sheet.regions, columns))
     text.add(unicode.format_table([copy part_headings] + sheet.rows, part_alignments))
@@ -85,8 +99,26 @@ fn refusals(site: Layout) -> List<Text> {
 }
 
 fn unresolved(derivation: Derivation) -> List<Text> {
+  // It names each unresolved box, and no other.
+  claim before identify(_, id) { derivation.layout.shapes[id].fate is :unresolved }
+  claim every id, shape in derivation.layout.shapes {
+    if shape.fate is :unresolved {
+      any identify(_, named) returned entry {
+        named == id and entry.size > 0 and result.has(entry[0])
+      }
+    }
+  }
+
   var lines = List<Text>()
   for id, shape in derivation.layout.shapes {
+    invariant every earlier in 0..id {
+      if derivation.layout.shapes[earlier].fate is :unresolved {
+        any identify(_, named) returned entry {
+          named == earlier and entry.size > 0 and lines.has(entry[0])
+        }
+      }
+    }
+
     if shape.fate is not :unresolved { continue }
     lines.extend(identify(derivation.layout, id))
     match derivation.misses.get(id) {
@@ -173,8 +205,18 @@ data Sheet { elevations: List<Int>, regions: List<Region>, rows: List<List<Text>
 fn sheets(site: Layout) -> List<Sheet> {
   claim every sheet in result { drawing.are_apart(sheet.regions) }
 
+  // Each unresolved box is on a sheet whose title has its height, even where sheets are merged.
+  claim every shape in site.shapes {
+    if shape.fate is :unresolved { is_on_a_sheet(result, shape, shape.block.height.start) }
+  }
+
   var all = List<Sheet>()
-  for plan in plans.plans(site) {
+  chosen = plans.plans(site)
+  for at, plan in chosen {
+    invariant every done in chosen[..at] {
+      every id in done.parts { is_on_a_sheet(all, site.shapes[id], done.elevation) }
+    }
+
     invariant every sheet in all { drawing.are_apart(sheet.regions) }
 
     sheet = sheet_for(site, plan)
@@ -186,7 +228,7 @@ fn sheets(site: Layout) -> List<Sheet> {
       layout.parts_are_apart(site, plan.parts[i], plan.parts[j])
     }
 
-    if all.size > 1 and all[all.size - 1].rows == sheet.rows {
+    if all.size > 1 and all[all.size - 1].is_like(sheet) {
       all[all.size - 1].elevations.push(plan.elevation)
     } else {
       all.push(sheet)
@@ -195,6 +237,14 @@ fn sheets(site: Layout) -> List<Sheet> {
 
   all
 }
+
+spec fn is_on_a_sheet(all: [Sheet], part: Shape, elevation: Int) -> Bool {
+  any sheet in all {
+    sheet.elevations.has(elevation) and any region in sheet.regions { stands_for(region, part) }
+  }
+}
+
+fn Sheet.is_like(self, other: Sheet) -> Bool { @rows == other.rows and @regions == other.regions }
 
 fn Sheet.title(self) -> Text {
   if @elevations == [0] { return "Ground plan" }
