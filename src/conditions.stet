@@ -16,6 +16,26 @@ pub table Comparison | symbol: Str | if_less: Bool | if_equal: Bool | if_greater
   equal              | "="         | false         | true           | false
 }
 
+fn Comparison.holds(self, left: Fraction, right: Fraction) -> Bool {
+  // It means what its symbol says, even at a tie. Both sides are put over one denominator.
+  spec a = left.top() * right.bottom()
+  spec b = right.top() * left.bottom()
+  claim result == match @symbol {
+    "<" => a < b
+    "<=" => a <= b
+    "=" => a == b
+    "!=" => a != b
+    ">=" => a >= b
+    else => @symbol == ">" and a > b
+  }
+
+  match left.compare(right) {
+    -1 => @if_less
+    0 => @if_equal
+    else => @if_greater
+  }
+}
+
 // What a condition can ask about a box's surroundings. It's enough to touch on one of the sides.
 pub type Contact = road(List<Side>) | beside(label: Text, List<Side>) | over(label: Text)
 
@@ -30,11 +50,7 @@ pub type Condition =
 pub fn Condition.holds(self, look_up: fn(Quantity) -> Fraction, has: fn(Contact) -> Bool) -> Bool {
   match self {
     :contact(contact) => has(contact)
-    :compare(left, comparison, right) => match left.value(look_up).compare(right.value(look_up)) {
-      -1 => comparison.if_less
-      0 => comparison.if_equal
-      else => comparison.if_greater
-    }
+    :compare(left, comparison, right) => comparison.holds(left.value(look_up), right.value(look_up))
     :negated(inner) => not inner.holds(look_up, has)
     :all_of(parts) => parts.all(part => part.holds(look_up, has))
     :any_of(parts) => parts.any(part => part.holds(look_up, has))

@@ -242,6 +242,9 @@ fn Derivation.step_for(self, id: Id, rule: Rule, position: Size, max_boxes: Int)
 }
 
 fn Derivation.plan_growth(self, id: Id, stack: Stack, rule: Size) -> Growth {
+  // A floor's height is its formula's, to the nearest millimetre.
+  claim if succeeds { @value(id, stack.height).rounds_to(result.height, 1000) }
+
   if @layout.shapes[id].is_indoors { fail Misfit.indoors }
   height = @value(id, stack.height)
   if height.compare(Fraction.of(1, length_places)) < 0 { fail Misfit.step_too_small }

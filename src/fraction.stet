@@ -4,8 +4,28 @@ import big { Integer }
 // This isn't kept in lowest terms. It only grows with the length of one formula.
 pub type Fraction { numerator: Integer, denominator: Integer } where denominator.sign() > 0
 
+pub spec fn Fraction.top(self) -> Int { @numerator.value() }
+
+pub spec fn Fraction.bottom(self) -> Int {
+  claim result > 0
+
+  @denominator.value()
+}
+
+// Its value is exactly top / bottom.
+pub spec fn Fraction.equals(self, top: Int, bottom: Int) -> Bool {
+  @top() * bottom == top * @bottom()
+}
+
+// No whole number of units is nearer to it, and a half goes up.
+pub spec fn Fraction.rounds_to(self, units: Int, units_in_one: Int) -> Bool {
+  (2 * units - 1) * @bottom() <= 2 * @top() * units_in_one < (2 * units + 1) * @bottom()
+}
+
 // Returns a count of units that have this many decimal places, such as millimetres as metres.
 pub fn Fraction.of(units: Int, places: Size = 0) -> Fraction {
+  claim result.equals(units, 10.power(places))
+
   Fraction { numerator: Integer.from_int(units), denominator: Integer.from_int(10.pow(places)) }
 }
 
@@ -23,6 +43,14 @@ pub fn Fraction.read(text: Str) -> Fraction? {
 
 // Returns the value in units that have this many decimal places, or none if that's not an Int.
 pub fn Fraction.to_units(self, places: Size, rounding: Round) -> Int? {
+  claim if result is some(units) and @top() >= 0 and rounding is :half_up {
+    @rounds_to(units, 10.power(places))
+  }
+
+  claim if result is some(units) and @top() >= 0 and rounding is :down {
+    units * @bottom() <= @top() * 10.power(places) < (units + 1) * @bottom()
+  }
+
   units = @numerator.mul_int(10.pow(places)).div_rounded(@denominator, rounding)
     else panic("a denominator isn't 0")
   units.to_int()
@@ -33,15 +61,23 @@ pub fn Fraction.sign(self) -> Int { @numerator.sign() }
 pub fn Fraction.negated(self) -> Fraction { Fraction { ..self, numerator: @numerator.neg() } }
 
 pub fn Fraction.plus(self, other: Fraction) -> Fraction {
+  claim result.equals(@top() * other.bottom() + other.top() * @bottom(), @bottom() * other.bottom())
+
   Fraction {
     numerator: @numerator.mul(other.denominator).add(other.numerator.mul(@denominator)),
     denominator: @denominator.mul(other.denominator),
   }
 }
 
-pub fn Fraction.minus(self, other: Fraction) -> Fraction { @plus(other.negated()) }
+pub fn Fraction.minus(self, other: Fraction) -> Fraction {
+  claim result.equals(@top() * other.bottom() - other.top() * @bottom(), @bottom() * other.bottom())
+
+  @plus(other.negated())
+}
 
 pub fn Fraction.times(self, other: Fraction) -> Fraction {
+  claim result.equals(@top() * other.top(), @bottom() * other.bottom())
+
   Fraction {
     numerator: @numerator.mul(other.numerator),
     denominator: @denominator.mul(other.denominator),
@@ -50,6 +86,11 @@ pub fn Fraction.times(self, other: Fraction) -> Fraction {
 
 // Returns none if the divisor is 0.
 pub fn Fraction.divided_by(self, divisor: Fraction) -> Fraction? {
+  claim (result is none) == (divisor.top() == 0)
+  claim if result is some(quotient) {
+    quotient.equals(@top() * divisor.bottom(), @bottom() * divisor.top())
+  }
+
   if divisor.sign() == 0 { return none }
   Fraction {
     numerator: @numerator.mul(divisor.denominator).mul_int(divisor.sign()),
@@ -58,4 +99,9 @@ pub fn Fraction.divided_by(self, divisor: Fraction) -> Fraction? {
 }
 
 // Returns -1, 0 or 1 as this is less than, equal to or greater than the other.
-pub fn Fraction.compare(self, other: Fraction) -> Int { @minus(other).sign() }
+pub fn Fraction.compare(self, other: Fraction) -> Int {
+  spec difference = @top() * other.bottom() - other.top() * @bottom()
+  claim result == if difference < 0 { -1 } else if difference == 0 { 0 } else { 1 }
+
+  @minus(other).sign()
+}
