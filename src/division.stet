@@ -43,8 +43,18 @@ pub fn Misfit.explanation(self) -> Text {
 pub data Edge { side: Side, size: Fraction, label: Text }
 
 pub fn trim(parent: Block, edges: [Edge], rest: Str) -> Division {
+  // It fits unless a size is negative, or the strips would leave nothing.
+  claim succeeds
+    == (edges.all(edge => edge.size.top() >= 0)
+      and taken(edges, :width) < parent.width.size()
+      and taken(edges, :depth) < parent.depth.size())
+
   var strips = List<Strip>(), labels = List<Text>()
-  for edge in edges {
+  for at, edge in edges {
+    invariant labels.size == strips.size and edges[..at].all(done => done.size.top() >= 0)
+    invariant geometry.trimmed(strips, :width) == taken(edges[..at], :width)
+    invariant geometry.trimmed(strips, :depth) == taken(edges[..at], :depth)
+
     if edge.size.sign() < 0 { fail Misfit.negative_size }
     size = to_length(edge.size) else fail Misfit.nothing_left
     if size == 0 { continue }
@@ -57,13 +67,36 @@ pub fn trim(parent: Block, edges: [Edge], rest: Str) -> Division {
   Division { parent, pieces, labels, row: none }
 }
 
+// The millimetres that the edges take off along one axis.
+spec fn taken(edges: [Edge], axis: Axis) -> Int {
+  edges.sum(edge => if edge.side.axis == axis { nearest_millimetres(edge.size) } else { 0 })
+}
+
+spec fn nearest_millimetres(size: Fraction) -> Int {
+  opaque
+
+  claim result >= 0
+  claim if size.top() >= 0 { size.rounds_to(result, 1000) }
+
+  (2000 * max(size.top(), 0) + size.bottom()) / (2 * size.bottom())
+}
+
 pub data Part { amount: Fraction, is_share: Bool, label: Text }
 
 pub fn split(parent: Block, axis: Axis, parts: [Part]) -> Division {
+  // It fits if no size is negative, and the fixed sizes fill the box or leave the rest to a share.
+  spec over = left_over(parent.span(axis).size(), parts).top
+  claim succeeds
+    == (parts.all(part => part.amount.top() >= 0) and (over == 0 or over > 0 and has_share(parts)))
+
+  prove every part in parts { (part.amount.sign() < 0) == (part.amount.top() < 0) }
   if parts.any(part => part.amount.sign() < 0) { fail Misfit.negative_size }
   whole = parent.span(axis).size()
   var spare = Fraction.of(whole, length_places), shares = Fraction.of(0)
-  for part in parts {
+  for at, part in parts {
+    invariant spare.equals(left_over(whole, parts[..at]).top, left_over(whole, parts[..at]).bottom)
+    invariant shares.top() >= 0 and (shares.top() > 0) == has_share(parts[..at])
+
     if part.is_share { shares = shares.plus(part.amount) } else { spare = spare.minus(part.amount) }
   }
 
@@ -80,6 +113,25 @@ pub fn split(parent: Block, axis: Axis, parts: [Part]) -> Division {
   row(parent, axis, cuts)
 }
 
+spec data Metres { top: Int, bottom: Int }
+
+// What the fixed parts leave of this many millimetres, as an exact fraction.
+spec fn left_over(whole: Int, parts: [Part]) -> Metres {
+  claim result.bottom > 0
+
+  last = parts.last() else return Metres { top: whole, bottom: 1000 }
+  before = left_over(whole, parts[..parts.size - 1])
+  if last.is_share { return before }
+  Metres {
+    top: before.top * last.amount.bottom() - last.amount.top() * before.bottom,
+    bottom: before.bottom * last.amount.bottom(),
+  }
+}
+
+spec fn has_share(parts: [Part]) -> Bool {
+  parts.any(part => part.is_share and part.amount.top() > 0)
+}
+
 // A rule asked for more pieces than the caller allows.
 pub data TooManyPieces {}
 
@@ -93,6 +145,12 @@ pub fn repeat(
   rest: Str?,
   max_pieces: Int,
 ) -> Division {
+  // It fits unless the size is less than a millimetre, or more than the whole box.
+  claim if max_pieces >= 0 {
+    (fails Misfit)
+      == not (size.bottom() <= 1000 * size.top() <= parent.span(axis).size() * size.bottom())
+  }
+
   if size.compare(Fraction.of(1, length_places)) < 0 { fail Misfit.step_too_small }
   whole = Fraction.of(parent.span(axis).size(), length_places)
   count = whole.divided_by(size)?.to_units(0, :down) else panic("a piece is a millimetre or more")
@@ -127,4 +185,13 @@ fn row(parent: Block, axis: Axis, cuts: [Cut]) -> Division {
   Division { parent, pieces, labels, row: axis }
 }
 
-fn to_length(size: Fraction) -> Length? { Length.of(try size.to_units(length_places, :half_up)) }
+fn to_length(size: Fraction) -> Length? {
+  claim if size.top() >= 0 {
+    match result {
+      some(length) => length == nearest_millimetres(size)
+      none => nearest_millimetres(size) > measure.max_length
+    }
+  }
+
+  Length.of(try size.to_units(length_places, :half_up))
+}

@@ -51,12 +51,20 @@ pub fn Fraction.to_units(self, places: Size, rounding: Round) -> Int? {
     units * @bottom() <= @top() * 10.power(places) < (units + 1) * @bottom()
   }
 
+  claim if result is none and @top() >= 0 {
+    @top() * 10.power(places) > Int.max_value() * @bottom()
+  }
+
   units = @numerator.mul_int(10.pow(places)).div_rounded(@denominator, rounding)
     else panic("a denominator isn't 0")
   units.to_int()
 }
 
-pub fn Fraction.sign(self) -> Int { @numerator.sign() }
+pub fn Fraction.sign(self) -> Int {
+  claim result == @top().sign()
+
+  @numerator.sign()
+}
 
 pub fn Fraction.negated(self) -> Fraction { Fraction { ..self, numerator: @numerator.neg() } }
 

@@ -171,6 +171,6 @@ pub fn Block.trim(self, strips: [Strip]) -> List<Block>? {
   pieces
 }
 
-spec fn trimmed(strips: [Strip], axis: Axis) -> Int {
+pub spec fn trimmed(strips: [Strip], axis: Axis) -> Int {
   strips.sum(strip => if strip.side.axis == axis { strip.size } else { 0 })
 }
