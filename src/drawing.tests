@@ -30,6 +30,17 @@ test "a plan has walls, fills, keys and roads" {
     """
 }
 
+test "roads at the rear and the right are drawn there" {
+  plot = plots.parse("plot a width 10 depth 3 road rear 7.5 road right 4 far 1")[0]
+  expect draw(plot, [region(0, 10_000, 0, 3000, :crosses, "x1")], 14) == """
+    ░░░ road 7.5 m ░░░
+    ┌─────────────┐ ░░
+    │xx x1 hall xx│ ░░
+    └─────────────┘ ░░
+
+    """
+}
+
 test "a region of one millimetre still shows its key" {
   plot = plots.parse("plot a width 1000 depth 100 far 1")[0]
   expect draw(plot, [region(0, 1, 99_999, 100_000, :queries, "?12")], 10) == """

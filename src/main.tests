@@ -111,6 +111,31 @@ test "the summary compares the plots, and names the rules that weren't used" wit
   })
 }
 
+test "every plot gets its own report, in the order of the file" with scenarios {
+  with_files(two_plots, house, () => {
+    lines = run_command("plots rules --columns 1").stdout.lines()
+    expect lines.filter(line => line.starts_with("PLOT ")).join(", ") == "PLOT a, PLOT b"
+  })
+}
+
+test "a draft may make as many boxes as --max-boxes, and not one more" with scenarios {
+  // The plot itself counts as one.
+  with_files(two_plots, "rule a: plot -> repeat width every 1 as x", () => {
+    expect run_command("plots rules --max-boxes 11").exit_code == 1
+    expect run_command("plots rules --max-boxes 10").exit_code == 2
+  })
+}
+
+test "an option that's out of range is refused" with scenarios {
+  option = each("--columns 0", "--columns 1001", "--max-boxes 0")
+  with_files(two_plots, house, () => {
+    result = run_command("plots rules {option}")
+    expect result.exit_code == 2
+      and result.stdout == ""
+      and result.stderr.contains(option.cut(' ').0)
+  })
+}
+
 table Mistake | arguments: Str               | draft: Str             | message: Str {
   no_file     | "plots x"                    | ""                     | "x: no such file or folder"
   swapped     | "rules plots"                | "rule a: plot -> open" | "rules:1:1: expected `plot`"
@@ -118,6 +143,7 @@ table Mistake | arguments: Str               | draft: Str             | message:
   no_plot     | "plots rules --plot c"       | ""                     | "plots has no plot named c"
   zero        | "plots rules"                | "rule a: plot when 1 / road.front > 0 -> open" | "rules:1: on plot b, rule a divides by zero"
   runaway     | "plots rules --max-boxes 10" | "rule a: plot -> repeat width every 1 as x" | "rules:1: on plot a, rule a goes past 10 boxes (see --max-boxes)"
+  too_high    | "plots rules"                | "rule a: plot -> stack floors of 1000000 as x" | "rules:1: on plot a, rule a stacks floors to 1,000 km or more"
 }
 
 test "a mistake is reported with its place, and no results are printed" with scenarios {

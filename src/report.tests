@@ -89,6 +89,39 @@ test "falling back on a laxer rule is pointed out, unless a condition asked for 
   ]
 }
 
+test "a laxer rule is pointed out in the report, even after a box that's unresolved" {
+  derivation = run(
+    "plot a width 9 depth 5 far 1",
+    """
+      rule a: plot -> split width into 3 as odd, rest as bay
+      rule strict: odd, bay -> trim front 5 as yard, rest as house
+      rule lax: bay -> open
+      """,
+  )
+  expect describe(derivation, 9).ends_with("""
+    Rules that didn't fit, where a later one was used
+      bay, 6 × 5 m, at (3, 0), on the ground
+        Rules: a > lax
+        Rule strict doesn't fit: its strips would leave nothing of the box.
+
+    """)
+}
+
+table Reason | draft: Str                                | words: Str {
+  circle     | "plot -> relabel as plot"                 | "it has already been used on this very box, and would go round in a circle"
+  negative   | "plot -> trim left 1 - 2 as x, rest as x" | "one of its sizes is negative"
+  gap        | "plot -> split width into 8 as x"         | "its pieces don't fill the box's width of 9 m"
+  tiny       | "plot -> repeat depth every 0 as x"       | "its size is less than a millimetre"
+  low        | "plot -> stack 0.5 floors of 3 as x"      | "it comes to less than one floor"
+  outdoors   | "plot -> built"                           | "the box isn't part of a floor, since nothing has been stacked there"
+}
+
+test "each reason for not fitting is put in words" {
+  reason = each(Reason.all)
+  derivation = run("plot a width 9 depth 5 far 1", "rule a: {reason.draft}")
+  expect unresolved(derivation).last() == "  Rule a doesn't fit: {reason.words}."
+}
+
 test "ground that's refused or unresolved isn't counted as open" {
   derivation = run(
     "plot a width 10 depth 10 allowance 15",

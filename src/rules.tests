@@ -37,8 +37,27 @@ test "mistakes are reported where they are" {
 }
 
 test "a condition can't look for a label that no box could have" {
-  test_for_court = each("touches cuort", "not over cuort", "1 = 2 or (touches cuort at left)")
+  test_for_court = each(
+    "touches cuort",
+    "not over cuort",
+    "1 = 2 or (touches cuort at left)",
+    "touches court and touches cuort",
+  )
   expect problem("rule a: plot -> relabel as court\nrule b: x when {test_for_court} -> open")
     == "2:1 rule b looks for `cuort`, but no rule gives a box that label"
   expect problem("rule a: plot -> relabel as road").starts_with("1:28 `road` means")
+}
+
+test "a condition can look for any label that some action gives" {
+  (action, label) = each(
+    ("trim front 1 as a, rest as b", "a"),
+    ("trim front 1 as a, rest as b", "b"),
+    ("split width into 1 as a, rest as b", "b"),
+    ("repeat width every 1 as a, rest as b", "a"),
+    ("repeat width every 1 as a, rest as b", "b"),
+    ("stack floors of 3 as a", "a"),
+    ("stack 1 floor of 3 as a", "roof"),
+    ("stack 1 floor of 3 as a, rest as b", "b"),
+  )
+  expect problem("rule x: y when touches {label} -> open  rule z: plot -> {action}") == "none"
 }

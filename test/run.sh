@@ -26,6 +26,12 @@ expect_text out '120 m²'
 expect_exit 2 "$PROGRAM" plots missing
 expect_text err 'no such file or folder'
 
+# Output that's lost mustn't pass for a result.
+if [ -w /dev/full ]; then
+  expect_exit 3 sh -c '"$PROGRAM" plots rules > /dev/full'
+  expect_text err 'the output is incomplete'
+fi
+
 expect_exit 0 "$PROGRAM" --help
 expect_text out usage
 
