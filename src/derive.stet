@@ -262,6 +262,12 @@ fn Derivation.plan_growth(self, id: Id, stack: Stack, rule: Size) -> Growth {
 
 // Adds one floor, if the allowance has room for it. A chain names a stack's rule only once.
 fn Derivation.grow(edit self, id: Id, growth: Growth, rule: Rule, is_first: Bool) {
+  // The floor is as high as the stack's rule said.
+  spec storey = old @layout.shapes.size
+  claim if succeeds and @layout.shapes[id].fate is not :refused(_) {
+    storey < @layout.shapes.size and @layout.shapes[storey].block.height.size() == growth.height
+  }
+
   if growth.height >= @layout.shapes[id].block.height.size() { fail stopped(rule, :too_high) }
   is_last = growth.floors_left == 1
   label_above: Text = if is_last {
@@ -284,6 +290,11 @@ fn Derivation.value(self, id: Id, formula: Formula) -> Fraction {
 }
 
 fn Derivation.look_up(self, id: Id, quantity: Quantity) -> Fraction {
+  // A formula reads the very figures that Layout's claims are about.
+  claim if quantity is :covered { result.equals(@layout.covered, 1_000_000) }
+  claim if quantity is :built { result.equals(@layout.built, 1_000_000) }
+  claim if quantity is :level { result.equals(@layout.shapes[id].level, 1) }
+
   block = @layout.shapes[id].block
   match quantity {
     :width => Fraction.of(block.width.size(), length_places)

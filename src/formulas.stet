@@ -63,6 +63,22 @@ pub fn Formula.value(self, look_up: fn(Quantity) -> Fraction) -> Fraction {
 }
 
 fn Operator.apply(self, left: Fraction, right: Fraction) -> Fraction {
+  // Each operator is exact. With both sides over one denominator, they are a / under and b / under.
+  spec a = left.top() * right.bottom()
+  spec b = right.top() * left.bottom()
+  spec under = left.bottom() * right.bottom()
+  claim fails == (self is :divided_by and b == 0)
+  claim if succeeds {
+    match self {
+      :plus => result.equals(a + b, under)
+      :minus => result.equals(a - b, under)
+      :times => result.equals(left.top() * right.top(), under)
+      :divided_by => result.equals(a, b)
+      :min => result.equals(min(a, b), under)
+      :max => result.equals(max(a, b), under)
+    }
+  }
+
   match self {
     :plus => left.plus(right)
     :minus => left.minus(right)
