@@ -221,6 +221,11 @@ test "a stack that runs away is stopped" {
     "rule a: plot -> stack floors of {each("500000", "9".repeat(30))} as x",
     plot,
   ) fails Stopped { cause: :too_high, .. }
+
+  expect run("rule a: plot -> stack {"9".repeat(30)} floors of 3 as x", plot) fails Stopped {
+    cause: :too_high,
+    ..,
+  }
 }
 
 fn Derivation.labelled(self, label: Str) -> List<Text> {

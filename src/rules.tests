@@ -27,6 +27,8 @@ test "a draft may have no rules yet" { expect parse("# To do\n").is_empty() }
 
 test "mistakes are reported where they are" {
   expect problem("rule a plot") == "1:8 expected `:`"
+  expect problem("rule : plot -> open") == "1:6 expected the rule's name"
+  expect problem("rule a: plot -> relabel as") == "1:27 expected a label"
   expect problem("rule a: plot -> open\nrule a: x -> open") == "2:1 two rules are named a"
   expect problem("rule a: plot ->\n  carve").starts_with("2:3 expected trim, split")
   expect problem("rule a: plot -> trim front 3 as yard")
