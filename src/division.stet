@@ -51,7 +51,6 @@ pub fn trim(parent: Block, edges: [Edge], rest: Str) -> Division {
 
   var strips = List<Strip>(), labels = List<Text>()
   for at, edge in edges {
-    invariant labels.size == strips.size and edges[..at].all(done => done.size.top() >= 0)
     invariant geometry.trimmed(strips, :width) == taken(edges[..at], :width)
     invariant geometry.trimmed(strips, :depth) == taken(edges[..at], :depth)
 

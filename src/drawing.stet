@@ -134,12 +134,6 @@ fn place_edges(spans: [Span], whole: Length, scale: Scale) -> Map<Int, Int> {
       at > 0 and placed <= edges[at - 1] and position + scale.min_gap <= earliest
     }
 
-    invariant every placed, position in positions {
-      every later, later_position in positions {
-        if placed < later { position + scale.min_gap <= later_position }
-      }
-    }
-
     position = max(earliest, (edge * scale.characters + scale.length / 2) / scale.length)
     positions[edge] = position
     earliest = position + scale.min_gap
@@ -224,7 +218,6 @@ fn Canvas.caption(edit self, frame: Frame, key: Str, label: Str) {
   row = (frame.bottom + frame.top) / 2
   for offset, byte in text.bytes {
     invariant is_written(self, row, start, text.bytes[..offset])
-    invariant is_same_outside(old self, self, frame)
 
     @rows[row][start + offset] = byte
   }

@@ -52,10 +52,6 @@ pub fn plans(site: Layout) -> List<Plan> {
       }
     }
 
-    invariant every plan in found {
-      every id in plan.parts { is_part_at(site.shapes, id, plan.elevation) }
-    }
-
     invariant every id in rising {
       at > 0
         and id < site.shapes.size

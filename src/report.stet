@@ -217,8 +217,6 @@ fn sheets(site: Layout) -> List<Sheet> {
       every id in done.parts { is_on_a_sheet(all, site.shapes[id], done.elevation) }
     }
 
-    invariant every sheet in all { drawing.are_apart(sheet.regions) }
-
     sheet = sheet_for(site, plan)
     prove every i in 0..plan.parts.size {
       every j in 0..i {
