@@ -19,8 +19,8 @@
    width, times three, is that width.
 
 ## Other rules
-- Formulas are exact. A cut is then rounded to the nearest millimetre, so equal shares may differ by
-  one, and a piece that comes to nothing is left out.
+- Formulas are exact. A cut or a floor's height is then rounded to the nearest millimetre, and a half
+  goes up. So equal shares may differ by one, and a piece that comes to nothing is left out.
 - A plot's sizes have to be whole millimetres, up to 1,000 km. An allowance from a FAR is rounded
   down to a square millimetre, and the FAR that's printed is rounded down to two places.
 - A refused floor ends its stack, and no other rule is tried for it. It doesn't change the exit code.
@@ -29,7 +29,8 @@
   doesn't fit, and a later rule is used, the report points that out.
 - A rule isn't used twice on the very same box, so rules that relabel in a circle leave it unresolved.
 - A draft that divides by zero, stacks to 1,000 km or makes more than `--max-boxes` boxes on any plot
-  (100,000 unless it's given) is stopped with exit code 2, and no results are printed.
+  (100,000 unless it's given) is stopped with exit code 2, and no results are printed. So is one
+  that asks for 2^63 floors or more, even if the allowance would have ended the stack.
 - A draft is refused if a condition names a neighbour's label that no rule gives, if two rules share
   a name, or if brackets nest about 200 deep. `road` can't be a label.
 - There's a plan of the ground, and one at each height where a floor or an unresolved box begins. A

@@ -111,18 +111,63 @@ and to ask about a neighbouring floor you name that floor's label.
 
 ## What's proved
 
-For every plot and every draft:
+These hold for every plot and every draft, in runs that finish. Each says where its proof stops.
+
+**Pieces**
 - The pieces of a trim, a split or a repeat exactly fill their parent, and the parts of a finished
-  layout exactly fill the plot and the air above it, with no overlap.
+  layout exactly fill the plot and the air above it, with no overlap. That a split's or a repeat's
+  rounded sizes still add up is checked on every call. That each piece has the size and the place
+  that its rule asked for is only tested.
+
+**Floors**
 - The footprints of all the indoor parts add up to the floor area that was counted, and that is never
-  more than the plot's allowance. Nothing is marked as built outside a floor.
-- When a stack tries a floor, it's refused if, and only if, it would exceed the allowance.
+  more than the plot's allowance. Nothing is marked as built outside a floor. Turning a FAR into an
+  allowance is only tested.
+- When a stack tries a floor, it's refused if, and only if, it would exceed the allowance. How many
+  floors it tries, and which wing goes first, are only tested.
 - Everything above the ground stands wholly on an indoor box directly beneath it.
+- A stack's height is rounded to the nearest millimetre, and a floor is added with the height that
+  it's given. Carrying that height from one floor to the next is only tested.
 
-These are about the layout that's worked out, in runs that finish. That a split's rounded sizes
-still add up is checked on every call.
+**Unresolved boxes**
+- A box gets the first rule for its label that fits it, and is left unresolved only when every such
+  rule has been tried and none fits. Each of them then has a reason on record.
+- Given its sizes, a trim fits unless one is negative or nothing would be left. A split fits if none
+  is negative, and the fixed sizes fill the box or leave the rest to a share. A repeat fits unless its
+  size is under a millimetre or more than the box. The rest of what "fits" means is only tested:
+  whether the condition holds, circles of rules, and when `stack`, `open` and `built` fit.
+- Each unresolved box is on the plan for the height where it begins, in its place and with a key that
+  starts with `?`. Each key on a plan is written between its own part's walls, however thin the part
+  is, and nothing is drawn over it. Turning that grid into text and printing it are only tested.
+- The list of unresolved boxes has an entry for each one, and for no other box. The entry's words,
+  and that the list is printed, are only tested.
+- Once the results are printed, the exit code is 1 if a box is unresolved on any of the chosen plots,
+  and otherwise 0. Choosing the plots, and the codes 2 and 3, are only tested.
 
-The rest is only tested: reading the files (including turning a FAR into an allowance), formulas and
-conditions, finding neighbours, choosing rules and sizes, chains, totals, and all that's printed,
-including that each unresolved box is listed and drawn. Generated drafts are compared with a separate,
-plain model in src/model.tests.
+**Plans and chains**
+- Each built part is on the plan for the height where it begins. A plan has only parts that are at its
+  height, and none twice.
+- The rule that's recorded on a box is the one that was chosen for it, and a chain is the rules
+  recorded on a part's ancestors, in order, and then on the part. Naming a stack's rule only once,
+  and printing the chain, are only tested.
+
+**Formulas**
+- Each `+`, `-`, `*`, `/`, `min`, `max` and comparison is exact, even at a tie. Putting them together
+  into a formula or a condition is only tested.
+- `built` is the area of all the floors so far, and `covered` is that of the ground floors alone.
+  `level` is 0 just on the ground, and otherwise one more than that of a floor directly beneath. The
+  other measures are only tested.
+
+The claims and the code share the few lines that give a box's size, footprint and overlap, so a slip
+there would be for the tests to catch.
+
+## What's only tested
+
+Besides what's named above: reading the files, finding neighbours, the totals and the summary, the
+limit on boxes, and all the words that are printed.
+
+- src/model.tests generates plots, and drafts with every form of every action and conditions on every
+  measure. It compares each box, chain, total and reason with those of a separate, plain model. Its
+  plots are about 12 m a side at most, and its drafts are stopped at 400 boxes.
+- src/printed.tests reads the printed plans, tables and lists back, and compares them with that model.
+- test/run.sh runs the built program on 90,000 rooms, on the largest plot, and with a full disk.
