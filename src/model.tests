@@ -249,6 +249,11 @@ fn Piece.meets(self, other: Piece, axis: Int) -> Bool {
     and [0, 1, 2].all(i => i == axis or max(@low[i], other.low[i]) < min(@high[i], other.high[i]))
 }
 
+fn Piece.has_at(self, wall: Wall, other: Piece) -> Bool {
+  axis = wall_axis(wall)
+  if wall is :front | :left { other.meets(self, axis) } else { @meets(other, axis) }
+}
+
 fn Model.setback(self, piece: Piece, wall: Wall) -> Int {
   match wall {
     :front => piece.low[1]
@@ -315,10 +320,9 @@ fn Model.passes(self, piece: Piece, question: Test) -> Bool {
     :on_road(only) =>
       walls(only).any(wall => @sample.roads[Int(wall)] is not none and @setback(piece, wall) == 0)
     :over(tier) => @pieces.any(other => other.tier == tier + 1 and other.meets(piece, 2))
-    :beside(tier, only) => walls(only).any(wall => @pieces.any(other => {
-      (near, far) = if wall is :front | :left { (other, piece) } else { (piece, other) }
-      other.tier == tier + 1 and near.meets(far, wall_axis(wall))
-    }))
+    :beside(tier, only) => @pieces.any(other => {
+      other.tier == tier + 1 and walls(only).any(wall => piece.has_at(wall, other))
+    })
   }
 }
 
@@ -518,6 +522,19 @@ test "every box, its state and its chain are the model's" (sketches: List<Sketch
     misses = derivation.misses.get(id) else []
     expect misses.map(miss => "{miss.rule} {"{miss.reason}".cut('(').0}") == piece.misses
   }
+}
+
+// Every box tries a long run of rules, and each of those asks about its neighbours.
+test "many rules that relabel in a circle are stopped, as in the model" {
+  circle = Sketch { tier: 1, when: :unless(:beside(1, :left)), action: :relabel(:same) }
+  sample = Sample {
+    width: Extent { metres: 7, spare: 0 },
+    depth: Extent { metres: 6, spare: 1 },
+    roads: [1, none, none, 2],
+    limit: :far(4),
+  }
+
+  expect run_both(List.filled(166, circle), sample) is none
 }
 
 test "the totals are the model's" (sketches: List<Sketch>, sample: Sample) {
