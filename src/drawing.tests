@@ -52,3 +52,18 @@ test "a region of one millimetre still shows its key" {
 
     """
 }
+
+test "equal parts are drawn equal, wherever the walls of another row fall" {
+  plot = plots.parse("plot a width 12 depth 4 far 1")[0]
+  thirds = List.filled_by(3, at => region(4000 * at, 4000 * (at + 1), 0, 2000, :blank, "1{at}"))
+  quarters =
+    List.filled_by(4, at => region(3000 * at, 3000 * (at + 1), 2000, 4000, :blank, "2{at}"))
+  expect draw(plot, thirds + quarters, 24) == """
+    ┌─────┬─────┬─────┬─────┐
+    │ 20  │ 21  │ 22  │ 23  │
+    ├─────┴─┬───┴───┬─┴─────┤
+    │  10   │  11   │  12   │
+    └───────┴───────┴───────┘
+
+    """
+}
