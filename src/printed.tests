@@ -118,13 +118,15 @@ fn wall_from(picture: [List<Char>], start: [Int; 2], axis: Int, step: Int) -> In
   at[axis]
 }
 
-test "each part is drawn in its place, with its key and its fill, however thin it is" (
+test "each part is drawn in its place and to scale, with its key and fill, however thin it is" (
   sketches: List<Sketch>,
   sample: Sample,
   scale: Small,
 ) {
   (derivation, boxes) = run_both(sketches, sample) else return
-  for sheet in read_sheets(report.describe(derivation, columns: scale * scale * scale)) {
+  columns = scale * scale * scale
+  longer_side = max(sample.width.millimetres(), sample.depth.millimetres())
+  for sheet in read_sheets(report.describe(derivation, columns)) {
     parts = parts_on_plan(boxes, sheet.elevations[0])
     numbers = find_numbers(sheet.picture)
     expect numbers.size == parts.size
@@ -134,6 +136,9 @@ test "each part is drawn in its place, with its key and its fill, however thin i
       [(0, 0), (sample.width.millimetres(), sheet.picture[0].size - 1)],
       [(0, 0), (sample.depth.millimetres(), sheet.picture.size - 1)],
     ]
+
+    // For each axis, the far edges of the parts that have only just room for their keys.
+    var tight = [Set<Int>(), Set<Int>()]
     for position, part in parts {
       at = numbers.get(position + 1) else panic("part {position + 1} isn't drawn")
       low = [0, 1].map(axis => wall_from(sheet.picture, at, axis, -1))
@@ -143,6 +148,10 @@ test "each part is drawn in its place, with its key and its fill, however thin i
       }
 
       (key, fill) = (key_of(part, position), marking(part.state).1)
+      for axis, key_size in [key.size, 1] {
+        if high[axis] - low[axis] - 1 == key_size { tight[axis].add(part.high[axis]) }
+      }
+
       for y in low[1] + 1..high[1] {
         inside = sheet.picture[y][low[0] + 1..high[0]]
         if y == at[1] {
@@ -154,11 +163,19 @@ test "each part is drawn in its place, with its key and its fill, however thin i
     }
 
     // An edge is drawn in one place, and edges keep their order.
-    for edit along in edges {
+    for axis, edit along in edges {
       along.sort()
       along.dedup()
       for at in 1..along.size {
-        expect along[at - 1].0 < along[at].0 and along[at - 1].1 < along[at].1
+        (edge, drawn) = along[at]
+        expect along[at - 1].0 < edge and along[at - 1].1 < drawn
+
+        // It's to scale, or as near as a key or the wall before it allows. A row is two columns
+        // tall.
+        to_scale =
+          edge.mul_div(columns, (axis + 1) * longer_side, :half_up) else panic("it's small")
+        is_hemmed_in = tight[axis].has(edge) or drawn == along[at - 1].1 + 1
+        expect drawn == to_scale or drawn > to_scale and is_hemmed_in
       }
     }
   }
