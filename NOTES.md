@@ -35,4 +35,6 @@
   a name, or if brackets nest about 200 deep. `road` can't be a label.
 - There's a plan of the ground, and one at each height where a floor or an unresolved box begins. A
   run of upper plans that are alike is printed once.
-- A plan is to scale, except that a part too thin for its number is drawn wider. Its table is exact.
+- A plan is to scale, to the nearest character, except that a part too thin for its number is drawn
+  wider, and two walls that would fall on one line are drawn one apart. Either moves the walls just
+  beyond it, no further than it has to. The plan's table is exact.

@@ -1,5 +1,5 @@
 // Draws a plan as text, with the front at the bottom. It's to scale, except that a region too thin
-// for its key is widened, so that nothing on a plan can vanish.
+// for its key is widened, and no two edges share a line, so that nothing on a plan can vanish.
 import ./geometry { Side, Span }
 import ./measure { Length, metres }
 import ./plots { Plot }
@@ -32,19 +32,12 @@ fn lay_out(plot: Plot, regions: [Region], columns: Int) -> (Frame, List<Frame>) 
   claim if are_apart(regions) { share_only_walls(result.1) }
 
   longer_side = max(plot.width, plot.depth)
-  widest_key = regions.map(region => region.key.size).max() else 0
-  across = place_edges(regions.map(region => region.width), plot.width, Scale {
-    characters: columns,
-    length: longer_side,
-    min_gap: widest_key + 1,
-  })
+  widths = regions.map(region => Need { span: region.width, room: region.key.size })
+  across = place_edges(widths, plot.width, Scale { characters: columns, length: longer_side })
 
-  // A character is about twice as tall as it's wide.
-  up = place_edges(regions.map(region => region.depth), plot.depth, Scale {
-    characters: columns,
-    length: 2 * longer_side,
-    min_gap: 2,
-  })
+  // A key takes one row, and a character is about twice as tall as it's wide.
+  depths = regions.map(region => Need { span: region.depth, room: 1 })
+  up = place_edges(depths, plot.depth, Scale { characters: columns, length: 2 * longer_side })
 
   whole = frame_of(plot.block().width, plot.block().depth, across, up)
   (whole, regions.map(region => frame_of(region.width, region.depth, across, up)))
@@ -112,34 +105,76 @@ spec fn is_same_outside(before: Canvas, after: Canvas, frame: Frame) -> Bool {
   }
 }
 
-data Scale { characters: Int, length: Int, min_gap: Int }
+data Scale { characters: Int, length: Int }
 
-// Gives each edge a position of its own, as near to scale as the gap between edges allows.
-fn place_edges(spans: [Span], whole: Length, scale: Scale) -> Map<Int, Int> {
-  require scale.min_gap > 0
+// A span needs this many characters between its walls.
+data Need { span: Span, room: Size }
+
+// Gives each edge a position of its own. That's to scale, unless the edge before it, or a span that
+// ends at it, needs it to be further on.
+fn place_edges(needs: [Need], whole: Length, scale: Scale) -> Map<Int, Int> {
   claim every edge, position in result {
     every later, later_position in result {
-      if edge < later { position + scale.min_gap <= later_position }
+      if edge < later { position < later_position }
     }
   }
 
+  claim every need in needs { is_met(need, result) }
+
   var edges: List<Int> = [0, whole]
-  for span in spans { edges.extend([span.start, span.end]) }
+  for at, need in needs {
+    invariant every earlier in needs[..at] { edges.has(earlier.span.end) }
+
+    edges.extend([need.span.start, need.span.end])
+  }
+
   edges.sort()
   edges.dedup()
 
+  ending_at = needs.group_by(need => Int(need.span.end))
   var positions = Map<Int, Int>(), earliest = 0
   for at, edge in edges {
     invariant every placed, position in positions {
-      at > 0 and placed <= edges[at - 1] and position + scale.min_gap <= earliest
+      at > 0 and placed <= edges[at - 1] and position < earliest
     }
 
-    position = max(earliest, (edge * scale.characters + scale.length / 2) / scale.length)
+    invariant every need in needs {
+      if edges[..at].has(need.span.end) { is_met(need, positions) }
+    }
+
+    ending = ending_at.get(edge) else []
+    prove every need in needs {
+      if need.span.end == edge { ending.has(need) }
+    }
+
+    prove not positions.has(edge)
+    to_scale = (edge * scale.characters + scale.length / 2) / scale.length
+    position = max(max(earliest, to_scale), least_end(ending, positions))
     positions[edge] = position
-    earliest = position + scale.min_gap
+    earliest = position + 1
   }
 
   positions
+}
+
+// Returns the first position at which all these spans can end, now that their starts are placed.
+fn least_end(needs: [Need], positions: Map<Int, Int>) -> Int {
+  claim every need in needs {
+    positions.get(need.span.start) is some(start) and result - start > need.room
+  }
+
+  var end = 0
+  for need in needs {
+    end = max(end, position_of(need.span.start, positions) + need.room + 1)
+  }
+
+  end
+}
+
+spec fn is_met(need: Need, positions: Map<Int, Int>) -> Bool {
+  positions.get(need.span.start) is some(start)
+    and positions.get(need.span.end) is some(end)
+    and end - start > need.room
 }
 
 // The columns and rows of a region's walls. Rows count up from the front.

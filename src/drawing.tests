@@ -47,7 +47,6 @@ test "a region of one millimetre still shows its key" {
     ┌───┬─────┐
     │?12│·····│
     ├───┘·····│
-    │·········│
     └─────────┘
 
     """
@@ -62,7 +61,7 @@ test "equal parts are drawn equal, wherever the walls of another row fall" {
     ┌─────┬─────┬─────┬─────┐
     │ 20  │ 21  │ 22  │ 23  │
     ├─────┴─┬───┴───┬─┴─────┤
-    │  10   │  11   │  12   │
+    │10 hall│11 hall│12 hall│
     └───────┴───────┴───────┘
 
     """
