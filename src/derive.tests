@@ -228,6 +228,12 @@ test "a stack that runs away is stopped" {
   }
 }
 
+test "the allowance ends a stack, however many floors it asks for" {
+  count = each("9223372036854775807", "9223372036854775808", "9".repeat(30))
+  expect run("rule up: plot -> stack {count} floors of 3 as storey").elevations()
+    == ["storey@0 unresolved", "plot@3 refused(200000000)"]
+}
+
 fn Derivation.labelled(self, label: Str) -> List<Text> {
   shapes = @layout.shapes.filter(shape => shape.label == label)
   shapes.map(shape => "{metres(shape.block.width.start)},{metres(shape.block.depth.start)}")
