@@ -245,6 +245,11 @@ fn Derivation.plan_growth(self, id: Id, stack: Stack, rule: Size) -> Growth {
   // A floor's height is its formula's, to the nearest millimetre.
   claim if succeeds { @value(id, stack.height).rounds_to(result.height, 1000) }
 
+  // Before any floor is tried, a stack is too high only if one floor alone is over 1,000 km.
+  claim if fails TooHigh {
+    @value(id, stack.height).top() > 1_000_000 * @value(id, stack.height).bottom()
+  }
+
   if @layout.shapes[id].is_indoors { fail Misfit.indoors }
   height = @value(id, stack.height)
   if height.compare(Fraction.of(1, length_places)) < 0 { fail Misfit.step_too_small }
@@ -267,6 +272,9 @@ fn Derivation.grow(edit self, id: Id, growth: Growth, rule: Rule, is_first: Bool
   claim if succeeds and @layout.shapes[id].fate is not :refused(_) {
     storey < @layout.shapes.size and @layout.shapes[storey].block.height.size() == growth.height
   }
+
+  // The draft is stopped just when this very floor would reach the top of the sky.
+  claim fails == (growth.height >= (old @layout.shapes)[id].block.height.size())
 
   if growth.height >= @layout.shapes[id].block.height.size() { fail stopped(rule, :too_high) }
   is_last = growth.floors_left == 1
