@@ -28,9 +28,9 @@
 - A negative size means that the rule doesn't fit. When a rule's condition holds but its action
   doesn't fit, and a later rule is used, the report points that out.
 - A rule isn't used twice on the very same box, so rules that relabel in a circle leave it unresolved.
-- A draft that divides by zero, stacks to 1,000 km or makes more than `--max-boxes` boxes on any plot
-  (100,000 unless it's given) is stopped with exit code 2, and no results are printed. So is one
-  that asks for 2^63 floors or more, even if the allowance would have ended the stack.
+- A draft is stopped with exit code 2, and no results are printed, if on any plot it divides by zero,
+  makes more than `--max-boxes` boxes (100,000 unless it's given), or tries a floor that would reach
+  1,000 km, even one that the allowance would refuse.
 - A draft is refused if a condition names a neighbour's label that no rule gives, if two rules share
   a name, or if brackets nest about 200 deep. `road` can't be a label.
 - There's a plan of the ground, and one at each height where a floor or an unresolved box begins. A

@@ -258,7 +258,9 @@ fn Derivation.plan_growth(self, id: Id, stack: Stack, rule: Size) -> Growth {
   if stack.count is some(formula) {
     count = @value(id, formula)
     if count.compare(Fraction.of(1)) < 0 { fail Misfit.no_floors }
-    floors_left = count.to_units(0, :down) else fail TooHigh {}
+
+    // No stack could reach a count that's too large for an Int, so that's the same as having none.
+    floors_left = count.to_units(0, :down)
   }
 
   millimetres = height.to_units(length_places, :half_up) else fail TooHigh {}

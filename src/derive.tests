@@ -223,7 +223,7 @@ test "a stack that runs away is stopped" {
   ) fails Stopped { cause: :too_high, .. }
 
   expect run("rule a: plot -> stack {"9".repeat(30)} floors of 3 as x", plot) fails Stopped {
-    cause: :too_high,
+    cause: :too_many_boxes,
     ..,
   }
 }
