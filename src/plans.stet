@@ -78,7 +78,7 @@ pub fn plans(site: Layout) -> List<Plan> {
 
 fn needs_plan(part: Shape) -> Bool { part.is_indoors or part.fate is :unresolved }
 
-spec fn must_be_seen(shape: Shape) -> Bool { shape.fate is :unresolved | :built }
+pub spec fn must_be_seen(shape: Shape) -> Bool { shape.fate is :unresolved | :built }
 
 pub spec fn is_planned(all: [Plan], id: Id, elevation: Int) -> Bool {
   any plan in all { plan.elevation == elevation and plan.parts.has(id) }

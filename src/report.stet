@@ -17,9 +17,9 @@ pub const legend = """
   """
 
 pub fn describe(derivation: Derivation, columns: Int) -> Text {
-  // Each unresolved box is marked on one of the plans that are drawn.
+  // Each built part and each unresolved box is marked on one of the plans that are drawn.
   claim every shape in derivation.layout.shapes {
-    if shape.fate is :unresolved {
+    if plans.must_be_seen(shape) {
       any drawing.draw(_, regions, _) returned _ {
         any region in regions { stands_for(region, shape) }
       }
@@ -205,9 +205,9 @@ data Sheet { elevations: List<Int>, regions: List<Region>, rows: List<List<Text>
 fn sheets(site: Layout) -> List<Sheet> {
   claim every sheet in result { drawing.are_apart(sheet.regions) }
 
-  // Each unresolved box is on a sheet whose title has its height, even where sheets are merged.
+  // Each built part and each unresolved box is on a sheet for its height, even where sheets merge.
   claim every shape in site.shapes {
-    if shape.fate is :unresolved { is_on_a_sheet(result, shape, shape.block.height.start) }
+    if plans.must_be_seen(shape) { is_on_a_sheet(result, shape, shape.block.height.start) }
   }
 
   var all = List<Sheet>()
