@@ -7,6 +7,19 @@
   it's refused whole. A draft can ask for a smaller top floor with a condition on the area built.
 - **Who gets the last of the allowance?** The spec gives no order. Lower floors go first, so that
   wings rise together, and at one height the box that was made first goes first.
+- **Should a condition wait for its neighbours?** It sees only the boxes made so far, so a draft and
+  its mirror image can differ, with no warning. After `split width into rest as wing, rest as gap`
+  and `gap -> relabel as court`, the wing doesn't touch a court. With the two pieces swapped, it
+  does. The other ways are to warn when a later box would have changed an answer, or to let rules
+  state their order.
+- **Should a wing that was never built count as a neighbour?** `touches wing` is true at any height,
+  even if the wing's first floor was refused. To ask about what's built, name the floor's label.
+- **Should a bare `10%` be a share of the box?** It's 0.1, so `trim front 10% as yard` leaves 0.1 m,
+  with no warning. It could mean a tenth of the box, or be refused.
+- **Should `1,500` inside `min` or `max` be refused?** It's read as two numbers, with no warning.
+  Refusing it would also refuse `min(200,300)` written without a space.
+- **Should a terrace at the very top have a plan?** Open space above the ground is printed, with its
+  chain, only if a floor or an unresolved box begins at the same height.
 
 ## What must always hold
 1. The pieces of a box exactly fill it: no gap, no overlap, and nothing outside it.

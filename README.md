@@ -95,6 +95,9 @@ Any size can be a formula, with `+ - * /`, brackets, `10%`, `min(…)`, `max(…
 | `road.front` and so on | that road's width, or 0 if there's none |
 | `built`, `covered` | the floor area added so far, and the part of it that's on the ground |
 
+`10%` is just 0.1, so for a tenth of the depth write `10% * depth`. Write numbers without commas,
+since `min(1,500, area)` is the least of 1, 500 and the area.
+
 A condition joins these tests with `and`, `or`, `not` and brackets:
 
 | Test | True when |
@@ -105,7 +108,8 @@ A condition joins these tests with `and`, `or`, `not` and brackets:
 | `over shop` | a box with that label is directly under some of it |
 
 **Order.** The lowest box is taken first, and at one height the oldest, so wings rise together.
-A condition sees only the boxes made so far. One that has since been divided still counts under its
+A condition sees only the boxes made so far, so give a neighbour its label no later than the box that
+asks about it. One that has since been divided, or whose floor was refused, still counts under its
 old label. Everything but a floor reaches the sky, so a fifth-floor flat touches the yard beside it,
 and to ask about a neighbouring floor you name that floor's label.
 
@@ -131,22 +135,23 @@ These hold for every plot and every draft, in runs that finish. Each says where 
 
 **Unresolved boxes**
 - A box gets the first rule for its label that fits it, and is left unresolved only when every such
-  rule has been tried and none fits. Each of them then has a reason on record.
+  rule has been tried and none fits. Each of them then has a reason on record. That the chosen
+  rule's action is the one carried out is only tested.
 - Given its sizes, a trim fits unless one is negative or nothing would be left. A split fits if none
   is negative, and the fixed sizes fill the box or leave the rest to a share. A repeat fits unless its
   size is under a millimetre or more than the box. The rest of what "fits" means is only tested:
   whether the condition holds, circles of rules, and when `stack`, `open` and `built` fit.
-- Each unresolved box is on the plan for the height where it begins, in its place and with a key that
-  starts with `?`. Each key on a plan is written between its own part's walls, however thin the part
-  is, and nothing is drawn over it. Turning that grid into text and printing it are only tested.
 - The list of unresolved boxes has an entry for each one, and for no other box. The entry's words,
   and that the list is printed, are only tested.
 - Once the results are printed, the exit code is 1 if a box is unresolved on any of the chosen plots,
   and otherwise 0. Choosing the plots, and the codes 2 and 3, are only tested.
 
 **Plans and chains**
-- Each built part is on the plan for the height where it begins. A plan has only parts that are at its
-  height, and none twice.
+- Each built part and each unresolved box is on the plan for the height where it begins, and an
+  unresolved box's key starts with `?`. A plan has only parts that are at its height, and none twice.
+- Each key on a plan gets room of its own, however thin its part is, and nothing is drawn over it.
+  That parts are drawn in their places and to scale, their walls, and the plan's title, table and
+  printing are only tested.
 - The rule that's recorded on a box is the one that was chosen for it, and a chain is the rules
   recorded on a part's ancestors, in order, and then on the part. Naming a stack's rule only once,
   and printing the chain, are only tested.
