@@ -172,3 +172,73 @@ test "the examples give the summary that README.md shows" with scenarios {
     expect result.exit_code == 1 and result.stdout.ends_with(summary)
   })
 }
+
+const summary_heading = """
+  SUMMARY
+  Plot  Area m²  Allowed m²  Built m²   FAR  Floors  Height m  Open m²  Refused  Unresolved
+  """
+
+fn expect_summary(plots: Str, draft: Str, stdout: Str) {
+  with_files(plots, draft, () => {
+    expect run_command("plots rules --summary") == CommandResult { stdout }
+  })
+}
+
+test "a plot and its mirror image get the same figures" with scenarios {
+  plots = """
+    plot west width 16 depth 10 road left 12 allowance 1000
+    plot east width 16 depth 10 road right 12 allowance 1000
+    """
+  draft = """
+    rule bays: plot -> repeat width every 4 as bay
+    rule corner: bay when touches road -> relabel as shop
+    rule buffer: bay when touches shop -> open
+    rule homes: bay -> stack 3 floors of 3 as room
+    rule shops: shop -> stack 1 floor of 4 as room
+    rule use: room -> built
+    """
+  expect_summary(plots, draft, """
+    {summary_heading}
+    west      160        1000       280  1.75       3         9       40        0           0
+    east      160        1000       280  1.75       3         9       40        0           0
+
+    """)
+}
+
+test "a box that waits sees a later label, and gets the allowance after the others" with scenarios {
+  plots = """
+    plot roomy width 20 depth 10 allowance 1000
+    plot tight width 20 depth 10 allowance 120
+    """
+  draft = """
+    rule parts: plot -> split width into 10 as wing, 4 as gap, 6 as annexe
+    rule tall: wing when touches court -> stack 4 floors of 3 as room
+    rule low: wing, annexe -> stack 1 floor of 3 as room
+    rule name: gap -> relabel as court
+    rule air: court -> open
+    rule use: room -> built
+    """
+  expect_summary(plots, draft, """
+    SUMMARY
+    Plot   Area m²  Allowed m²  Built m²   FAR  Floors  Height m  Open m²  Refused  Unresolved
+    roomy      200        1000       460  2.30       4        12       40        0           0
+    tight      200         120        60  0.30       1         3       40        1           0
+
+    """)
+}
+
+test "boxes that all wait go by age, so towers can be spaced out" with scenarios {
+  draft = """
+    rule bays: plot -> repeat width every 4 as bay
+    rule spaced: bay when not touches tower -> relabel as mass
+    rule between: bay -> open
+    rule name: mass -> relabel as tower
+    rule up: tower -> stack 2 floors of 3 as room
+    rule use: room -> built
+    """
+  expect_summary("plot row width 20 depth 10 allowance 1000", draft, """
+    {summary_heading}
+    row       200        1000       240  1.20       2         6       80        0           0
+
+    """)
+}
