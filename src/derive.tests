@@ -277,3 +277,65 @@ test "an upper floor sees what it's over, and the open space beside it" {
   )
   expect derivation.labelled("found") == ["0,0"]
 }
+
+// A bay in a row either asks whether it touches a court, or gets a label after some other rules.
+type Bay = asks(Delay) | court(Delay) | hall(Delay)
+type Delay = Int where 0 <= it <= 3
+type Bays = List<Bay> where 2 <= it.size <= 8
+
+// Each of these is true just beside a court.
+table Question | condition: Str {
+  plain        | "touches court"
+  by_side      | "touches court at left or touches court at right or touches court at front or touches court at rear"
+  negated      | "not not touches court"
+  nested       | "width < 0 or (width > 0 and (touches court))"
+}
+
+table Place | action: Str {
+  ground    | "relabel as row"
+  indoors   | "stack 1 floor of 3 as row"
+  on_a_roof | "stack 1 floor of 3 as base, rest as row"
+}
+
+test "a box sees each label that its neighbours get without waiting, whichever side they're on" (
+  bays: Bays,
+  question: Question,
+  place: Place,
+  is_across: Bool,
+) {
+  parts = bays.map(bay => match bay {
+    :asks(delay) => "rest as asks{delay}"
+    :court(delay) => "rest as court{delay}"
+    :hall(delay) => "rest as hall{delay}"
+  })
+
+  var draft = """
+    rule place: plot -> {place.action}
+    rule bays: row -> split {if is_across { "width" } else { "depth" }} into {parts.join(", ")}
+    rule yes: asks when {question.condition} -> relabel as yes
+    rule no: asks -> relabel as no
+
+    """
+  for label in ["asks", "court", "hall"] {
+    // Neither `touches road`, `over` nor a rule that a box doesn't come to makes it wait.
+    draft.add("""
+      rule {label}3: {label}3 when touches road or not touches road -> relabel as {label}2
+      rule {label}2: {label}2 when not over court -> relabel as {label}1
+      rule {label}1: {label}1 -> relabel as {label}0
+      rule {label}0: {label}0 -> relabel as {label}
+      rule {label}_unused: {label}0 when touches court -> open
+
+      """)
+  }
+
+  var expected = List<Text>()
+  for at, bay in bays {
+    if bay is not :asks(_) { continue }
+    is_by_court = [at - 1, at + 1].any(beside => bays.get(beside) is some(:court(_)))
+    expected.push(if is_by_court { "yes" } else { "no" })
+  }
+
+  answers = run(draft).layout.shapes.filter(shape => shape.label is "yes" | "no")
+  in_order = answers.sorted_by(shape => (shape.block.width.start, shape.block.depth.start))
+  expect in_order.map(shape => shape.label) == expected
+}

@@ -223,7 +223,7 @@ pub data Piece {
   tier: Int,
   chain: List<Text> = [],
   is_indoors: Bool = false,
-  state: Text = "waiting",
+  state: Text = "untried",
   rise: Rise? = none,
   used: List<Int> = [],     // the rules that have been used on this very box
   built_before: Int = 0,    // the floor area when its turn came
@@ -336,8 +336,16 @@ fn Model.holds(self, piece: Piece, when: When) -> Bool {
   }
 }
 
+fn When.has_touches_label(self) -> Bool {
+  match self {
+    :always => false
+    :given(only) | :unless(only) => only is :beside(_, _)
+    :both(one, other) | :either(one, other) => one is :beside(_, _) or other is :beside(_, _)
+  }
+}
+
 fn Piece.slice(self, axis: Int, from: Int, to: Int, tier: Int) -> Piece {
-  var piece = Piece { ..self, tier, state: "waiting", rise: none, misses: [] }
+  var piece = Piece { ..self, tier, state: "untried", rise: none, misses: [] }
   piece.low[axis] = from
   piece.high[axis] = to
   if piece.low != @low or piece.high != @high { piece.used = [] }
@@ -460,11 +468,15 @@ fn Model.act(edit self, piece: Piece, action: Do) -> Text {
   "divided"
 }
 
-// Returns the piece as it is once it has had its turn.
+// Returns the piece as it is once it has had its turn, or has begun to wait.
 fn Model.develop(edit self, take piece: Piece, draft: [Sketch]) -> Piece {
   if piece.rise is some(rise) { return Piece { ..piece, state: @add_floor(piece, rise) } }
   for name, sketch in draft {
     if sketch.tier != piece.tier { continue }
+    if sketch.when.has_touches_label() and piece.state == "untried" {
+      return Piece { ..piece, state: "waiting", misses: [] }
+    }
+
     ruled = Piece { ..piece, chain: piece.chain + ["r{name}"], used: piece.used + [name] }
     state = {
       if not @holds(piece, sketch.when) { fail Misfit { reason: "condition_false" } }
@@ -481,14 +493,17 @@ fn Model.develop(edit self, take piece: Piece, draft: [Sketch]) -> Piece {
   Piece { ..piece, state: "unresolved" }
 }
 
+fn Piece.is_finished(self) -> Bool { @state is not "untried" | "waiting" }
+
 // Returns none if the draft runs away.
 fn run_model(draft: [Sketch], sample: Sample) -> Model? {
   high = [sample.width.millimetres(), sample.depth.millimetres(), 1_000_000_000]
   var model = Model { sample, pieces: [Piece { low: [0, 0, 0], high, tier: 0 }] }
   while model.pieces.size <= max_boxes {
-    at = model.pieces.find_min_by(piece => (piece.state != "waiting", piece.low[2]))
-      else return model
-    if model.pieces[at].state != "waiting" { return model }
+    at = model.pieces.find_min_by(
+      piece => (piece.is_finished(), piece.low[2], piece.state == "waiting")
+    ) else return model
+    if model.pieces[at].is_finished() { return model }
     developed = model.develop(Piece { ..model.pieces[at], built_before: model.built }, draft)
     model.pieces[at] = developed
   }
