@@ -5,13 +5,6 @@
   balconies. The spec names no exemption, so the whole footprint of every floor counts.
 - **Should a floor that's too large be cut down to what's left?** The spec says it's never added, so
   it's refused whole. A draft can ask for a smaller top floor with a condition on the area built.
-- **Who gets the last of the allowance?** The spec gives no order. Lower floors go first, so that
-  wings rise together, and at one height the box that was made first goes first.
-- **Should a condition wait for its neighbours?** It sees only the boxes made so far, so a draft and
-  its mirror image can differ, with no warning. After `split width into rest as wing, rest as gap`
-  and `gap -> relabel as court`, the wing doesn't touch a court. With the two pieces swapped, it
-  does. The other ways are to warn when a later box would have changed an answer, or to let rules
-  state their order.
 - **Should a wing that was never built count as a neighbour?** `touches wing` is true at any height,
   even if the wing's first floor was refused. To ask about what's built, name the floor's label.
 - **Should a bare `10%` be a share of the box?** It's 0.1, so `trim front 10% as yard` leaves 0.1 m,
@@ -30,6 +23,9 @@
 5. The chain printed for a part is the rules that really made it, in order.
 6. A condition means what it says, even at a tie: a 9 m road is "at least 9", and a third of a
    width, times three, is that width.
+7. A box that asks about a neighbour sees every label that boxes at its height get without waiting,
+   whichever side they're on.
+8. Waiting never loses a box: each is still divided, built, open, refused or reported as unresolved.
 
 ## Other rules
 - Formulas are exact. A cut or a floor's height is then rounded to the nearest millimetre, and a half
@@ -37,6 +33,7 @@
 - A plot's sizes have to be whole millimetres, up to 1,000 km. An allowance from a FAR is rounded
   down to a square millimetre, and the FAR that's printed is rounded down to two places.
 - A refused floor ends its stack, and no other rule is tried for it. It doesn't change the exit code.
+- The reasons that are given for a box that waited are those of its second try.
 - A floor that's unresolved inside still counts as floor area.
 - A negative size means that the rule doesn't fit. When a rule's condition holds but its action
   doesn't fit, and a later rule is used, the report points that out.

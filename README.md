@@ -108,9 +108,22 @@ A condition joins these tests with `and`, `or`, `not` and brackets:
 | `over shop` | a box with that label is directly under some of it |
 
 **Order.** The lowest box is taken first, and at one height the oldest, so wings rise together.
-A condition sees only the boxes made so far, so give a neighbour its label no later than the box that
-asks about it. One that has since been divided, or whose floor was refused, still counts under its
-old label. Everything but a floor reaches the sky, so a fifth-floor flat touches the yard beside it,
+The allowance goes to floors in the order that they're tried.
+
+A box **waits** when it comes to a rule whose condition has `touches LABEL` anywhere in it, so it sees
+every label that boxes at its height get without waiting, whichever side they're on. `touches road`,
+`over` and rules that it doesn't come to cause no wait. Once only waiting boxes are left at the lowest
+height, the oldest tries its rules again from the first, and doesn't wait again. The boxes that it
+makes at that height are dealt with, or wait, before the next one goes. So a waiting box gets the
+allowance after those at its height that didn't wait.
+
+**Among boxes that all wait, age still decides.** Each sees what the older ones became, and not what
+the younger ones will. A split or a repeat makes its pieces from the left or the front, and a trim in
+the order written. So `not touches tower` can space towers out, but where one waiting box asks about
+a label that another gets, a plot and its mirror image can still differ.
+
+A neighbour that has since been divided, or whose floor was refused, still counts under its old
+label. Everything but a floor reaches the sky, so a fifth-floor flat touches the yard beside it,
 and to ask about a neighbouring floor you name that floor's label.
 
 ## What's proved

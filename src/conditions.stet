@@ -67,6 +67,16 @@ pub fn Condition.labels(self) -> List<Text> {
   }
 }
 
+// Returns whether it has `touches LABEL` anywhere in it.
+pub fn Condition.looks_beside(self) -> Bool {
+  match self {
+    :contact(contact) => contact is :beside(_, _)
+    :compare(_, _, _) => false
+    :negated(inner) => inner.looks_beside()
+    :all_of(parts) | :any_of(parts) => parts.any(part => part.looks_beside())
+  }
+}
+
 pub fn parse(edit input: Scanner) -> Condition {
   var choices = List<Condition>()
   loop {

@@ -36,6 +36,12 @@ type Step = divide(Division) | stack(Growth) | finish
 // it.
 data Choice { misses: List<Miss>, fit: (Size, Step)? }
 
+// What became of a box when it was tried.
+type Outcome = used(rule: Size) | unresolved | waits
+
+// A box's place in the queue: its height, whether it's waiting for its neighbours, and its age.
+type Turn = (Int, Bool, Id)
+
 // The draft is at fault, and there's no result for this plot.
 pub data Stopped { rule: Text, line: Int, cause: Cause }
 pub type Cause = division_by_zero | too_many_boxes | too_high
@@ -43,7 +49,8 @@ pub type Cause = division_by_zero | too_many_boxes | too_high
 // A stack would reach beyond the longest Length.
 data TooHigh {}
 
-// Takes the lowest shape first, and of those at one height the oldest.
+// Takes the lowest shape first. At one height it takes the oldest, but leaves those that wait for
+// their neighbours until there are no others.
 pub fn derive(plot: Plot, draft: [Rule], max_boxes: Int) -> Derivation {
   // No draft can build more than the plot allows.
   claim if succeeds {
@@ -56,28 +63,33 @@ pub fn derive(plot: Plot, draft: [Rule], max_boxes: Int) -> Derivation {
   }
 
   start = Layout.new(plot.block(), plot.allowance, rules.plot_label)
-  var derivation = Derivation { plot, layout: start }, waiting = Heap<(Int, Id)>(), queued = 0
+  var derivation = Derivation { plot, layout: start }, queue = Heap<Turn>(), queued = 0
   loop {
     invariant derivation.plot == plot and 0 <= queued <= derivation.layout.shapes.size
     invariant every id in 0..queued {
-      has_had_its_turn(derivation, id, draft) or is_waiting(waiting.items(), id)
+      has_had_its_turn(derivation, id, draft) or is_queued(queue.items(), id)
     }
 
     for id in queued..derivation.layout.shapes.size {
       invariant every earlier in 0..id {
-        has_had_its_turn(derivation, earlier, draft) or is_waiting(waiting.items(), earlier)
+        has_had_its_turn(derivation, earlier, draft) or is_queued(queue.items(), earlier)
       }
 
       shape = derivation.layout.shapes[id]
       if shape.fate is :unresolved {
-        waiting.push((shape.block.height.start, id), (a, b) => a < b)
+        queue.push((shape.block.height.start, false, id), (a, b) => a < b)
       }
     }
 
     queued = derivation.layout.shapes.size
-    (_, id) = waiting.pop((a, b) => a < b) else return derivation
-    rule = derivation.develop(id, draft, max_boxes) else continue
-    if derivation.layout.shapes.size > max_boxes { fail stopped(draft[rule], :too_many_boxes) }
+    (height, has_waited, id) = queue.pop((a, b) => a < b) else return derivation
+    match derivation.develop(id, draft, max_boxes, has_waited) {
+      :used(rule) => if derivation.layout.shapes.size > max_boxes {
+        fail stopped(draft[rule], :too_many_boxes)
+      }
+      :waits => queue.push((height, true, id), (a, b) => a < b)
+      :unresolved => {}
+    }
   }
 }
 
@@ -95,27 +107,41 @@ spec fn explains(misses: [Miss], tried: [Rule], label: Str) -> Bool {
   }
 }
 
-spec fn is_waiting(waiting: [(Int, Id)], id: Int) -> Bool {
-  any entry in waiting { entry.1 == id }
+spec fn is_queued(queue: [Turn], id: Int) -> Bool {
+  any turn in queue { turn.2 == id }
 }
 
 pub fn Derivation.has_unresolved(self) -> Bool {
   @layout.shapes.any(shape => shape.fate is :unresolved)
 }
 
-// Goes on with the shape's stack, or else uses the first rule that fits it. Returns that rule.
-fn Derivation.develop(edit self, id: Id, draft: [Rule], max_boxes: Int) -> Size? {
+// Goes on with the shape's stack, or else uses the first rule that fits it, unless it has to wait.
+fn Derivation.develop(
+  edit self,
+  id: Id,
+  draft: [Rule],
+  max_boxes: Int,
+  has_waited: Bool,
+) -> Outcome {
   require id < @layout.shapes.size and @layout.shapes[id].fate is :unresolved
 
-  // The box stays unresolved just when no rule fits it.
-  claim if succeeds { (@layout.shapes[id].fate is :unresolved) == (result is none) }
-  claim if succeeds and result is none { are_all_misfits(old self, id, draft, max_boxes) }
-  claim if succeeds and not (old @growing).has(id) and result is some(position) {
+  // A box waits only once, and that changes nothing.
+  claim if succeeds and result is :waits {
+    not has_waited and @layout.shapes == old @layout.shapes and @misses == old @misses
+  }
+
+  // Otherwise it stays unresolved just when no rule fits it.
+  claim if succeeds {
+    (@layout.shapes[id].fate is :unresolved) == (result is not :used(_))
+  }
+
+  claim if succeeds and result is :unresolved { are_all_misfits(old self, id, draft, max_boxes) }
+  claim if succeeds and not (old @growing).has(id) and result is :used(position) {
     is_first_fit(old self, id, draft, position, max_boxes)
       and @layout.shapes[id].rule == draft[position].name
   }
 
-  claim if succeeds { has_had_its_turn(self, id, draft) }
+  claim if succeeds and result is not :waits { has_had_its_turn(self, id, draft) }
   claim @plot == old @plot and @layout.shapes.size >= old @layout.shapes.size
   claim every other in 0..old @layout.shapes.size {
     other == id
@@ -125,12 +151,12 @@ fn Derivation.develop(edit self, id: Id, draft: [Rule], max_boxes: Int) -> Size?
 
   if @growing.swap_remove(id) is some(growth) {
     @grow(id, growth, draft[growth.rule], is_first: false)
-    return growth.rule
+    return :used(growth.rule)
   }
 
-  Choice { misses, fit } = @choose(id, draft, max_boxes)
+  Choice { misses, fit } = @choose(id, draft, max_boxes, has_waited) else return :waits
   if not misses.is_empty() { @misses[id] = misses }
-  (position, step) = try fit
+  (position, step) = fit else return :unresolved
   rule = draft[position]
   match step {
     :divide(pieces) => @layout.divide(id, rule.name, pieces)
@@ -138,7 +164,7 @@ fn Derivation.develop(edit self, id: Id, draft: [Rule], max_boxes: Int) -> Size?
     :finish => @layout.finish(id, rule.name)
   }
 
-  position
+  :used(position)
 }
 
 // Each of these rules is either for other labels, or doesn't fit the box.
@@ -163,15 +189,16 @@ spec fn is_first_fit(
     and are_all_misfits(derivation, id, draft[..position], max_boxes)
 }
 
-fn Derivation.choose(self, id: Id, draft: [Rule], max_boxes: Int) -> Choice {
+// Returns none if the box has to wait.
+fn Derivation.choose(self, id: Id, draft: [Rule], max_boxes: Int, has_waited: Bool) -> Choice? {
   require id < @layout.shapes.size
-  claim if succeeds and result.fit is some((position, _)) {
+  claim if succeeds and result is some(choice) and choice.fit is some((position, _)) {
     is_first_fit(self, id, draft, position, max_boxes)
   }
 
-  claim if succeeds and result.fit is none {
+  claim if succeeds and result is some(choice) and choice.fit is none {
     are_all_misfits(self, id, draft, max_boxes)
-      and explains(result.misses, draft, @layout.shapes[id].label)
+      and explains(choice.misses, draft, @layout.shapes[id].label)
   }
 
   var misses = List<Miss>()
@@ -180,6 +207,7 @@ fn Derivation.choose(self, id: Id, draft: [Rule], max_boxes: Int) -> Choice {
     invariant explains(misses, draft[..position], @layout.shapes[id].label)
 
     if not rule.labels.has(@layout.shapes[id].label) { continue }
+    if not has_waited and rule.looks_beside() { return none }
     step = @step_for(id, rule, position, max_boxes) catch e {
       match e {
         Misfit(reason) => misses.push(Miss { rule: rule.name, reason })

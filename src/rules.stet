@@ -21,6 +21,11 @@ pub data Rule {
   action: Action,
 }
 
+// A box that comes to such a rule waits for the other boxes at its height.
+pub fn Rule.looks_beside(self) -> Bool {
+  @condition is some(condition) and condition.looks_beside()
+}
+
 pub type Action =
   | trim(List<Edge>, rest: Text)
   | split(Axis, List<Part>)
