@@ -242,3 +242,50 @@ test "boxes that all wait go by age, so towers can be spaced out" with scenarios
 
     """)
 }
+
+const deep_plot = "plot a width 20 depth 40 road front 12 allowance 2000"
+
+const house_and_yard = """
+  rule up: house -> stack 2 floors of 3 as room
+  rule use: room -> built
+  rule air: yard -> open
+  """
+
+fn expect_refusal(draft: Str, message: Str) {
+  with_files(deep_plot, "{draft}\n{house_and_yard}", () => {
+    expect run_command("plots rules --summary")
+      == CommandResult { exit_code: 2, stderr: "plotrules: {message}\n" }
+  })
+}
+
+const of_what = "say what this is a percentage of, as in `10% * depth` or `60% * plot.area`"
+
+test "a bare percentage isn't read as metres" with scenarios {
+  expect_refusal(
+    "rule setback: plot -> trim front max(3, 10%) as yard, rest as house",
+    "rules:1:41: {of_what}",
+  )
+}
+
+test "a bare percentage isn't compared with square metres" with scenarios {
+  draft = """
+    rule setback: plot -> trim front 20 as yard, rest as house
+    rule cover: house when covered + area > 60% -> open
+    """
+  expect_refusal(draft, "rules:2:41: {of_what}")
+}
+
+test "percentages of something, and commas between numbers, are accepted" with scenarios {
+  draft = """
+    rule setback: plot when area < min(1500, allowance) ->
+      trim front (15% - 5%) * depth as yard, rear max(2,3.5) as yard, rest as core
+    rule halves: core -> split width into 60% shares as block, 40% shares as yard
+    rule cover: block when (covered + area) / plot.area <= 50% -> relabel as house
+    {house_and_yard}
+    """
+  expect_summary(deep_plot, draft, """
+    {summary_heading}
+    a         800        2000       780  0.97       2         6      410        0           0
+
+    """)
+}
