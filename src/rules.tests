@@ -63,3 +63,103 @@ test "a condition can look for any label that some action gives" {
   )
   expect problem("rule x: y when touches {label} -> open  rule z: plot -> {action}") == "none"
 }
+
+// A formula is drawn from the inside out, as a term and then each thing that's put around it.
+table Term   | written: Str {
+  number     | "3"
+  percentage | "10%"
+  spaced     | "12.5 %"
+  length     | "depth"
+  area       | "plot.area"
+  count      | "level"
+}
+
+table Joint | opening: Str | between: Str | closing: Str | scales: Bool {
+  plus      | ""           | " + "        | ""           | false
+  minus     | "("          | " - "        | ")"          | false
+  least     | "min("       | ", "         | ")"          | false
+  most      | "max(2, "    | ", "         | ")"          | false
+  times     | "("          | ") * ("      | ")"          | true
+  divided   | "("          | ") / ("      | ")"          | true
+}
+
+data Layer { joint: Joint, term: Term, is_term_first: Bool }
+type Layers = List<Layer> where it.size <= 3
+data Drawn { core: Term, layers: Layers }
+
+fn Drawn.written(self) -> Text {
+  var text: Text = @core.written
+  for Layer { joint, term, is_term_first } in @layers {
+    pair: List<Text> = if is_term_first { [term.written, text] } else { [text, term.written] }
+    text = "{joint.opening}{pair.join(joint.between)}{joint.closing}"
+  }
+
+  text
+}
+
+// The terms that are inside no multiplication or division.
+fn Drawn.bare(self) -> List<Term> {
+  last = @layers.find_last_where(layer => layer.joint.scales)
+    else return [@core] + @layers.map(layer => layer.term)
+  @layers[last + 1..].map(layer => layer.term)
+}
+
+fn has_percentage(terms: [Term]) -> Bool { terms.any(term => term is :percentage | :spaced) }
+
+// The draft is one line, and a refusal has to point at a percentage in it.
+fn expect_verdict(draft: Str, is_refused: Bool) {
+  _ = parse(draft) catch e {
+    expect is_refused and e.message.contains("percentage") and e.line == 1
+    expect Term.all.any(
+      term => has_percentage([term]) and draft[e.column - 1..].starts_with(term.written)
+    )
+    return
+  }
+
+  expect not is_refused
+}
+
+// Every place in an action that takes a formula, which goes where the ? is.
+table Slot    | action: Str                                 | is_in_metres: Bool {
+  first_strip | "trim front ? as a, rest as b"              | true
+  later_strip | "trim front 1 as a, left ? as a, rest as b" | true
+  first_part  | "split width into ? as a, rest as b"        | true
+  later_part  | "split depth into 2 shares as a, ? as b"    | true
+  step        | "repeat width every ? as a"                 | true
+  height      | "stack 2 floors of ? as a"                  | true
+  only_height | "stack floors of ? as a"                    | true
+  share       | "split width into ? share as a, 1 as b"     | false
+  shares      | "split width into 1 as a, ? shares as b"    | false
+  count       | "stack ? floors of 3 as a"                  | false
+}
+
+test "a formula is refused just where a bare percentage would be metres" (formula: Drawn) {
+  for slot in Slot.all {
+    draft = "rule never_used: x -> {slot.action.replace("?", formula.written())}"
+    expect_verdict(draft, slot.is_in_metres and has_percentage(formula.bare()))
+  }
+}
+
+type Chain = List<Drawn> where 2 <= it.size <= 4
+
+test "a comparison is refused just when it has a bare percentage and a bare measure" (
+  chain: Chain,
+) {
+  var is_refused = false
+  for at in 1..chain.size {
+    terms = chain[at - 1].bare() + chain[at].bare()
+    if has_percentage(terms) and terms.any(term => term is :length | :area | :count) {
+      is_refused = true
+    }
+  }
+
+  comparisons = chain.map(formula => formula.written()).join(" <= ")
+  for condition in ["?", "not (?)", "10% < 1 and width > 1 or ((?) and touches road)"] {
+    expect_verdict("rule a: x when {condition.replace("?", comparisons)} -> open", is_refused)
+  }
+}
+
+test "in a chain, only neighbours are compared" {
+  expect problem("rule a: x when 10% < covered / plot.area < level -> open") == "none"
+  expect problem("rule a: x when 10% < 1 < level < 200% -> open").starts_with("1:34 say what")
+}
