@@ -95,8 +95,13 @@ Any size can be a formula, with `+ - * /`, brackets, `10%`, `min(…)`, `max(…
 | `road.front` and so on | that road's width, or 0 if there's none |
 | `built`, `covered` | the floor area added so far, and the part of it that's on the ground |
 
-`10%` is just 0.1, so for a tenth of the depth write `10% * depth`. Write numbers without commas,
-since `min(1,500, area)` is the least of 1, 500 and the area.
+`10%` is just 0.1, so for a tenth of the depth write `10% * depth`. A percentage or a measure is
+*bare* if it's inside no `*` or `/`. A draft is refused if it has a bare percentage in a size or a
+floor's height, as in `max(3, 10%)`, or a bare percentage and a bare measure in one comparison, as in
+`covered + area > 60%`. `60% shares` and `covered / plot.area <= 60%` are fine. Units aren't checked
+beyond that, so `2 * 10%` is 0.2 m.
+
+Write numbers without commas, since `min(1,500, area)` is the least of 1, 500 and the area.
 
 A condition joins these tests with `and`, `or`, `not` and brackets:
 

@@ -129,6 +129,11 @@ fn parse_comparisons(edit input: Scanner) -> Condition {
   var left = formulas.parse(edit input), links = List<Condition>()
   while eat_comparison(edit input) is some(comparison) {
     right = formulas.parse(edit input)
+    if left.has_bare_measure() or right.has_bare_measure() {
+      left.refuse_bare_percentage(input)
+      right.refuse_bare_percentage(input)
+    }
+
     links.push(:compare(left, comparison, right))
     left = right
   }

@@ -43,13 +43,17 @@ pub type Operator = plus | minus | times | divided_by | min | max
 pub data Step { operator: Operator, operand: Formula }
 
 // A run of operators is a list, so that only brackets make a formula deeper.
-pub type Formula = number(Fraction) | quantity(Quantity) | steps(first: Formula, List<Step>)
+pub type Formula =
+  | number(Fraction)
+  | percentage(Fraction, offset: Size)  // with its place in the file
+  | quantity(Quantity)
+  | steps(first: Formula, List<Step>)
 
 pub data DivisionByZero {}
 
 pub fn Formula.value(self, look_up: fn(Quantity) -> Fraction) -> Fraction {
   match self {
-    :number(number) => number
+    :number(number) | :percentage(number, _) => number
     :quantity(quantity) => look_up(quantity)
     :steps(first, steps) => {
       var value = first.value(look_up)
@@ -86,6 +90,24 @@ fn Operator.apply(self, left: Fraction, right: Fraction) -> Fraction {
     :divided_by => left.divided_by(right) else fail DivisionByZero {}
     :min => if left.compare(right) <= 0 { left } else { right }
     :max => if left.compare(right) >= 0 { left } else { right }
+  }
+}
+
+// Returns the numbers, percentages and measures that are inside no multiplication or division.
+fn Formula.bare_terms(self) -> List<Formula> {
+  :steps(first, steps) = self else return [self]
+  if steps.any(step => step.operator is :times | :divided_by) { return [] }
+  first.bare_terms() + steps.flat_map(step => step.operand.bare_terms())
+}
+
+pub fn Formula.has_bare_measure(self) -> Bool { @bare_terms().any(term => term is :quantity(_)) }
+
+// This is for where a bare `10%` would be taken as 0.1 m or 0.1 m², which nobody means.
+pub fn Formula.refuse_bare_percentage(self, input: Scanner) {
+  for term in @bare_terms() {
+    :percentage(_, offset) = term else continue
+    message = "say what this is a percentage of, as in `10% * depth` or `60% * plot.area`"
+    fail input.error_at(offset, message)
   }
 }
 
@@ -138,8 +160,10 @@ fn parse_operand(edit input: Scanner) -> Formula {
   if syntax.eat_keyword(edit input, "min") { return parse_arguments(edit input, :min) }
   if syntax.eat_keyword(edit input, "max") { return parse_arguments(edit input, :max) }
   if input.skip_to_token() is some('0'..='9') {
+    start = input.offset()
     number = syntax.read_number(edit input, "a number", digits => Fraction.read(digits))
-    return :number(if input.eat_token("%") { number.times(Fraction.of(1, 2)) } else { number })
+    if input.eat_token("%") { return :percentage(number.times(Fraction.of(1, 2)), start) }
+    return :number(number)
   }
 
   expected = "a number or a measure such as width, plot.area or road.front"

@@ -117,7 +117,7 @@ fn parse_trim(edit input: Scanner) -> Action {
   var edges = List<Edge>()
   while not syntax.eat_keyword(edit input, "rest") {
     side = plots.parse_side(edit input)
-    size = formulas.parse(edit input)
+    size = parse_length(edit input)
     edges.push(Edge { side, size, label: parse_as_label(edit input) })
     if not input.eat_token(",") {
       fail input.error("expected `,` since a trim ends with `rest as`")
@@ -147,6 +147,7 @@ fn parse_part(edit input: Scanner) -> Part {
 
   amount = formulas.parse(edit input)
   is_share = syntax.eat_keyword(edit input, "share") or syntax.eat_keyword(edit input, "shares")
+  if not is_share { amount.refuse_bare_percentage(input) }
   Part { amount, is_share, label: parse_as_label(edit input) }
 }
 
@@ -154,7 +155,7 @@ fn parse_part(edit input: Scanner) -> Part {
 fn parse_repeat(edit input: Scanner) -> Action {
   axis = parse_axis(edit input)
   syntax.expect_keyword(edit input, "every")
-  size = formulas.parse(edit input)
+  size = parse_length(edit input)
   label = parse_as_label(edit input)
   :repeat(axis, size, label, parse_rest(edit input))
 }
@@ -168,9 +169,15 @@ fn parse_stack(edit input: Scanner) -> Action {
   }
 
   syntax.expect_keyword(edit input, "of")
-  height = formulas.parse(edit input)
+  height = parse_length(edit input)
   label = parse_as_label(edit input)
   :stack(Stack { count, height, label, rest: parse_rest(edit input) })
+}
+
+fn parse_length(edit input: Scanner) -> Formula {
+  length = formulas.parse(edit input)
+  length.refuse_bare_percentage(input)
+  length
 }
 
 fn parse_rest(edit input: Scanner) -> Text? {
