@@ -289,3 +289,15 @@ test "percentages of something, and commas between numbers, are accepted" with s
 
     """)
 }
+
+const stray_comma = "this comma could be inside a number or between two, so leave it out, "
+  + "with any others in the number, or put a space after it"
+
+test "a number that's written with commas isn't read as several" with scenarios {
+  (number, column) = each(("1,500", 33), ("1,00,000", 36))
+  draft = """
+    rule big: plot when area > min({number}, allowance) -> open
+    rule setback: plot -> trim front 4 as yard, rest as house
+    """
+  expect_refusal(draft, "rules:1:{column}: {stray_comma}")
+}
