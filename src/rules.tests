@@ -163,3 +163,60 @@ test "in a chain, only neighbours are compared" {
   expect problem("rule a: x when 10% < covered / plot.area < level -> open") == "none"
   expect problem("rule a: x when 10% < 1 < level < 200% -> open").starts_with("1:34 say what")
 }
+
+table Before | written: Str | ends_in_number: Bool {
+  whole      | "1"          | true
+  decimal    | "2.5"        | true
+  lakhs      | "1,00"       | true
+  product    | "width * 12" | true
+  spaced     | "1 "         | false
+  percentage | "area * 10%" | false
+  bracketed  | "(1)"        | false
+  measure    | "width"      | false
+}
+
+table After | written: Str | is_three_digits: Bool {
+  one       | "5"          | false
+  two       | "50"         | false
+  three     | "500"        | true
+  zeros     | "000"        | true
+  four      | "5000"       | false
+  short     | "3.5"        | false
+  decimal   | "500.25"     | true
+  product   | "500*2"      | true
+  spaced    | " 500"       | false
+  next_line | "\n500"      | false
+  measure   | "width"      | false
+}
+
+// The two arguments go where the ? is.
+const lists = [
+  "min(?)",
+  "max(width, ?, 2)",
+  "2 * max(1, min(?))",
+  "(width - 2) * min(?)",
+  "((1) + max(?))",
+]
+
+test "a comma is refused just when it could be inside a number, wherever min or max is" {
+  (before, after) = (each(Before.all), each(After.all))
+  actions = Slot.all.map(slot => "-> {slot.action}")
+  for rule in actions + ["when ? > 1 -> open", "when not (1 < ?) -> open", "when (? > 1) -> open"] {
+    for list in lists {
+      (head, some(tail)) =
+        "rule never_used: x {rule.replace("?", list)}".cut('?') else panic("it has a ?")
+      outcome = problem("{head}{before.written},{after.written}{tail}")
+      if before.ends_in_number and after.is_three_digits {
+        expect outcome.starts_with("1:{head.size + before.written.size + 1} this comma")
+      } else {
+        expect outcome == "none"
+      }
+    }
+  }
+}
+
+test "a comma in a number is named inside min's brackets too, but not outside min and max" {
+  expect problem("rule a: x when min((1,500), 2) > 1 -> open").starts_with("1:22 this comma")
+  expect problem("rule a: x -> trim front 1,500 as a, rest as b") == "1:26 expected `as`"
+  expect problem("rule a: 1,500 when min(1, 2 # 1,500\n) > 1 -> open") == "none"
+}
