@@ -7,8 +7,6 @@
   it's refused whole. A draft can ask for a smaller top floor with a condition on the area built.
 - **Should a wing that was never built count as a neighbour?** `touches wing` is true at any height,
   even if the wing's first floor was refused. To ask about what's built, name the floor's label.
-- **Should `1,500` inside `min` or `max` be refused?** It's read as two numbers, with no warning.
-  Refusing it would also refuse `min(200,300)` written without a space.
 - **Should a terrace at the very top have a plan?** Open space above the ground is printed, with its
   chain, only if a floor or an unresolved box begins at the same height.
 
@@ -44,6 +42,8 @@
 - A bare percentage is refused even in a rule that's never used, and the message points at it. In a
   chain of comparisons, each neighbouring pair is judged alone. `level` is a measure like any other.
   A count of floors may be a percentage.
+- A comma that could be inside a number is refused even in a rule that's never used, and the message
+  points at it. That includes `min(1,500.5)`, but not `min(area * 10%,500)`, where it follows the `%`.
 - There's a plan of the ground, and one at each height where a floor or an unresolved box begins. A
   run of upper plans that are alike is printed once.
 - A plan is to scale, to the nearest character, except that a part too thin for its number is drawn

@@ -101,7 +101,8 @@ floor's height, as in `max(3, 10%)`, or a bare percentage and a bare measure in 
 `covered + area > 60%`. `60% shares` and `covered / plot.area <= 60%` are fine. Units aren't checked
 beyond that, so `2 * 10%` is 0.2 m.
 
-Write numbers without commas, since `min(1,500, area)` is the least of 1, 500 and the area.
+Write numbers without commas. Inside `min` or `max`, a number that's followed at once by a comma and
+exactly three digits is refused, so write `min(1500, area)` or `min(200, 300)`.
 
 A condition joins these tests with `and`, `or`, `not` and brackets:
 

@@ -111,10 +111,14 @@ pub fn Formula.refuse_bare_percentage(self, input: Scanner) {
   }
 }
 
-pub fn parse(edit input: Scanner) -> Formula {
+// Inside `min` or `max`, `1,500` could be one number or two. This isn't a ParseError, since a
+// condition takes one of those to mean that a bracket doesn't open a formula.
+pub data AmbiguousComma { offset: Size }
+
+pub fn parse(edit input: Scanner, is_argument: Bool = false) -> Formula {
   max_depth syntax.max_nesting
 
-  first = parse_product(edit input)
+  first = parse_product(edit input, is_argument)
   var steps = List<Step>()
 
   // The arrow before a rule's action isn't a minus.
@@ -128,14 +132,14 @@ pub fn parse(edit input: Scanner) -> Formula {
       :minus
     }
 
-    steps.push(Step { operator, operand: parse_product(edit input) })
+    steps.push(Step { operator, operand: parse_product(edit input, is_argument) })
   }
 
   :steps(first, steps)
 }
 
-fn parse_product(edit input: Scanner) -> Formula {
-  first = parse_operand(edit input)
+fn parse_product(edit input: Scanner, is_argument: Bool) -> Formula {
+  first = parse_operand(edit input, is_argument)
   var steps = List<Step>()
   loop {
     operator: Operator = if input.eat_token("*") {
@@ -146,13 +150,13 @@ fn parse_product(edit input: Scanner) -> Formula {
       return :steps(first, steps)
     }
 
-    steps.push(Step { operator, operand: parse_operand(edit input) })
+    steps.push(Step { operator, operand: parse_operand(edit input, is_argument) })
   }
 }
 
-fn parse_operand(edit input: Scanner) -> Formula {
+fn parse_operand(edit input: Scanner, is_argument: Bool) -> Formula {
   if input.eat_token("(") {
-    inner = parse(edit input)
+    inner = parse(edit input, is_argument)
     input.expect_token(")")
     return inner
   }
@@ -162,6 +166,7 @@ fn parse_operand(edit input: Scanner) -> Formula {
   if input.skip_to_token() is some('0'..='9') {
     start = input.offset()
     number = syntax.read_number(edit input, "a number", digits => Fraction.read(digits))
+    if is_argument and is_digit_group_next(input) { fail AmbiguousComma { offset: input.offset() } }
     if input.eat_token("%") { return :percentage(number.times(Fraction.of(1, 2)), start) }
     return :number(number)
   }
@@ -170,11 +175,19 @@ fn parse_operand(edit input: Scanner) -> Formula {
   :quantity(syntax.read_word(edit input, expected, word => quantity_named(word)))
 }
 
+// Returns whether a comma and exactly three digits come next, with no space.
+fn is_digit_group_next(take input: Scanner) -> Bool {
+  input.eat(",") and input.eat_chars_while(character => character.is_digit()).size == 3
+}
+
 fn parse_arguments(edit input: Scanner, operator: Operator) -> Formula {
   input.expect_token("(")
-  first = parse(edit input)
+  first = parse(edit input, is_argument: true)
   var steps = List<Step>()
-  while input.eat_token(",") { steps.push(Step { operator, operand: parse(edit input) }) }
+  while input.eat_token(",") {
+    steps.push(Step { operator, operand: parse(edit input, is_argument: true) })
+  }
+
   input.expect_token(")")
   :steps(first, steps)
 }

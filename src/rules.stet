@@ -53,14 +53,21 @@ fn Action.labels(self) -> List<Text> {
   }
 }
 
+const comma_advice = "this comma could be inside a number or between two, so leave it out, "
+  + "with any others in the number, or put a space after it"
+
 pub fn parse(text: Str) -> List<Rule> {
   var input = syntax.scanner(text), rules = List<Rule>(), names = Set<Text>()
   var starts = List<Size>()
   lines = scan.LineIndex.new(input.text)
   while input.skip_to_token() is not none {
     start = input.offset()
-    rule = parse_rule(edit input, lines.line_at(start)) catch TooDeep(_) {
-      fail input.error("this is nested too deeply")
+    rule = parse_rule(edit input, lines.line_at(start)) catch e {
+      fail match e {
+        scan.ParseError(mistake) => mistake
+        TooDeep(_) => input.error("this is nested too deeply")
+        formulas.AmbiguousComma(comma) => input.error_at(comma.offset, comma_advice)
+      }
     }
 
     if names.has(rule.name) {
