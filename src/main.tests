@@ -301,3 +301,17 @@ test "a number that's written with commas isn't read as several" with scenarios 
     """
   expect_refusal(draft, "rules:1:{column}: {stray_comma}")
 }
+
+test "a comment ends at a lone CR" with scenarios {
+  plots = "plot a width 10 depth 10 allowance 100 # first\rplot b width 10 depth 20 allowance 100\r"
+  expect_summary(
+    plots,
+    "# all open\rrule air: plot -> open\r",
+    """
+      {summary_heading}
+      a         100         100         0  0.00       0         0      100        0           0
+      b         200         100         0  0.00       0         0      200        0           0
+
+      """,
+  )
+}
