@@ -157,19 +157,20 @@ test "a mistake is reported with its place, and no results are printed" with sce
 const sample_plots: Str = embed "../examples/sample.plots"
 const sample_draft: Str = embed "../examples/draft.rules"
 
-test "the examples give the summary that README.md shows" with scenarios {
-  summary = """
-    SUMMARY
-    Plot    Area m²  Allowed m²  Built m²   FAR  Floors  Height m  Open m²  Refused  Unresolved
-    house       135       202.5       168  1.24       2         6       51        1           0
-    corner      720        1440      1365  1.89       5        15      405        2           0
-    sliver       42          50         0  0.00       0         0        0        0           1
-    Rules never used: full
+const sample_summary = """
+  SUMMARY
+  Plot    Area m²  Allowed m²  Built m²   FAR  Floors  Height m  Open m²  Refused  Unresolved
+  house       135       202.5       168  1.24       2         6       51        1           0
+  corner      720        1440      1365  1.89       5        15      405        2           0
+  sliver       42          50         0  0.00       0         0        0        0           1
+  Rules never used: full
 
-    """
+  """
+
+test "the examples give the summary that README.md shows" with scenarios {
   with_files(sample_plots, sample_draft, () => {
     result = run_command("plots rules")
-    expect result.exit_code == 1 and result.stdout.ends_with(summary)
+    expect result.exit_code == 1 and result.stdout.ends_with(sample_summary)
   })
 }
 
@@ -313,5 +314,49 @@ test "a comment ends at a lone CR" with scenarios {
       b         200         100         0  0.00       0         0      200        0           0
 
       """,
+  )
+}
+
+table LineEnd | written: Str {
+  lf          | "\n"
+  cr          | "\r"
+  cr_lf       | "\r\n"
+}
+
+// Ends the lines with each of these in turn.
+fn with_line_ends(text: Str, ends: [LineEnd]) -> Text {
+  var written = ""
+  for at, line in text.lines() {
+    end = ends[at % ends.size]
+
+    // An LF straight after a CR would make one line's end of the two.
+    if line.is_empty() and end is :lf and written.ends_with("\r") { written.add(" ") }
+    written.add(line + end.written)
+  }
+
+  written
+}
+
+test "results and line numbers are the same, however the lines end" with scenarios {
+  ends = [each(LineEnd.all), each(LineEnd.all)]
+
+  // These are added to the examples, which have comments and blank lines.
+  (plot, rule, message) = each(
+    ("# no more", "# no more", ""),
+    ("plot z # wide?\n  depth 2", "", "plots:19:3: expected `width`"),
+    ("", "rule z: # for?\n  -> open", "rules:31:3: expected a label"),
+    ("", "rule z: plot when 1 / 0 > 0 -> open", "rules:30: on plot sliver, rule z divides by zero"),
+  )
+  with_files(
+    with_line_ends(sample_plots + plot, ends),
+    with_line_ends(sample_draft + rule, ends),
+    () => {
+      expect run_command("plots rules --summary")
+        == if message.is_empty() {
+          CommandResult { exit_code: 1, stdout: sample_summary }
+        } else {
+          CommandResult { exit_code: 2, stderr: "plotrules: {message}\n" }
+        }
+    },
   )
 }
