@@ -62,7 +62,8 @@ Give the parts in that order. Any of the sides `front`, `rear`, `left` and `righ
 End with `far RATIO` (the floor area ratio) or `allowance SQUARE_METRES`.
 
 In both files, lengths are in metres, `#` starts a comment, and lines may break between any words.
-Names and labels are made of the letters A to Z, digits, `_` and `.`.
+A line ends in LF, CR LF or a lone CR. Names and labels are made of the letters A to Z, digits, `_`
+and `.`.
 
 ## Rules
 

@@ -30,7 +30,9 @@ type BadInput { message: Text }
 
 fn read_file<T: Owned>(file: cli.File, parse: fn(Str) -> T fails scan.ParseError) -> T {
   text = io.read_text(file.path()) catch e { fail BadInput { message: "{e.unquoted()}" } }
-  parse(text) catch e {
+
+  // A line ends in LF, CR LF or a lone CR, but a Scanner's comments and line numbers know only LF.
+  parse(text.replace("\r\n", "\n").replace("\r", "\n")) catch e {
     fail BadInput { message: "{file}:{e.line}:{e.column}: {e.message}" }
   }
 }
