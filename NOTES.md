@@ -1,14 +1,7 @@
 # Notes
 
 ## Open questions
-- **Does every floor count against the allowance?** Many bye-laws exempt stilt parking, stairs or
-  balconies. The spec names no exemption, so the whole footprint of every floor counts.
-- **Should a floor that's too large be cut down to what's left?** The spec says it's never added, so
-  it's refused whole. A draft can ask for a smaller top floor with a condition on the area built.
-- **Should a wing that was never built count as a neighbour?** `touches wing` is true at any height,
-  even if the wing's first floor was refused. To ask about what's built, name the floor's label.
-- **Should a terrace at the very top have a plan?** Open space above the ground is printed, with its
-  chain, only if a floor or an unresolved box begins at the same height.
+None.
 
 ## What must always hold
 1. The pieces of a box exactly fill it: no gap, no overlap, and nothing outside it.
@@ -28,7 +21,11 @@
   goes up. So equal shares may differ by one, and a piece that comes to nothing is left out.
 - A plot's sizes have to be whole millimetres, up to 1,000 km. An allowance from a FAR is rounded
   down to a square millimetre, and the FAR that's printed is rounded down to two places.
-- A refused floor ends its stack, and no other rule is tried for it. It doesn't change the exit code.
+- The whole footprint of every floor counts against the allowance. Nothing is exempt.
+- A floor that's too large for what's left is refused whole, and isn't cut down. That ends its stack,
+  and no other rule is tried for it. It doesn't change the exit code.
+- A wing that was never built still counts as a neighbour, at any height. To ask about what's built,
+  name the floor's label.
 - The reasons that are given for a box that waited are those of its second try.
 - A floor that's unresolved inside still counts as floor area.
 - A negative size means that the rule doesn't fit. When a rule's condition holds but its action
@@ -44,8 +41,8 @@
   A count of floors may be a percentage.
 - A comma that could be inside a number is refused even in a rule that's never used, and the message
   points at it. That includes `min(1,500.5)`, but not `min(area * 10%,500)`, where it follows the `%`.
-- There's a plan of the ground, and one at each height where a floor or an unresolved box begins. A
-  run of upper plans that are alike is printed once.
+- There's a plan of the ground, and one at each height where a floor or an unresolved box begins. So
+  a terrace at the very top has no plan. A run of upper plans that are alike is printed once.
 - A plan is to scale, to the nearest character, except that a part too thin for its number is drawn
   wider, and two walls that would fall on one line are drawn one apart. Either moves the walls just
   beyond it, no further than it has to. The plan's table is exact.
