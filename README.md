@@ -166,6 +166,15 @@ These hold for every plot and every draft, in runs that finish. Each says where 
 - Once the results are printed, the exit code is 1 if a box is unresolved on any of the chosen plots,
   and otherwise 0. Choosing the plots, and the codes 2 and 3, are only tested.
 
+**Waiting**
+- On its first try, a box waits if, and only if, it comes to a rule that looks beside it. That such a
+  rule is just one with `touches LABEL` in it is only tested.
+- A box that has waited goes only when every lower box has had its turn, and every box at its height
+  has either had its turn or waited too. That it then finds its neighbours' labels, and that the
+  oldest goes first, are only tested.
+- Waiting never loses a box. Each ends up divided, built, open or refused, or else is unresolved with
+  a reason on record for each rule for its label.
+
 **Plans and chains**
 - Each built part and each unresolved box is on the plan for the height where it begins, and an
   unresolved box's key starts with `?`. A plan has only parts that are at its height, and none twice.
@@ -188,8 +197,9 @@ there would be for the tests to catch.
 
 ## What's only tested
 
-Besides what's named above: reading the files, finding neighbours, the totals and the summary, the
-limit on boxes, and all the words that are printed.
+Besides what's named above: reading the files, with their line ends and the refusals of percentages
+and commas, finding neighbours, the totals and the summary, the limit on boxes, and all the words that
+are printed.
 
 - src/model.tests generates plots, and drafts with every form of every action and conditions on every
   measure. It compares each box, chain, total and reason with those of a separate, plain model. Its

@@ -62,6 +62,19 @@ pub fn derive(plot: Plot, draft: [Rule], max_boxes: Int) -> Derivation {
     every id in 0..result.layout.shapes.size { has_had_its_turn(result, id, draft) }
   }
 
+  // A box that has waited goes only when all the lower boxes have had their turn, and each one at
+  // its height has either had its turn or waited too.
+  claim before Derivation.develop(so_far, id, _, _, has_waited) {
+    if has_waited {
+      every other in 0..so_far.layout.shapes.size {
+        has_had_its_turn(so_far, other, draft)
+          or elevation(so_far, other) > elevation(so_far, id)
+          or (elevation(so_far, other) == elevation(so_far, id)
+            and Derivation.develop(id: other) returned :waits)
+      }
+    }
+  }
+
   start = Layout.new(plot.block(), plot.allowance, rules.plot_label)
   var derivation = Derivation { plot, layout: start }, queue = Heap<Turn>(), queued = 0
   loop {
@@ -70,7 +83,21 @@ pub fn derive(plot: Plot, draft: [Rule], max_boxes: Int) -> Derivation {
       has_had_its_turn(derivation, id, draft) or is_queued(queue.items(), id)
     }
 
+    invariant is_heap(queue.items(), (a, b) => a < b)
+    invariant every turn in queue.items() {
+      turn.2 < derivation.layout.shapes.size
+        and turn.0 == elevation(derivation, turn.2)
+        and if turn.1 { Derivation.develop(id: turn.2) returned :waits } else { true }
+    }
+
     for id in queued..derivation.layout.shapes.size {
+      invariant is_heap(queue.items(), (a, b) => a < b)
+      invariant every turn in queue.items() {
+        turn.2 < derivation.layout.shapes.size
+          and turn.0 == elevation(derivation, turn.2)
+          and if turn.1 { Derivation.develop(id: turn.2) returned :waits } else { true }
+      }
+
       invariant every earlier in 0..id {
         has_had_its_turn(derivation, earlier, draft) or is_queued(queue.items(), earlier)
       }
@@ -107,6 +134,10 @@ spec fn explains(misses: [Miss], tried: [Rule], label: Str) -> Bool {
   }
 }
 
+spec fn elevation(derivation: Derivation, id: Int) -> Int {
+  derivation.layout.shapes[id].block.height.start
+}
+
 spec fn is_queued(queue: [Turn], id: Int) -> Bool {
   any turn in queue { turn.2 == id }
 }
@@ -130,6 +161,11 @@ fn Derivation.develop(
     not has_waited and @layout.shapes == old @layout.shapes and @misses == old @misses
   }
 
+  // It waits just when it comes to a rule that has `touches LABEL`.
+  claim if succeeds and not has_waited and not (old @growing).has(id) {
+    (result is :waits) == comes_to_look_beside(old self, id, draft, max_boxes)
+  }
+
   // Otherwise it stays unresolved just when no rule fits it.
   claim if succeeds {
     (@layout.shapes[id].fate is :unresolved) == (result is not :used(_))
@@ -143,6 +179,7 @@ fn Derivation.develop(
 
   claim if succeeds and result is not :waits { has_had_its_turn(self, id, draft) }
   claim @plot == old @plot and @layout.shapes.size >= old @layout.shapes.size
+  claim @layout.shapes[id].block == (old @layout.shapes)[id].block
   claim every other in 0..old @layout.shapes.size {
     other == id
       or (@layout.shapes[other] == (old @layout.shapes)[other]
@@ -189,9 +226,26 @@ spec fn is_first_fit(
     and are_all_misfits(derivation, id, draft[..position], max_boxes)
 }
 
+spec fn comes_to_look_beside(
+  derivation: Derivation,
+  id: Id,
+  draft: [Rule],
+  max_boxes: Int,
+) -> Bool {
+  any position, rule in draft {
+    rule.labels.has(derivation.layout.shapes[id].label)
+      and rule.looks_beside()
+      and are_all_misfits(derivation, id, draft[..position], max_boxes)
+  }
+}
+
 // Returns none if the box has to wait.
 fn Derivation.choose(self, id: Id, draft: [Rule], max_boxes: Int, has_waited: Bool) -> Choice? {
   require id < @layout.shapes.size
+  claim if succeeds {
+    (result is none) == (not has_waited and comes_to_look_beside(self, id, draft, max_boxes))
+  }
+
   claim if succeeds and result is some(choice) and choice.fit is some((position, _)) {
     is_first_fit(self, id, draft, position, max_boxes)
   }
@@ -204,6 +258,10 @@ fn Derivation.choose(self, id: Id, draft: [Rule], max_boxes: Int, has_waited: Bo
   var misses = List<Miss>()
   for position, rule in draft {
     invariant are_all_misfits(self, id, draft[..position], max_boxes)
+    invariant has_waited or every earlier in draft[..position] {
+      if earlier.labels.has(@layout.shapes[id].label) { not earlier.looks_beside() }
+    }
+
     invariant explains(misses, draft[..position], @layout.shapes[id].label)
 
     if not rule.labels.has(@layout.shapes[id].label) { continue }
