@@ -124,10 +124,11 @@ height, the oldest tries its rules again from the first, and doesn't wait again.
 makes at that height are dealt with, or wait, before the next one goes. So a waiting box gets the
 allowance after those at its height that didn't wait.
 
-**Among boxes that all wait, age still decides.** Each sees what the older ones became, and not what
-the younger ones will. A split or a repeat makes its pieces from the left or the front, and a trim in
-the order written. So `not touches tower` can space towers out, but where one waiting box asks about
-a label that another gets, a plot and its mirror image can still differ.
+**Among boxes that all wait, age still decides.** Each sees what the older ones have become so far,
+and not what the younger ones will. A split or a repeat makes its pieces from the left or the front,
+and a trim in the order written. So `not touches tower` can space towers out. But where one waiting
+box asks about a label that another gets, or the allowance runs out between boxes at one height, a
+plot and its mirror image can still differ.
 
 A neighbour that has since been divided, or whose floor was refused, still counts under its old
 label. Everything but a floor reaches the sky, so a fifth-floor flat touches the yard beside it,
