@@ -7,7 +7,7 @@ import ./layout { Floor, Id, Layout }
 import ./measure { area_places, length_places }
 import ./neighbours
 import ./plots { Plot }
-import ./rules { Rule, Stack }
+import ./rules { Draft, Rule, Stack }
 
 // A rule that was for a box's label, and wasn't used on it.
 pub data Miss { rule: Text, reason: Misfit }
@@ -51,7 +51,7 @@ data TooHigh {}
 
 // Takes the lowest shape first. At one height it takes the oldest, but leaves those that wait for
 // their neighbours until there are no others.
-pub fn derive(plot: Plot, draft: [Rule], max_boxes: Int) -> Derivation {
+pub fn derive(plot: Plot, draft: Draft, max_boxes: Int) -> Derivation {
   // No draft can build more than the plot allows.
   claim if succeeds {
     result.plot == plot and result.layout.built <= plot.allowance
@@ -112,7 +112,7 @@ pub fn derive(plot: Plot, draft: [Rule], max_boxes: Int) -> Derivation {
     (height, has_waited, id) = queue.pop((a, b) => a < b) else return derivation
     match derivation.develop(id, draft, max_boxes, has_waited) {
       :used(rule) => if derivation.layout.shapes.size > max_boxes {
-        fail stopped(draft[rule], :too_many_boxes)
+        fail stopped(draft.rules[rule], :too_many_boxes)
       }
       :waits => queue.push((height, true, id), (a, b) => a < b)
       :unresolved => {}
@@ -121,9 +121,10 @@ pub fn derive(plot: Plot, draft: [Rule], max_boxes: Int) -> Derivation {
 }
 
 // The box has been dealt with, or else there's a reason on record for each rule that's for it.
-pub spec fn has_had_its_turn(derivation: Derivation, id: Int, draft: [Rule]) -> Bool {
+pub spec fn has_had_its_turn(derivation: Derivation, id: Int, draft: Draft) -> Bool {
   shape = derivation.layout.shapes.get(id) else return false
-  shape.fate is not :unresolved or explains(derivation.misses.get(id) else [], draft, shape.label)
+  shape.fate is not :unresolved
+    or explains(derivation.misses.get(id) else [], draft.rules, shape.label)
 }
 
 spec fn explains(misses: [Miss], tried: [Rule], label: Str) -> Bool {
@@ -150,7 +151,7 @@ pub fn Derivation.has_unresolved(self) -> Bool {
 fn Derivation.develop(
   edit self,
   id: Id,
-  draft: [Rule],
+  draft: Draft,
   max_boxes: Int,
   has_waited: Bool,
 ) -> Outcome {
@@ -171,10 +172,13 @@ fn Derivation.develop(
     (@layout.shapes[id].fate is :unresolved) == (result is not :used(_))
   }
 
-  claim if succeeds and result is :unresolved { are_all_misfits(old self, id, draft, max_boxes) }
+  claim if succeeds and result is :unresolved {
+    are_all_misfits(old self, id, draft.rules, max_boxes)
+  }
+
   claim if succeeds and not (old @growing).has(id) and result is :used(position) {
     is_first_fit(old self, id, draft, position, max_boxes)
-      and @layout.shapes[id].rule == draft[position].name
+      and @layout.shapes[id].rule == draft.rules[position].name
   }
 
   claim if succeeds and result is not :waits { has_had_its_turn(self, id, draft) }
@@ -187,14 +191,14 @@ fn Derivation.develop(
   }
 
   if @growing.swap_remove(id) is some(growth) {
-    @grow(id, growth, draft[growth.rule], is_first: false)
+    @grow(id, growth, draft.rules[growth.rule], is_first: false)
     return :used(growth.rule)
   }
 
   Choice { misses, fit } = @choose(id, draft, max_boxes, has_waited) else return :waits
   if not misses.is_empty() { @misses[id] = misses }
   (position, step) = fit else return :unresolved
-  rule = draft[position]
+  rule = draft.rules[position]
   match step {
     :divide(pieces) => @layout.divide(id, rule.name, pieces)
     :stack(growth) => @grow(id, growth, rule, is_first: true)
@@ -216,31 +220,26 @@ spec fn are_all_misfits(derivation: Derivation, id: Id, tried: [Rule], max_boxes
 spec fn is_first_fit(
   derivation: Derivation,
   id: Id,
-  draft: [Rule],
+  draft: Draft,
   position: Size,
   max_boxes: Int,
 ) -> Bool {
-  position < draft.size
-    and draft[position].labels.has(derivation.layout.shapes[id].label)
-    and derivation.step_for(id, draft[position], position, max_boxes) succeeds
-    and are_all_misfits(derivation, id, draft[..position], max_boxes)
+  position < draft.rules.size
+    and draft.rules[position].labels.has(derivation.layout.shapes[id].label)
+    and derivation.step_for(id, draft.rules[position], position, max_boxes) succeeds
+    and are_all_misfits(derivation, id, draft.rules[..position], max_boxes)
 }
 
-spec fn comes_to_look_beside(
-  derivation: Derivation,
-  id: Id,
-  draft: [Rule],
-  max_boxes: Int,
-) -> Bool {
-  any position, rule in draft {
+spec fn comes_to_look_beside(derivation: Derivation, id: Id, draft: Draft, max_boxes: Int) -> Bool {
+  any position, rule in draft.rules {
     rule.labels.has(derivation.layout.shapes[id].label)
       and rule.looks_beside()
-      and are_all_misfits(derivation, id, draft[..position], max_boxes)
+      and are_all_misfits(derivation, id, draft.rules[..position], max_boxes)
   }
 }
 
 // Returns none if the box has to wait.
-fn Derivation.choose(self, id: Id, draft: [Rule], max_boxes: Int, has_waited: Bool) -> Choice? {
+fn Derivation.choose(self, id: Id, draft: Draft, max_boxes: Int, has_waited: Bool) -> Choice? {
   require id < @layout.shapes.size
   claim if succeeds {
     (result is none) == (not has_waited and comes_to_look_beside(self, id, draft, max_boxes))
@@ -251,18 +250,18 @@ fn Derivation.choose(self, id: Id, draft: [Rule], max_boxes: Int, has_waited: Bo
   }
 
   claim if succeeds and result is some(choice) and choice.fit is none {
-    are_all_misfits(self, id, draft, max_boxes)
-      and explains(choice.misses, draft, @layout.shapes[id].label)
+    are_all_misfits(self, id, draft.rules, max_boxes)
+      and explains(choice.misses, draft.rules, @layout.shapes[id].label)
   }
 
   var misses = List<Miss>()
-  for position, rule in draft {
-    invariant are_all_misfits(self, id, draft[..position], max_boxes)
-    invariant has_waited or every earlier in draft[..position] {
+  for position, rule in draft.rules {
+    invariant are_all_misfits(self, id, draft.rules[..position], max_boxes)
+    invariant has_waited or every earlier in draft.rules[..position] {
       if earlier.labels.has(@layout.shapes[id].label) { not earlier.looks_beside() }
     }
 
-    invariant explains(misses, draft[..position], @layout.shapes[id].label)
+    invariant explains(misses, draft.rules[..position], @layout.shapes[id].label)
 
     if not rule.labels.has(@layout.shapes[id].label) { continue }
     if not has_waited and rule.looks_beside() { return none }

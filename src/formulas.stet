@@ -39,6 +39,11 @@ fn quantity_named(name: Str) -> Quantity? {
   }
 }
 
+// Returns whether it's known before any rule is used.
+pub fn Quantity.is_of_the_plot(self) -> Bool {
+  self is :allowance | :plot_width | :plot_depth | :plot_area | :road(_)
+}
+
 pub type Operator = plus | minus | times | divided_by | min | max
 pub data Step { operator: Operator, operand: Formula }
 
@@ -90,6 +95,15 @@ fn Operator.apply(self, left: Fraction, right: Fraction) -> Fraction {
     :divided_by => left.divided_by(right) else fail DivisionByZero {}
     :min => if left.compare(right) <= 0 { left } else { right }
     :max => if left.compare(right) >= 0 { left } else { right }
+  }
+}
+
+// Returns the measures that it consults.
+pub fn Formula.quantities(self) -> List<Quantity> {
+  match self {
+    :number(_) | :percentage(_, _) => []
+    :quantity(quantity) => [quantity]
+    :steps(first, steps) => first.quantities() + steps.flat_map(step => step.operand.quantities())
   }
 }
 

@@ -7,7 +7,7 @@ import ./layout { Id, Layout, Shape }
 import ./measure { metres, square_metres }
 import ./plans { Plan }
 import ./plots { Plot }
-import ./rules { Rule }
+import ./rules { Draft }
 import ./totals
 
 pub const legend = """
@@ -164,7 +164,7 @@ fn identify(site: Layout, id: Id) -> List<Text> {
 fn explain(miss: Miss) -> Text { "Rule {miss.rule} doesn't fit: {miss.reason.explanation()}." }
 
 // Compares the plots, and names the rules that none of them tried out.
-pub fn summary(derivations: [Derivation], draft: [Rule]) -> Text {
+pub fn summary(derivations: [Derivation], draft: Draft) -> Text {
   var rows: List<List<Text>> = [
     [
       "Plot", "Area m²", "Allowed m²", "Built m²", "FAR", "Floors", "Height m", "Open m²",
@@ -194,7 +194,7 @@ pub fn summary(derivations: [Derivation], draft: [Rule]) -> Text {
 
   alignments =
     List<unicode.Align>.filled_by(rows[0].size, at => if at == 0 { :left } else { :right })
-  unused = draft.map(rule => rule.name).filter(name => not used.has(name))
+  unused = draft.rules.map(rule => rule.name).filter(name => not used.has(name))
   footnote = if unused.is_empty() { "" } else { "Rules never used: {unused.join(", ")}\n" }
   "SUMMARY\n{unicode.format_table(rows, alignments)}{footnote}"
 }

@@ -13,6 +13,11 @@ pub const plot_label = "plot"
 // The label of what's above a stack, if its rule gives none.
 pub const roof_label = "roof"
 
+pub data Draft { rules: List<Rule>, exemptions: List<Exemption> }
+
+// What's built with these labels doesn't count against the allowance, up to the cap.
+pub data Exemption { line: Int, labels: List<Text>, cap: Formula? }
+
 pub data Rule {
   name: Text,
   line: Int,
@@ -56,13 +61,20 @@ fn Action.labels(self) -> List<Text> {
 const comma_advice = "this comma could be inside a number or between two, so leave it out, "
   + "with any others in the number, or put a space after it"
 
-pub fn parse(text: Str) -> List<Rule> {
+pub fn parse(text: Str) -> Draft {
   var input = syntax.scanner(text), rules = List<Rule>(), names = Set<Text>()
-  var starts = List<Size>()
+  var starts = List<Size>(), exemptions = List<Exemption>(), exempted = Map<Text, Size>()
   lines = scan.LineIndex.new(input.text)
   while input.skip_to_token() is not none {
     start = input.offset()
-    rule = parse_rule(edit input, lines.line_at(start)) catch e {
+    rule = {
+      if syntax.eat_keyword(edit input, "exempt") {
+        exemptions.push(parse_exemption(edit input, lines.line_at(start), edit exempted))
+        continue
+      }
+
+      parse_rule(edit input, lines.line_at(start))
+    } catch e {
       fail match e {
         scan.ParseError(mistake) => mistake
         TooDeep(_) => input.error("this is nested too deeply")
@@ -89,11 +101,49 @@ pub fn parse(text: Str) -> List<Rule> {
     }
   }
 
-  rules
+  for label, start in exempted {
+    if made.has(label) { continue }
+    fail input.error_at(start, "`{label}` is exempted, but no rule gives a box that label")
+  }
+
+  Draft { rules, exemptions }
+}
+
+// exempt stairs, lift up to 15% * allowance
+//
+// `exempted` has each label that's exempt so far, with its place in the file.
+fn parse_exemption(edit input: Scanner, line: Int, edit exempted: Map<Text, Size>) -> Exemption {
+  var labels = List<Text>()
+  while labels.is_empty() or input.eat_token(",") {
+    start = syntax.next_offset(edit input)
+    label = parse_label(edit input)
+    if exempted.has(label) { fail input.error_at(start, "`{label}` is exempted twice") }
+    exempted[label] = start
+    labels.push(label)
+  }
+
+  cap = if syntax.eat_keyword(edit input, "up") { some(parse_cap(edit input)) } else { none }
+  Exemption { line, labels, cap }
+}
+
+fn parse_cap(edit input: Scanner) -> Formula {
+  syntax.expect_keyword(edit input, "to")
+  start = syntax.next_offset(edit input)
+  cap = formulas.parse(edit input)
+  cap.refuse_bare_percentage(input)
+  if not cap.quantities().all(quantity => quantity.is_of_the_plot()) {
+    fail input.error_at(start, "a cap's only measures are allowance, plot.… and road.…")
+  }
+
+  if input.skip_to_token() == ',' {
+    fail input.error("a comma can't follow a cap, so write numbers without one, and labels first")
+  }
+
+  cap
 }
 
 fn parse_rule(edit input: Scanner, line: Int) -> Rule {
-  syntax.expect_keyword(edit input, "rule")
+  if not syntax.eat_keyword(edit input, "rule") { fail input.error("expected `rule` or `exempt`") }
   name = syntax.read_name(edit input, "the rule's name")
   input.expect_token(":")
   var labels: List<Text> = [parse_label(edit input)]

@@ -11,7 +11,7 @@ test "each kind of rule is read" {
     rule wings: envelope -> split width into 4 as wing, 2 shares as court, rest as wing
     rule bays: wing -> repeat depth every 3 as bay, rest as yard
     rule yards: yard, lane -> open
-    """)
+    """).rules
     else panic("there are four rules")
 
   expect setbacks.name == "setbacks" and setbacks.line == 2 and setbacks.condition is not none
@@ -23,7 +23,7 @@ test "each kind of rule is read" {
   expect yards.labels == ["yard", "lane"] and yards.condition is none and yards.action is :open
 }
 
-test "a draft may have no rules yet" { expect parse("# To do\n").is_empty() }
+test "a draft may have no rules yet" { expect parse("# To do\n").rules.is_empty() }
 
 test "mistakes are reported where they are" {
   expect problem("rule a plot") == "1:8 expected `:`"
@@ -219,4 +219,62 @@ test "a comma in a number is named inside min's brackets too, but not outside mi
   expect problem("rule a: x when min((1,500), 2) > 1 -> open").starts_with("1:22 this comma")
   expect problem("rule a: x -> trim front 1,500 as a, rest as b") == "1:26 expected `as`"
   expect problem("rule a: 1,500 when min(1, 2 # 1,500\n) > 1 -> open") == "none"
+}
+
+const gives_labels = "rule z: plot -> split width into 1 as stairs, 1 as lift, rest as parking"
+
+test "exemptions may stand before, between or after the rules" {
+  draft = parse("""
+    exempt parking
+    {gives_labels}
+    exempt stairs,
+      lift up to 15% * allowance rule exempt: exempt, up -> relabel as up
+    exempt up up to 10
+    """)
+  expect draft.rules.map(rule => rule.name) == ["z", "exempt"]
+  expect draft.exemptions.map(each => (each.line, each.labels.join(" "), each.cap is not none))
+    == [(1, "parking", false), (3, "stairs lift", true), (5, "up", true)]
+}
+
+table BadExemption | written: Str                               | message: Str {
+  twice            | "exempt lift\nexempt stairs, lift up to 5" | "2:16 `lift` is exempted twice"
+  twice_in_one     | "exempt lift, lift"                        | "1:14 `lift` is exempted twice"
+  misspelt         | "exempt parking, stiars"                   | "1:17 `stiars` is exempted, but no rule gives"
+  only_ruled       | "exempt plot"                              | "1:8 `plot` is exempted, but no rule gives"
+  road             | "exempt road"                              | "1:8 `road` means"
+  no_label         | "exempt lift, ;"                           | "1:14 expected a label"
+  no_comma         | "exempt lift stairs"                       | "1:13 expected `rule` or `exempt`"
+  no_to            | "exempt lift up 5"                         | "1:16 expected `to`"
+  no_cap           | "exempt lift up to"                        | "2:1 expected a number or a measure"
+  thousands        | "exempt lift up to 1,500"                  | "1:20 a comma can't follow a cap"
+  late_label       | "exempt lift up to 5, stairs"              | "1:20 a comma can't follow a cap"
+  in_min           | "exempt lift up to min(1,500, allowance)"  | "1:24 this comma could be"
+}
+
+test "a mistake in an exemption is reported where it is" {
+  mistake = each(BadExemption.all)
+  expect problem("{mistake.written}\n{gives_labels}").starts_with(mistake.message)
+}
+
+test "a cap that's nested too deeply is refused" {
+  expect problem("exempt lift up to " + "(".repeat(1000)).ends_with("this is nested too deeply")
+}
+
+test "a cap may consult the plot, and nothing else" {
+  allowed = "allowance plot.width plot.depth plot.area road.front road.rear road.left road.right"
+  refused = "width depth area level elevation built covered setback.front setback.right"
+  cap = each("?", "2 * (1 + ?)", "max(1, 2, 0 * ?) - 3")
+  for measure in "{allowed} {refused}".words() {
+    expect problem("exempt lift up to {cap.replace("?", measure)} {gives_labels}")
+      == if allowed.words().has(measure) {
+        "none"
+      } else {
+        "1:19 a cap's only measures are allowance, plot.… and road.…"
+      }
+  }
+}
+
+test "a cap is refused just when it has a bare percentage" (formula: Drawn) {
+  cap = formula.written().replace("depth", "plot.depth").replace("level", "allowance")
+  expect_verdict("exempt lift up to {cap} {gives_labels}", has_percentage(formula.bare()))
 }
