@@ -8,6 +8,7 @@ import ./measure { area_places, length_places }
 import ./neighbours
 import ./plots { Plot }
 import ./rules { Draft, Rule, Stack }
+import ./tally { Tally }
 
 // A rule that was for a box's label, and wasn't used on it.
 pub data Miss { rule: Text, reason: Misfit }
@@ -43,7 +44,12 @@ type Outcome = used(rule: Size) | unresolved | waits
 type Turn = (Int, Bool, Id)
 
 // The draft is at fault, and there's no result for this plot.
-pub data Stopped { rule: Text, line: Int, cause: Cause }
+pub data Stopped {
+  rule: Text?,  // none if it was an exemption's cap
+  line: Int,
+  cause: Cause,
+}
+
 pub type Cause = division_by_zero | too_many_boxes | too_high
 
 // A stack would reach beyond the longest Length.
@@ -52,9 +58,9 @@ data TooHigh {}
 // Takes the lowest shape first. At one height it takes the oldest, but leaves those that wait for
 // their neighbours until there are no others.
 pub fn derive(plot: Plot, draft: Draft, max_boxes: Int) -> Derivation {
-  // No draft can build more than the plot allows.
+  // No draft can count more than the plot allows.
   claim if succeeds {
-    result.plot == plot and result.layout.built <= plot.allowance
+    result.plot == plot and result.layout.counted <= plot.allowance
   }
 
   // No box is left unresolved without every rule for its label having been tried on it.
@@ -75,7 +81,7 @@ pub fn derive(plot: Plot, draft: Draft, max_boxes: Int) -> Derivation {
     }
   }
 
-  start = Layout.new(plot.block(), plot.allowance, rules.plot_label)
+  start = Layout.new(plot.block(), plot.allowance, rules.plot_label, tallies_for(plot, draft))
   var derivation = Derivation { plot, layout: start }, queue = Heap<Turn>(), queued = 0
   loop {
     invariant derivation.plot == plot and 0 <= queued <= derivation.layout.shapes.size
@@ -118,6 +124,20 @@ pub fn derive(plot: Plot, draft: Draft, max_boxes: Int) -> Derivation {
       :unresolved => {}
     }
   }
+}
+
+// Works out the caps on the bare plot.
+fn tallies_for(plot: Plot, draft: Draft) -> List<Tally> {
+  bare = Derivation { plot, layout: Layout.new(plot.block(), plot.allowance, rules.plot_label, []) }
+  draft.exemptions.map(exemption => {
+    cap = exemption.cap.map(
+      formula => tally.cap_of(bare.value(layout.root, formula))
+    ) catch DivisionByZero(_) {
+      fail Stopped { rule: none, line: exemption.line, cause: :division_by_zero }
+    }
+
+    Tally { labels: exemption.labels, cap }
+  })
 }
 
 // The box has been dealt with, or else there's a reason on record for each rule that's for it.
@@ -388,6 +408,7 @@ fn Derivation.look_up(self, id: Id, quantity: Quantity) -> Fraction {
   // A formula reads the very figures that Layout's claims are about.
   claim if quantity is :covered { result.equals(@layout.covered, 1_000_000) }
   claim if quantity is :built { result.equals(@layout.built, 1_000_000) }
+  claim if quantity is :counted { result.equals(@layout.counted, 1_000_000) }
   claim if quantity is :level { result.equals(@layout.shapes[id].level, 1) }
 
   block = @layout.shapes[id].block
@@ -398,6 +419,7 @@ fn Derivation.look_up(self, id: Id, quantity: Quantity) -> Fraction {
     :level => Fraction.of(@layout.shapes[id].level)
     :elevation => Fraction.of(block.height.start, length_places)
     :built => Fraction.of(@layout.built, area_places)
+    :counted => Fraction.of(@layout.counted, area_places)
     :covered => Fraction.of(@layout.covered, area_places)
     :allowance => Fraction.of(@layout.allowance, area_places)
     :plot_width => Fraction.of(@plot.width, length_places)

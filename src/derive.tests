@@ -1,4 +1,4 @@
-import ./measure { metres }
+import ./measure { metres, square_metres }
 
 const corner_plot = "plot a width 10 depth 20 road front 9 road left 6 far 1"
 
@@ -338,4 +338,75 @@ test "a box sees each label that its neighbours get without waiting, whichever s
   answers = run(draft).layout.shapes.filter(shape => shape.label is "yes" | "no")
   in_order = answers.sorted_by(shape => (shape.block.width.start, shape.block.depth.start))
   expect in_order.map(shape => shape.label) == expected
+}
+
+// Gives the exempt area and the area built for each exemption.
+fn Derivation.exempt_areas(self) -> List<Text> {
+  @layout.tallies.map(each => "{square_metres(each.exempt())} of {square_metres(each.built)}")
+}
+
+test "an exemption covers what ends as built with its labels, and nothing else" {
+  derivation = run(
+    """
+      exempt stairs, lift
+      exempt storey, store, yard
+      rule a: plot -> trim front 10 as yard, rest as house
+      rule b: house -> stack 2 floors of 3 as storey
+      rule c: storey -> split depth into 1 as stairs, 2 as core, 3 as store, 4 as flat
+      rule d: core -> relabel as lift
+      rule e: stairs, lift, flat -> built
+      rule f: yard -> open
+      """,
+    "plot a width 10 depth 20 far 9",
+  )
+  expect derivation.exempt_areas() == ["60 of 60", "0 of 0"]
+  expect derivation.layout.built == 200_000_000 and derivation.layout.counted == 140_000_000
+}
+
+test "labels share a cap, which is rounded down and is never negative" {
+  (cap, exempt) = each(
+    ("150", "150"),
+    ("plot.area * 2 / 3", "133.333333"),
+    ("200 - 0.0000001", "199.999999"),
+    ("allowance", "200"),
+    ("9".repeat(50), "200"),
+    ("road.left - road.front", "0"),
+    ("0 - {"9".repeat(50)}", "0"),
+  )
+  expect run("""
+    exempt stairs, lift up to {cap}
+    rule a: plot -> stack 1 floor of 3 as storey
+    rule b: storey -> split width into rest as stairs, rest as lift
+    rule c: stairs, lift -> built
+    """)
+      .exempt_areas()
+    == ["{exempt} of 200"]
+}
+
+test "`counted` leaves out what's exempt, and the other measures don't" {
+  (exemption, counted) = each(("", 200), ("exempt parking", 0), ("exempt parking up to 50", 150))
+  expect run("""
+    {exemption}
+    rule a: plot -> stack 1 floor of 3 as parking, rest as upper
+    rule b: parking -> built
+    rule c: upper when counted = {counted} and built = 200 and covered = 200 and level = 1 -> open
+    """)
+      .elevations()
+    == ["parking@0 built", "upper@3 open"]
+}
+
+test "exempt floors can add up to more than any allowance, until today's limits stop them" {
+  plot = "plot vast width 1000000 depth 1000000 far 1"
+  draft = """
+    exempt deck
+    rule a: plot -> stack ? floors of 3 as deck, rest as upper
+    rule b: deck -> built
+    rule c: upper when built = 20 * plot.area and counted = 0 -> open
+    """
+  expect run(draft.replace("?", "20"), plot).elevations().last() == "upper@60 open"
+  expect run(draft.replace("?", ""), plot) fails Stopped { cause: :too_many_boxes, .. }
+  expect run(draft.replace("? floors of 3", "floors of 30000"), plot) fails Stopped {
+    cause: :too_high,
+    ..,
+  }
 }

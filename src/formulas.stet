@@ -12,6 +12,7 @@ pub type Quantity =
   | level
   | elevation
   | built
+  | counted
   | covered
   | allowance
   | plot_width
@@ -28,6 +29,7 @@ fn quantity_named(name: Str) -> Quantity? {
     ("level", none) => :level
     ("elevation", none) => :elevation
     ("built", none) => :built
+    ("counted", none) => :counted
     ("covered", none) => :covered
     ("allowance", none) => :allowance
     ("plot", some("width")) => :plot_width

@@ -23,10 +23,10 @@ pub spec fn Fraction.rounds_to(self, units: Int, units_in_one: Int) -> Bool {
 }
 
 // Returns a count of units that have this many decimal places, such as millimetres as metres.
-pub fn Fraction.of(units: Int, places: Size = 0) -> Fraction {
+pub fn Fraction.of(units: i128, places: Size = 0) -> Fraction {
   claim result.equals(units, 10.power(places))
 
-  Fraction { numerator: Integer.from_int(units), denominator: Integer.from_int(10.pow(places)) }
+  Fraction { numerator: Integer.from_i128(units), denominator: Integer.from_int(10.pow(places)) }
 }
 
 // Reads digits that may have a decimal point among them.
@@ -55,9 +55,13 @@ pub fn Fraction.to_units(self, places: Size, rounding: Round) -> Int? {
     @top() * 10.power(places) > Int.max_value() * @bottom()
   }
 
-  units = @numerator.mul_int(10.pow(places)).div_rounded(@denominator, rounding)
+  @to_any_units(places, rounding).to_int()
+}
+
+// This is `to_units` for a value of any size.
+pub fn Fraction.to_any_units(self, places: Size, rounding: Round) -> Integer {
+  @numerator.mul_int(10.pow(places)).div_rounded(@denominator, rounding)
     else panic("a denominator isn't 0")
-  units.to_int()
 }
 
 pub fn Fraction.sign(self) -> Int {

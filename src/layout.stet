@@ -3,6 +3,7 @@
 import ./division { Division }
 import ./geometry { Axis, Block, Point, covers, is_within }
 import ./measure { Area }
+import ./tally { Tally }
 
 // A position in a Layout's shapes. A shape comes after its parent.
 pub type Id = Size
@@ -13,7 +14,7 @@ pub type Fate =
   | divided(Children)
   | open
   | built
-  | refused(built_so_far: Area)  // a floor here would have exceeded the allowance
+  | refused(counted_so_far: i128)  // a floor here would have exceeded the allowance
 
 pub data Children { first: Id, end: Id, row: Axis? }
 
@@ -35,16 +36,18 @@ pub type Layout {
   pub readonly site: Block,
   pub readonly allowance: Area,
   pub readonly shapes: List<Shape>,
-  pub readonly built: Area = 0,    // the area of all the floors
-  pub readonly covered: Area = 0,  // the area of those on the ground
+  pub readonly tallies: List<Tally>,  // one for each exemption
+  pub readonly built: i128 = 0,       // the area of all the floors. Exempt ones can outgrow an Int.
+  pub readonly counted: i128 = 0,     // that, less what's exempt
+  pub readonly covered: Area = 0,     // the area of the floors on the ground
 }
   // The parts exactly fill the site, with no overlap.
   claim every point: Point {
     parts_at(@shapes, point) == if covers(@site, point) { 1 } else { 0 }
   }
 
-  // The floor area on the plans is what was counted, and is within the allowance.
-  claim @built == @shapes.sum(shape => floor_area(shape)) and @built <= @allowance
+  // What's built is the floor area on the plans, and what's counted is within the allowance.
+  claim @built == @shapes.sum(shape => floor_area(shape)) and @counted <= @allowance
 
   // What's covered is the floor area on the ground, and none that's higher.
   claim @covered == @shapes.sum(shape => ground_floor_area(shape, @site))
@@ -137,8 +140,8 @@ spec fn rules_behind(shapes: [Shape], id: Int) -> [Text] {
 
 pub const root: Id = 0
 
-pub fn Layout.new(site: Block, allowance: Area, label: Str) -> Layout {
-  Layout { site, allowance, shapes: [Shape { block: site, label, parent: none }] }
+pub fn Layout.new(site: Block, allowance: Area, label: Str, take tallies: List<Tally>) -> Layout {
+  Layout { site, allowance, tallies, shapes: [Shape { block: site, label, parent: none }] }
 }
 
 pub fn Layout.divide(edit self, id: Id, rule: Str, division: Division) {
@@ -170,7 +173,8 @@ pub data Floor { height: Int, label: Text, label_above: Text }
 pub fn Layout.add_floor(edit self, id: Id, rule: Str?, floor: Floor) -> Id? {
   require id < @shapes.size and @shapes[id].fate is :unresolved and not @shapes[id].is_indoors
   require 0 < floor.height < @shapes[id].block.height.size()
-  claim (result is not none) == (old @built + (old @shapes)[id].block.footprint() <= old @allowance)
+  claim (result is not none)
+    == (old @counted + (old @shapes)[id].block.footprint() <= old @allowance)
   claim @built == old @built + if result is none { 0 } else { @shapes[id].block.footprint() }
   claim (@shapes[id].fate is :refused(_)) == (result is none)
   claim is_step(old @shapes, @shapes, id, rule)
@@ -183,12 +187,13 @@ pub fn Layout.add_floor(edit self, id: Id, rule: Str?, floor: Floor) -> Id? {
   block = @shapes[id].block
   level = @shapes[id].level
   @shapes[id].rule = rule
-  if @built + block.footprint() > @allowance {
-    @shapes[id].fate = :refused(@built)
+  if @counted + block.footprint() > @allowance {
+    @shapes[id].fate = :refused(@counted)
     return none
   }
 
   @built += block.footprint()
+  @counted += block.footprint()
   if level == 0 { @covered += block.footprint() }
   (storey, air) = block.cut(:height, floor.height)
   first = @shapes.size
@@ -205,6 +210,12 @@ pub fn Layout.finish(edit self, id: Id, rule: Str?) {
 
   @shapes[id].fate = if @shapes[id].is_indoors { :built } else { :open }
   @shapes[id].rule = rule
+  shape = @shapes[id]
+  if shape.is_indoors and @tallies.find_where(each => each.labels.has(shape.label)) is some(at) {
+    exempt_before = @tallies[at].exempt()
+    @tallies[at].built += shape.block.footprint()
+    @counted -= @tallies[at].exempt() - exempt_before
+  }
 }
 
 // Returns the rules that led to a shape and then the one used on it, starting from the plot.

@@ -52,7 +52,8 @@ fn explain(stop: Stopped, plot: Plot, options: Options) -> BadInput {
     :too_many_boxes => "goes past {options.max_boxes} boxes (see --max-boxes)"
   }
 
-  BadInput { message: "{options.rules}:{stop.line}: on plot {plot.name}, rule {stop.rule} {what}" }
+  culprit = stop.rule.map(rule => "rule {rule}") else "this exemption's cap"
+  BadInput { message: "{options.rules}:{stop.line}: on plot {plot.name}, {culprit} {what}" }
 }
 
 fn run(options: Options) -> u8 {

@@ -142,6 +142,7 @@ table Mistake | arguments: Str               | draft: Str             | message:
   bad_rule    | "plots rules"                | "\nrule a plot"        | "rules:2:8: expected `:`"
   no_plot     | "plots rules --plot c"       | ""                     | "plots has no plot named c"
   zero        | "plots rules"                | "rule a: plot when 1 / road.front > 0 -> open" | "rules:1: on plot b, rule a divides by zero"
+  zero_cap    | "plots rules"                | "rule a: plot -> relabel as x\nexempt x\n  up to 1 / road.front" | "rules:2: on plot b, this exemption's cap divides by zero"
   runaway     | "plots rules --max-boxes 10" | "rule a: plot -> repeat width every 1 as x" | "rules:1: on plot a, rule a goes past 10 boxes (see --max-boxes)"
   too_high    | "plots rules"                | "rule a: plot -> stack floors of 1000000 as x" | "rules:1: on plot a, rule a stacks floors to 1,000 km or more"
 }

@@ -17,7 +17,7 @@ pub fn metres(millimetres: Int) -> Text {
   decimal.text(millimetres, length_places).without_trailing_zeros()
 }
 
-pub fn square_metres(square_millimetres: Int) -> Text {
+pub fn square_metres(square_millimetres: i128) -> Text {
   decimal.text(square_millimetres, area_places).without_trailing_zeros()
 }
 

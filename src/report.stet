@@ -86,11 +86,11 @@ fn section(title: Str, lines: [Text]) -> Text {
 fn refusals(site: Layout) -> List<Text> {
   var lines = List<Text>()
   for id, shape in site.shapes {
-    :refused(built_so_far) = shape.fate else continue
+    :refused(counted_so_far) = shape.fate else continue
     area = shape.block.footprint()
     lines.extend(identify(site, id))
     lines.push(
-      "  Another {square_metres(area)} m² would make {square_metres(built_so_far + area)} m², "
+      "  Another {square_metres(area)} m² would make {square_metres(counted_so_far + area)} m², "
         + "and {square_metres(site.allowance)} m² is allowed."
     )
   }

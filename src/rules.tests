@@ -262,7 +262,7 @@ test "a cap that's nested too deeply is refused" {
 
 test "a cap may consult the plot, and nothing else" {
   allowed = "allowance plot.width plot.depth plot.area road.front road.rear road.left road.right"
-  refused = "width depth area level elevation built covered setback.front setback.right"
+  refused = "width depth area level elevation built counted covered setback.front setback.right"
   cap = each("?", "2 * (1 + ?)", "max(1, 2, 0 * ?) - 3")
   for measure in "{allowed} {refused}".words() {
     expect problem("exempt lift up to {cap.replace("?", measure)} {gives_labels}")

@@ -1,0 +1,24 @@
+// What one exemption takes off one plot's floor area.
+import big { Integer }
+import ./fraction { Fraction }
+import ./measure { area_places }
+
+// It's in square millimetres. A formula can come to any size, and so can this.
+pub type Cap = Integer where it.sign() >= 0
+
+pub data Tally {
+  labels: List<Text>,
+  cap: Cap?,
+  built: i128 = 0,  // the area that's built with those labels
+}
+
+// Rounds down to a square millimetre. A negative cap is 0.
+pub fn cap_of(square_metres: Fraction) -> Cap {
+  if square_metres.sign() < 0 { return Integer.from_int(0) }
+  square_metres.to_any_units(area_places, :down)
+}
+
+pub fn Tally.exempt(self) -> i128 {
+  // Nothing that's built can reach a cap that's too large for an i128.
+  if @cap?.to_i128() is some(cap) { min(@built, cap) } else { @built }
+}
