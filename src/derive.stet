@@ -3,7 +3,7 @@ import ./conditions { Contact }
 import ./division { Division, Misfit, TooManyPieces }
 import ./formulas { DivisionByZero, Formula, Quantity }
 import ./fraction { Fraction }
-import ./layout { Floor, Id, Layout }
+import ./layout { Floor, Id, Layout, Shape }
 import ./measure { area_places, length_places }
 import ./neighbours
 import ./plots { Plot }
@@ -24,6 +24,7 @@ pub type Derivation {
 // A stack rises one floor at a time, so that the first wing can't take the whole allowance.
 data Growth {
   rule: Size,  // its position in the draft
+  is_first: Bool = true,
   floors_left: Int?,
   height: Int,
   label: Text,
@@ -37,8 +38,8 @@ type Step = divide(Division) | stack(Growth) | finish
 // it.
 data Choice { misses: List<Miss>, fit: (Size, Step)? }
 
-// What became of a box when it was tried.
-type Outcome = used(rule: Size) | unresolved | waits
+// What became of a box when it was tried. One that stacks has yet to try its floor.
+type Outcome = used(rule: Size) | stacks(Growth) | unresolved | waits
 
 // A box's place in the queue: its height, whether it's waiting for its neighbours, and its age.
 type Turn = (Int, Bool, Id)
@@ -108,22 +109,30 @@ pub fn derive(plot: Plot, draft: Draft, max_boxes: Int) -> Derivation {
         has_had_its_turn(derivation, earlier, draft) or is_queued(queue.items(), earlier)
       }
 
-      shape = derivation.layout.shapes[id]
-      if shape.fate is :unresolved {
-        queue.push((shape.block.height.start, false, id), (a, b) => a < b)
+      if derivation.layout.shapes[id].fate is :unresolved {
+        queue.push(derivation.turn(id, has_waited: false), (a, b) => a < b)
       }
     }
 
     queued = derivation.layout.shapes.size
     (height, has_waited, id) = queue.pop((a, b) => a < b) else return derivation
     match derivation.develop(id, draft, max_boxes, has_waited) {
-      :used(rule) => if derivation.layout.shapes.size > max_boxes {
-        fail stopped(draft.rules[rule], :too_many_boxes)
+      :used(rule) => derivation.limit_boxes(draft.rules[rule], max_boxes)
+      :stacks(growth) => {
+        for turn in derivation.grow(id, growth, draft, max_boxes) {
+          queue.push(turn, (a, b) => a < b)
+        }
+
+        queued = derivation.layout.shapes.size
       }
       :waits => queue.push((height, true, id), (a, b) => a < b)
       :unresolved => {}
     }
   }
+}
+
+fn Derivation.limit_boxes(self, last_used: Rule, max_boxes: Int) {
+  if @layout.shapes.size > max_boxes { fail stopped(last_used, :too_many_boxes) }
 }
 
 // Works out the caps on the bare plot.
@@ -168,6 +177,7 @@ pub fn Derivation.has_unresolved(self) -> Bool {
 }
 
 // Goes on with the shape's stack, or else uses the first rule that fits it, unless it has to wait.
+// Either way, a floor is left to `grow`.
 fn Derivation.develop(
   edit self,
   id: Id,
@@ -210,10 +220,7 @@ fn Derivation.develop(
         and @misses.get(other) == (old @misses).get(other))
   }
 
-  if @growing.swap_remove(id) is some(growth) {
-    @grow(id, growth, draft.rules[growth.rule], is_first: false)
-    return :used(growth.rule)
-  }
+  if @growing.swap_remove(id) is some(growth) { return :stacks(growth) }
 
   Choice { misses, fit } = @choose(id, draft, max_boxes, has_waited) else return :waits
   if not misses.is_empty() { @misses[id] = misses }
@@ -221,7 +228,7 @@ fn Derivation.develop(
   rule = draft.rules[position]
   match step {
     :divide(pieces) => @layout.divide(id, rule.name, pieces)
-    :stack(growth) => @grow(id, growth, rule, is_first: true)
+    :stack(growth) => return :stacks(growth)
     :finish => @layout.finish(id, rule.name)
   }
 
@@ -372,32 +379,80 @@ fn Derivation.plan_growth(self, id: Id, stack: Stack, rule: Size) -> Growth {
   Growth { rule, floors_left, height: millimetres, label: stack.label, rest: stack.rest }
 }
 
-// Adds one floor, if the allowance has room for it. A chain names a stack's rule only once.
-fn Derivation.grow(edit self, id: Id, growth: Growth, rule: Rule, is_first: Bool) {
+// Adds one floor, if the allowance has room for what it counts. Returns the turns that the new
+// boxes still have to take.
+fn Derivation.grow(edit self, id: Id, growth: Growth, draft: Draft, max_boxes: Int) -> List<Turn> {
   // The floor is as high as the stack's rule said.
   spec storey = old @layout.shapes.size
-  claim if succeeds and @layout.shapes[id].fate is not :refused(_) {
+  claim if succeeds and @layout.shapes[id].fate is not :refused(_, _) {
     storey < @layout.shapes.size and @layout.shapes[storey].block.height.size() == growth.height
   }
 
-  // The draft is stopped just when this very floor would reach the top of the sky.
-  claim fails == (growth.height >= (old @layout.shapes)[id].block.height.size())
+  rule = draft.rules[growth.rule]
+  floor = growth.next_floor(@layout.shapes[id], rule)
 
-  if growth.height >= @layout.shapes[id].block.height.size() { fail stopped(rule, :too_high) }
-  is_last = growth.floors_left == 1
-  label_above: Text = if is_last {
-    growth.rest else rules.roof_label
+  // A chain names a stack's rule only once.
+  trial = @layout.add_floor(id, if growth.is_first { rule.name } else { none }, floor)
+  (first, air) = (trial.storey, trial.air())
+  var turns: List<Turn> = if draft.exemptions.is_empty() {
+    [@turn(first, has_waited: false)]
   } else {
-    @layout.shapes[id].label
+    @limit_boxes(rule, max_boxes)
+    @carve(first, draft, max_boxes)
   }
 
-  floor = Floor { height: growth.height, label: growth.label, label_above }
-  above = @layout.add_floor(id, if is_first { rule.name } else { none }, floor) else return
-  if not is_last {
-    @growing[above] = Growth { ..growth, floors_left: growth.floors_left.map(count => count - 1) }
-  } else if growth.rest is none {
-    @layout.finish(above, none)
+  end = @layout.shapes.size
+  if not @layout.judge_floor(trial) {
+    // Their misses are the latest, so removing them keeps the others in order.
+    for piece in first..end { _ = @misses.swap_remove(piece) }
+    return []
   }
+
+  @limit_boxes(rule, max_boxes)
+  if growth.floors_left != 1 {
+    floors_left = growth.floors_left.map(count => count - 1)
+    @growing[air] = Growth { ..growth, is_first: false, floors_left }
+  } else if growth.rest is none {
+    @layout.finish(air, none)
+    return turns
+  }
+
+  turns.push(@turn(air, has_waited: false))
+  turns
+}
+
+fn Growth.next_floor(self, top: Shape, rule: Rule) -> Floor {
+  // The draft is stopped just when this very floor would reach the top of the sky.
+  claim fails == (@height >= top.block.height.size())
+
+  if @height >= top.block.height.size() { fail stopped(rule, :too_high) }
+  label_above: Text = if @floors_left == 1 { @rest else rules.roof_label } else { top.label }
+  Floor { height: @height, label: @label, label_above }
+}
+
+// Gives a new floor and its pieces their first try, oldest first. Returns the turns of those that
+// wait.
+fn Derivation.carve(edit self, storey: Id, draft: Draft, max_boxes: Int) -> List<Turn> {
+  var waiting = List<Turn>(), next = storey
+  while next < @layout.shapes.size {
+    // The only other new box is the air above the floor.
+    if @layout.shapes[next].is_indoors {
+      match @develop(next, draft, max_boxes, has_waited: false) {
+        :used(rule) => @limit_boxes(draft.rules[rule], max_boxes)
+        :stacks(_) => panic("no stack fits indoors")
+        :waits => waiting.push(@turn(next, has_waited: true))
+        :unresolved => {}
+      }
+    }
+
+    next += 1
+  }
+
+  waiting
+}
+
+fn Derivation.turn(self, id: Id, has_waited: Bool) -> Turn {
+  (@layout.shapes[id].block.height.start, has_waited, id)
 }
 
 fn Derivation.value(self, id: Id, formula: Formula) -> Fraction {

@@ -114,7 +114,7 @@ test "a floor may use the last of the allowance, and not a square millimetre mor
   plot = "plot a width 10 depth 20 allowance {allowance}"
   result = run("rule up: plot -> stack floors of 3 as storey", plot).layout
   expect result.built == floors * 200_000_000
-  expect result.shapes.last()?.fate == :refused(result.built)
+  expect result.shapes.last()?.fate == :refused(result.built, 200_000_000)
 }
 
 test "wings rise together, and a small one can use what a large one can't" {
@@ -130,7 +130,7 @@ test "wings rise together, and a small one can use what a large one can't" {
     "storey@0 built",
     "storey@0 built",
     "storey@3 built",
-    "large@6 refused(200000000)",
+    "large@6 refused(200000000, 80000000)",
     "storey@3 built",
     "storey@6 built",
     "roof@9 open",
@@ -231,7 +231,7 @@ test "a stack that runs away is stopped" {
 test "the allowance ends a stack, however many floors it asks for" {
   count = each("9223372036854775807", "9223372036854775808", "9".repeat(30))
   expect run("rule up: plot -> stack {count} floors of 3 as storey").elevations()
-    == ["storey@0 unresolved", "plot@3 refused(200000000)"]
+    == ["storey@0 unresolved", "plot@3 refused(200000000, 200000000)"]
 }
 
 fn Derivation.labelled(self, label: Str) -> List<Text> {
@@ -407,6 +407,117 @@ test "exempt floors can add up to more than any allowance, until today's limits 
   expect run(draft.replace("?", ""), plot) fails Stopped { cause: :too_many_boxes, .. }
   expect run(draft.replace("? floors of 3", "floors of 30000"), plot) fails Stopped {
     cause: :too_high,
+    ..,
+  }
+}
+
+const flats_and_stairs = """
+  rule up: plot -> stack floors of 3 as storey
+  rule core: storey -> split depth into rest as flat, 2 as stairs
+  rule use: flat, stairs -> built
+  """
+
+test "a floor fits when there's room for what it counts, and not a square millimetre less" {
+  (cap, allowance, floors) = each(
+    ("", "160", 2),
+    ("", "159.999999", 1),
+    ("", "79.999999", 0),
+    ("up to 30", "170", 2),
+    ("up to 30", "169.999999", 1),
+  )
+  plot = "plot a width 10 depth 10 allowance {allowance}"
+  expect run("exempt stairs {cap} {flats_and_stairs}", plot).layout.built == floors * 100_000_000
+}
+
+test "a floor is carved before any other box, and its pieces see it as added" {
+  expect run(
+    """
+      exempt stairs
+      rule wings: plot -> split width into rest as wing, rest as later
+      rule up: wing -> stack 1 floor of 3 as storey
+      rule core: storey when built = 50 and covered = 50 and counted = 50 ->
+        split depth into 2 as stairs, rest as flat
+      rule first: stairs when counted > allowance -> built
+      rule second: flat when counted = 40 -> built
+      rule last: later when counted = 40 -> open
+      """,
+    "plot a width 10 depth 10 allowance 40",
+  ).parts()
+    == [
+      "later 5x10 open: wings last",
+      "roof 5x10 open: wings up",
+      "stairs 5x2 built: wings up core first",
+      "flat 5x8 built: wings up core second",
+    ]
+}
+
+test "a piece has just one first try, whether it waits or no rule fits it" {
+  // By the time that the shop is added, a rule would fit either piece.
+  derivation = run("""
+    exempt stairs
+    rule wings: plot -> split width into rest as wing, rest as annexe
+    rule up: wing -> stack 1 floor of 3 as storey
+    rule core: storey -> split depth into 2 as stairs, rest as store
+    rule delay: annexe -> relabel as site
+    rule shop: site -> stack 1 floor of 3 as shop
+    rule late: store when built = 200 -> built
+    rule serve: stairs when touches shop -> built
+    rule use: shop -> built
+    """)
+  expect derivation.elevations().filter(part => part.starts_with("st"))
+    == ["stairs@0 built", "store@0 unresolved"]
+}
+
+test "a refused floor's carving leaves no trace" {
+  derivation = run(
+    """
+      exempt stairs up to 30
+      rule parts: plot -> split width into 15 as big, rest as small
+      rule hall: big -> stack 1 floor of 3 as hall
+      rule tight: hall -> trim left 15 as shop, rest as shop
+      rule foyer: hall -> split width into 1 as odd, rest as shop, 1 as lobby, 3 as stairs
+      rule lobby: lobby when touches shop -> built
+      rule buffer: small when touches stairs or touches hall or covered > 0 or built > 0 -> open
+      rule house: small -> stack 1 floor of 3 as storey
+      rule core: storey -> split depth into rest as flat, 2 as stairs
+      rule use: shop, flat, stairs -> built
+      """,
+    "plot a width 20 depth 10 allowance 40",
+  )
+  expect derivation.parts() == [
+    "big 15x10 refused(0, 120000000): parts hall",
+    "roof 5x10 open: parts house",
+    "flat 5x8 built: parts house core use",
+    "stairs 5x2 built: parts house core use",
+  ]
+  expect derivation.misses.values() == [[Miss { rule: "buffer", reason: :condition_false }]]
+  expect derivation.exempt_areas() == ["10 of 10"]
+}
+
+test "a fault in carving stops the draft, even if the floor would have been refused" {
+  plot = "plot a width 10 depth 10 allowance 0"
+  (action, cause) = each(
+    ("trim front 1 / road.front as x, rest as x", Cause.division_by_zero),
+    ("repeat width every 0.001 as x", Cause.too_many_boxes),
+    ("split width into rest as x, rest as x", Cause.too_many_boxes),
+  )
+  draft = "rule up: plot -> stack floors of 3 as x\nrule cut: x -> {action}"
+  expect run("{draft} exempt x", plot) fails Stopped { rule: "cut", line: 2, cause: found }
+    and found == cause
+  expect run(draft, plot).elevations() == ["plot@0 refused(0, 100000000)"]
+}
+
+test "the boxes of a refused floor count towards the limit only while it's carved" {
+  // There's the plot and 100 bays, and then a floor, its air and its rooms.
+  draft = """
+    exempt storey
+    rule bays: plot -> repeat width every 1 as bay
+    rule up: bay -> stack floors of 3 as storey
+    rule rooms: storey -> repeat depth every 1 as room
+    """
+  expect run(draft, "plot a width 100 depth 897 allowance 0").layout.shapes.size == 101
+  expect run(draft, "plot a width 100 depth 898 allowance 0") fails Stopped {
+    cause: :too_many_boxes,
     ..,
   }
 }

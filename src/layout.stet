@@ -14,7 +14,7 @@ pub type Fate =
   | divided(Children)
   | open
   | built
-  | refused(counted_so_far: i128)  // a floor here would have exceeded the allowance
+  | refused(counted_so_far: i128, more: i128)  // a floor here would have exceeded the allowance
 
 pub data Children { first: Id, end: Id, row: Axis? }
 
@@ -46,8 +46,8 @@ pub type Layout {
     parts_at(@shapes, point) == if covers(@site, point) { 1 } else { 0 }
   }
 
-  // What's built is the floor area on the plans, and what's counted is within the allowance.
-  claim @built == @shapes.sum(shape => floor_area(shape)) and @counted <= @allowance
+  // What's built is the floor area on the plans.
+  claim @built == @shapes.sum(shape => floor_area(shape))
 
   // What's covered is the floor area on the ground, and none that's higher.
   claim @covered == @shapes.sum(shape => ground_floor_area(shape, @site))
@@ -168,39 +168,66 @@ pub fn Layout.divide(edit self, id: Id, rule: Str, division: Division) {
 // The next floor of a stack.
 pub data Floor { height: Int, label: Text, label_above: Text }
 
-// Divides a shape into a floor and the air above it, and returns the air. If that would exceed the
-// allowance, marks the shape as refused and returns none.
-pub fn Layout.add_floor(edit self, id: Id, rule: Str?, floor: Floor) -> Id? {
+// A floor that hasn't been judged yet, and the figures to go back to if it's refused.
+pub type Trial {
+  id: Id,  // the shape that it was cut from
+  pub readonly storey: Id,
+  tallies: List<Tally>,
+  built: i128,
+  counted: i128,
+  covered: Area,
+}
+
+pub fn Trial.air(self) -> Id { @storey + 1 }
+
+// Divides a shape into a floor and the air above it. Until `judge_floor`, only that floor and its
+// pieces may change.
+pub fn Layout.add_floor(edit self, id: Id, rule: Str?, floor: Floor) -> Trial {
   require id < @shapes.size and @shapes[id].fate is :unresolved and not @shapes[id].is_indoors
   require 0 < floor.height < @shapes[id].block.height.size()
-  claim (result is not none)
-    == (old @counted + (old @shapes)[id].block.footprint() <= old @allowance)
-  claim @built == old @built + if result is none { 0 } else { @shapes[id].block.footprint() }
-  claim (@shapes[id].fate is :refused(_)) == (result is none)
+  claim @built == old @built + @shapes[id].block.footprint()
+  claim @counted == old @counted + @shapes[id].block.footprint()
   claim is_step(old @shapes, @shapes, id, rule)
-  claim @shapes.size == old @shapes.size + if result is none { 0 } else { 2 }
-  claim if result is some(air) {
-    storey = @shapes[old @shapes.size]
-    air == old @shapes.size + 1 and storey.is_indoors and storey.block.height.size() == floor.height
-  }
+  claim @shapes.size == old @shapes.size + 2 and result.storey == old @shapes.size
+  claim @shapes[result.storey].is_indoors
+    and @shapes[result.storey].block.height.size() == floor.height
 
   block = @shapes[id].block
   level = @shapes[id].level
-  @shapes[id].rule = rule
-  if @counted + block.footprint() > @allowance {
-    @shapes[id].fate = :refused(@counted)
-    return none
+  first = @shapes.size
+  trial = Trial {
+    id,
+    storey: first,
+    tallies: @tallies,
+    built: @built,
+    counted: @counted,
+    covered: @covered,
   }
 
   @built += block.footprint()
   @counted += block.footprint()
   if level == 0 { @covered += block.footprint() }
   (storey, air) = block.cut(:height, floor.height)
-  first = @shapes.size
   @shapes[id].fate = :divided(Children { first, end: first + 2, row: :height })
+  @shapes[id].rule = rule
   @shapes.push(Shape { block: storey, label: floor.label, parent: id, level, is_indoors: true })
   @shapes.push(Shape { block: air, label: floor.label_above, parent: id, level: level + 1 })
-  first + 1
+  trial
+}
+
+// Keeps the floor if the counted area is within the allowance. Otherwise takes it away with all its
+// pieces, marks its place as refused and returns false.
+pub fn Layout.judge_floor(edit self, take trial: Trial) -> Bool {
+  claim result == (old @counted <= @allowance)
+
+  if @counted <= @allowance { return true }
+  @shapes.truncate(trial.storey)
+  @shapes[trial.id].fate = :refused(trial.counted, @counted - trial.counted)
+  @tallies = trial.tallies
+  @built = trial.built
+  @counted = trial.counted
+  @covered = trial.covered
+  false
 }
 
 // Leaves a shape as it is, which is built if it's indoors and otherwise open.

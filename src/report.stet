@@ -86,11 +86,10 @@ fn section(title: Str, lines: [Text]) -> Text {
 fn refusals(site: Layout) -> List<Text> {
   var lines = List<Text>()
   for id, shape in site.shapes {
-    :refused(counted_so_far) = shape.fate else continue
-    area = shape.block.footprint()
+    :refused(counted_so_far, more) = shape.fate else continue
     lines.extend(identify(site, id))
     lines.push(
-      "  Another {square_metres(area)} m² would make {square_metres(counted_so_far + area)} m², "
+      "  Another {square_metres(more)} m² would make {square_metres(counted_so_far + more)} m², "
         + "and {square_metres(site.allowance)} m² is allowed."
     )
   }
@@ -266,7 +265,7 @@ fn state_of(part: Shape) -> State {
   match part.fate {
     :built => :built
     :open => :open
-    :refused(_) => :refused
+    :refused(_, _) => :refused
     :unresolved => :unresolved
     :divided(_) => panic("a plan only has parts")
   }

@@ -28,7 +28,7 @@ pub fn of(site: Layout) -> Totals {
 
     match shape.fate {
       :open => totals.open_ground += bare_ground
-      :refused(_) => {
+      :refused(_, _) => {
         totals.refused += 1
         totals.refused_ground += bare_ground
       }
