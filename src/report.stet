@@ -8,6 +8,7 @@ import ./measure { metres, square_metres }
 import ./plans { Plan }
 import ./plots { Plot }
 import ./rules { Draft }
+import ./tally
 import ./totals
 
 pub const legend = """
@@ -65,18 +66,32 @@ fn figures(derivation: Derivation) -> Text {
     ground.add(", {square_metres(sums.unresolved_ground)} m² unresolved")
   }
 
-  allowed = "{square_metres(site.allowance)} m² allowed"
   """
-    Floor area: {square_metres(site.built)} m² of {allowed}, FAR {floor_area_ratio(derivation)}
+    {floor_area(derivation).join("\n")}
     Height: {metres(sums.height)} m, in {sums.floors.with_noun("floor", "floors")}
     Ground: {ground}
 
     """
 }
 
+fn floor_area(derivation: Derivation) -> List<Text> {
+  site = derivation.layout
+  built = "{square_metres(site.built)} m²"
+  limit = "of {square_metres(site.allowance)} m² allowed, FAR {floor_area_ratio(derivation)}"
+  if site.tallies.is_empty() { return ["Floor area: {built} {limit}"] }
+
+  exemptions = site.tallies.map(each => {
+    areas = "{square_metres(each.exempt())} m² of {square_metres(each.built)} m²"
+    up_to = each.cap.map(cap => ", up to {tally.cap_text(cap)} m²") else ""
+    "Exempt {each.labels.join(", ")}: {areas}{up_to}"
+  })
+
+  ["Floor area: {built} built, {square_metres(site.counted)} m² counted {limit}"] + exemptions
+}
+
 // This rounds down, so that it never seems to exceed the ratio that the plot allows.
 fn floor_area_ratio(derivation: Derivation) -> Text {
-  decimal.text(i128(derivation.layout.built) * 100 / derivation.plot.area(), 2)
+  decimal.text(derivation.layout.counted * 100 / derivation.plot.area(), 2)
 }
 
 fn section(title: Str, lines: [Text]) -> Text {
@@ -164,21 +179,26 @@ fn explain(miss: Miss) -> Text { "Rule {miss.rule} doesn't fit: {miss.reason.exp
 
 // Compares the plots, and names the rules that none of them tried out.
 pub fn summary(derivations: [Derivation], draft: Draft) -> Text {
-  var rows: List<List<Text>> = [
-    [
-      "Plot", "Area m²", "Allowed m²", "Built m²", "FAR", "Floors", "Height m", "Open m²",
-      "Refused", "Unresolved",
-    ],
-  ]
+  has_exemptions = not draft.exemptions.is_empty()
+  var headings: List<Text> = ["Plot", "Area m²", "Allowed m²", "Built m²"]
+  if has_exemptions { headings.append(["Exempt m²", "Counted m²"]) }
+  headings.append(["FAR", "Floors", "Height m", "Open m²", "Refused", "Unresolved"])
+  var rows: List<List<Text>> = [headings]
   var used = Set<Text>()
   for derivation in derivations {
     site = derivation.layout
     sums = totals.of(site)
-    rows.push([
+    var row: List<Text> = [
       derivation.plot.name,
       square_metres(derivation.plot.area()),
       square_metres(site.allowance),
       square_metres(site.built),
+    ]
+    if has_exemptions {
+      row.append([square_metres(site.built - site.counted), square_metres(site.counted)])
+    }
+
+    row.append([
       floor_area_ratio(derivation),
       "{sums.floors}",
       metres(sums.height),
@@ -186,6 +206,7 @@ pub fn summary(derivations: [Derivation], draft: Draft) -> Text {
       "{sums.refused}",
       "{sums.unresolved}",
     ])
+    rows.push(row)
     for shape in site.shapes {
       if shape.rule is some(rule) { used.add(rule) }
     }

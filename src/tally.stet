@@ -18,6 +18,13 @@ pub fn cap_of(square_metres: Fraction) -> Cap {
   square_metres.to_any_units(area_places, :down)
 }
 
+// In square metres, as `measure.square_metres` writes smaller areas.
+pub fn cap_text(cap: Cap) -> Text {
+  digits = cap.decimal().pad_start(area_places + 1, '0')
+  point = digits.size - area_places
+  "{digits[..point]}.{digits[point..]}".without_trailing_zeros()
+}
+
 pub fn Tally.exempt(self) -> i128 {
   // Nothing that's built can reach a cap that's too large for an i128.
   if @cap?.to_i128() is some(cap) { min(@built, cap) } else { @built }
