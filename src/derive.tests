@@ -468,6 +468,21 @@ test "a piece has just one first try, whether it waits or no rule fits it" {
     == ["stairs@0 built", "store@0 unresolved"]
 }
 
+test "a piece that waits during carving goes after the younger boxes that don't wait" {
+  derivation = run("""
+    exempt stairs
+    rule wings: plot -> split width into 4 as wing, 4 as annexe, 2 as gap
+    rule up: wing -> stack 1 floor of 3 as stairs
+    rule shop: annexe -> stack 1 floor of 3 as shop
+    rule late: stairs when built = 160 -> built
+    rule serve: stairs when touches shop -> built
+    rule delay: gap -> relabel as garden
+    rule air: garden when counted = 160 -> open
+    rule use: shop -> built
+    """)
+  expect not derivation.has_unresolved() and derivation.layout.counted == 80_000_000
+}
+
 test "a refused floor's carving leaves no trace" {
   derivation = run(
     """
@@ -517,6 +532,20 @@ test "the boxes of a refused floor count towards the limit only while it's carve
     """
   expect run(draft, "plot a width 100 depth 897 allowance 0").layout.shapes.size == 101
   expect run(draft, "plot a width 100 depth 898 allowance 0") fails Stopped {
+    cause: :too_many_boxes,
+    ..,
+  }
+}
+
+test "a floor and its air are too many boxes, even if no rule fits it and it would be refused" {
+  draft = """
+    exempt storey
+    rule bays: plot -> repeat width every 1 as bay
+    rule up: bay -> stack floors of 3 as storey
+    """
+  expect run(draft, "plot a width 997 depth 1 allowance 0").layout.shapes.size == 998
+  expect run(draft, "plot a width 998 depth 1 allowance 0") fails Stopped {
+    rule: "up",
     cause: :too_many_boxes,
     ..,
   }

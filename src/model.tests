@@ -77,6 +77,7 @@ pub type Measure =
   | level
   | elevation
   | built
+  | counted
   | covered
   | quarters_allowed(Small)
   | plot_width
@@ -120,6 +121,53 @@ pub type Do =
   | built
 
 pub data Sketch { tier: Tier, when: When, action: Do }
+
+// An exemption, which is for the labels that an earlier one doesn't have.
+pub data Waiver { label: Room, more: Rooms, cap: Cap? }
+pub type Room = Int where 2 <= it <= 5
+pub type Rooms = List<Room> where it.size <= 2
+pub type Waivers = List<Waiver> where 1 <= it.size <= 3
+pub type Cap = fixed(u8) | sevenths_allowed(Small) | third_of_plot | by_road(Wall)
+
+pub data Exemption { tiers: List<Int>, cap: Cap? }
+
+fn exemptions_of(waivers: [Waiver]) -> List<Exemption> {
+  var all = List<Exemption>(), seen = Set<Int>()
+  for waiver in waivers {
+    var tiers = List<Int>()
+    for tier in [waiver.label] + waiver.more {
+      if not seen.has(tier) { tiers.push(tier) }
+      seen.add(tier)
+    }
+
+    if not tiers.is_empty() { all.push(Exemption { tiers, cap: waiver.cap }) }
+  }
+
+  all
+}
+
+pub fn Exemption.labels(self) -> Text { @tiers.map(tier => label(tier)).join(", ") }
+
+fn Exemption.text(self) -> Text {
+  cap: Text = match @cap {
+    none => ""
+    some(:fixed(area)) => "up to {area}"
+    some(:sevenths_allowed(sevenths)) => "up to {sevenths} / 7 * allowance"
+    some(:third_of_plot) => "up to plot.width * plot.depth / 3"
+    some(:by_road(wall)) => "up to 5 * (road.{wall} - 2)"
+  }
+
+  "exempt {@labels()} {cap}\n"
+}
+
+pub fn Sample.cap(self, cap: Cap) -> Int {
+  match cap {
+    :fixed(area) => Int(area) * 1_000_000
+    :sevenths_allowed(sevenths) => sevenths * @allowance() / 7
+    :third_of_plot => @area() / 3
+    :by_road(wall) => max(0, 5_000_000 * ((@roads[Int(wall)] else 0) - 2))
+  }
+}
 
 const roof_tier = -1
 
@@ -209,10 +257,11 @@ fn with_fallbacks(sketches: [Sketch]) -> List<Sketch> {
 // A draft may run away, and then both the real code and the model have to stop it.
 const max_boxes = 400
 
-fn run_real(draft: [Sketch], sample: Sample) -> Derivation {
+fn run_real(draft: [Sketch], exemptions: [Exemption], sample: Sample) -> Derivation {
   // Nothing has the label `spare`. This only lets any condition name any tier.
   var text = "rule x: spare -> split width into 1 as t1, 1 as t2, 1 as t3, 1 as t4, 1 as t5\n"
   for name, sketch in draft { text.add(sketch.text(name)) }
+  for exemption in exemptions { text.add(exemption.text()) }
   derive.derive(plots.parse(sample.text())[0], rules.parse(text), max_boxes)
 }
 
@@ -226,7 +275,6 @@ pub data Piece {
   state: Text = "untried",
   rise: Rise? = none,
   used: List<Int> = [],     // the rules that have been used on this very box
-  built_before: Int = 0,    // the floor area when its turn came
   misses: List<Text> = [],  // each rule that was tried and didn't fit, with the reason
 }
 
@@ -235,7 +283,25 @@ pub data Rise { floors: Int?, height: Int, floor_tier: Int, rest_tier: Int }
 
 data Misfit { reason: Text }
 
-pub data Model { sample: Sample, pieces: List<Piece>, built: Int = 0 }
+pub data Model {
+  sample: Sample,
+  exemptions: List<Exemption>,
+  pieces: List<Piece>,
+  built: Int = 0,
+  refusals: Map<[Int; 3], (Int, Int)> = Map(),  // by its corner, what a floor would add and make
+}
+
+pub fn Model.built_under(self, exemption: Exemption) -> Int {
+  parts = @pieces.filter(piece => piece.state == "built" and exemption.tiers.has(piece.tier))
+  parts.sum(part => part.area())
+}
+
+pub fn Model.exempt_under(self, exemption: Exemption) -> Int {
+  area = @built_under(exemption)
+  if exemption.cap is some(cap) { min(area, @sample.cap(cap)) } else { area }
+}
+
+pub fn Model.counted(self) -> Int { @built - @exemptions.sum(each => @exempt_under(each)) }
 
 fn wall_axis(wall: Wall) -> Int {
   if wall is :left | :right { 0 } else { 1 }
@@ -288,6 +354,7 @@ fn Model.value(self, piece: Piece, measure: Measure) -> Int {
     :level => @floors_beneath(piece) * 1_000_000
     :elevation => piece.low[2] * 1000
     :built => @built
+    :counted => @counted()
     :covered => @covered()
     :quarters_allowed(_) => @sample.allowance()
     :plot_width => @sample.width.millimetres() * 1000
@@ -433,8 +500,33 @@ fn Piece.begin_stack(self, stack: Stack) -> Rise {
   }
 }
 
-fn Model.add_floor(edit self, piece: Piece, rise: Rise) -> Text {
-  if @built + piece.area() > @sample.allowance() { return "refused" }
+// Tries the floor on a copy, so that a refused one can't leave a trace.
+fn Model.try_floor(edit self, piece: Piece, rise: Rise, draft: [Sketch]) -> Text {
+  var trial = copy self, is_runaway = false
+  trial.add_floor(piece, rise)
+  if not @exemptions.is_empty() {
+    while trial.pieces.size <= max_boxes {
+      offset = trial.pieces[@pieces.size..].find_where(
+        part => part.is_indoors and part.state == "untried"
+      ) else break
+      developed = trial.develop(trial.pieces[@pieces.size + offset], draft)
+      trial.pieces[@pieces.size + offset] = developed
+    }
+
+    is_runaway = trial.pieces.size > max_boxes
+  }
+
+  // A floor that runs away is kept, for `run_model` to see.
+  if trial.counted() > @sample.allowance() and not is_runaway {
+    @refusals[piece.low] = (trial.counted() - @counted(), trial.counted())
+    return "refused"
+  }
+
+  self = trial
+  "divided"
+}
+
+fn Model.add_floor(edit self, piece: Piece, rise: Rise) {
   @built += piece.area()
   top = piece.low[2] + rise.height
   @pieces.push(Piece { ..piece.slice(2, piece.low[2], top, rise.floor_tier), is_indoors: true })
@@ -447,17 +539,16 @@ fn Model.add_floor(edit self, piece: Piece, rise: Rise) -> Text {
   }
 
   @pieces.push(above)
-  "divided"
 }
 
 // Returns the piece's new state.
-fn Model.act(edit self, piece: Piece, action: Do) -> Text {
+fn Model.act(edit self, piece: Piece, action: Do, draft: [Sketch]) -> Text {
   pieces = match action {
     :open if piece.is_indoors => fail Misfit { reason: "indoors" }
     :built if not piece.is_indoors => fail Misfit { reason: "not_indoors" }
     :open => return "open"
     :built => return "built"
-    :stack(stack) => return @add_floor(piece, piece.begin_stack(stack))
+    :stack(stack) => return @try_floor(piece, piece.begin_stack(stack), draft)
     :relabel(jump) => piece.trimmed([], jump)
     :trim(strips, rest) => piece.trimmed(strips, rest)
     :split(way, first, more) => piece.split(Int(way), [first] + more)
@@ -470,7 +561,10 @@ fn Model.act(edit self, piece: Piece, action: Do) -> Text {
 
 // Returns the piece as it is once it has had its turn, or has begun to wait.
 fn Model.develop(edit self, take piece: Piece, draft: [Sketch]) -> Piece {
-  if piece.rise is some(rise) { return Piece { ..piece, state: @add_floor(piece, rise) } }
+  if piece.rise is some(rise) {
+    return Piece { ..piece, state: @try_floor(piece, rise, draft) }
+  }
+
   for name, sketch in draft {
     if sketch.tier != piece.tier { continue }
     if sketch.when.has_touches_label() and piece.state == "untried" {
@@ -481,7 +575,7 @@ fn Model.develop(edit self, take piece: Piece, draft: [Sketch]) -> Piece {
     state = {
       if not @holds(piece, sketch.when) { fail Misfit { reason: "condition_false" } }
       if piece.used.has(name) { fail Misfit { reason: "already_used" } }
-      @act(ruled, sketch.action)
+      @act(ruled, sketch.action, draft)
     } catch misfit {
       piece.misses.push("r{name} {misfit.reason}")
       continue
@@ -496,37 +590,45 @@ fn Model.develop(edit self, take piece: Piece, draft: [Sketch]) -> Piece {
 fn Piece.is_finished(self) -> Bool { @state is not "untried" | "waiting" }
 
 // Returns none if the draft runs away.
-fn run_model(draft: [Sketch], sample: Sample) -> Model? {
+fn run_model(draft: [Sketch], exemptions: [Exemption], sample: Sample) -> Model? {
   high = [sample.width.millimetres(), sample.depth.millimetres(), 1_000_000_000]
-  var model = Model { sample, pieces: [Piece { low: [0, 0, 0], high, tier: 0 }] }
+  var model = Model { sample, exemptions, pieces: [Piece { low: [0, 0, 0], high, tier: 0 }] }
   while model.pieces.size <= max_boxes {
     at = model.pieces.find_min_by(
       piece => (piece.is_finished(), piece.low[2], piece.state == "waiting")
     ) else return model
     if model.pieces[at].is_finished() { return model }
-    developed = model.develop(Piece { ..model.pieces[at], built_before: model.built }, draft)
+    developed = model.develop(model.pieces[at], draft)
     model.pieces[at] = developed
   }
 
   none
 }
 
+// Makes a test run with the exemptions, and again without them.
+pub fn with_and_without(waivers: [Waiver]) -> [Waiver] { waivers[..each(waivers.size, 0)] }
+
 // Runs a draft both ways. Returns none if it runs away, once the real code has been seen to stop
 // it.
-pub fn run_both(sketches: [Sketch], sample: Sample) -> (Derivation, Model)? {
-  draft = with_fallbacks(sketches)
-  model = run_model(draft, sample) else {
-    expect run_real(draft, sample) fails derive.Stopped { cause: :too_many_boxes, .. }
+pub fn run_both(sketches: [Sketch], waivers: [Waiver], sample: Sample) -> (Derivation, Model)? {
+  (draft, exemptions) = (with_fallbacks(sketches), exemptions_of(waivers))
+  model = run_model(draft, exemptions, sample) else {
+    expect run_real(draft, exemptions, sample) fails derive.Stopped { cause: :too_many_boxes, .. }
     return none
   }
 
-  (run_real(draft, sample), model)
+  (run_real(draft, exemptions, sample), model)
 }
 
-test "every box, its state and its chain are the model's" (sketches: List<Sketch>, sample: Sample) {
-  (derivation, model) = run_both(sketches, sample) else return
+test "every box, its state and its chain are the model's" (
+  sketches: List<Sketch>,
+  waivers: Waivers,
+  sample: Sample,
+) {
+  (derivation, model) = run_both(sketches, with_and_without(waivers), sample) else return
   site = derivation.layout
   expect site.built == model.built and site.shapes.size == model.pieces.size
+  expect site.counted == model.counted()
   for id, piece in model.pieces {
     shape = site.shapes[id]
     spans = [shape.block.width, shape.block.depth, shape.block.height]
@@ -549,11 +651,11 @@ test "many rules that relabel in a circle are stopped, as in the model" {
     limit: :far(4),
   }
 
-  expect run_both(List.filled(166, circle), sample) is none
+  expect run_both(List.filled(166, circle), [], sample) is none
 }
 
-test "the totals are the model's" (sketches: List<Sketch>, sample: Sample) {
-  (derivation, model) = run_both(sketches, sample) else return
+test "the totals are the model's" (sketches: List<Sketch>, waivers: Waivers, sample: Sample) {
+  (derivation, model) = run_both(sketches, with_and_without(waivers), sample) else return
   site = derivation.layout
   sums = totals.of(site)
   parts = model.pieces.filter(piece => piece.state != "divided")
@@ -572,10 +674,11 @@ test "the totals are the model's" (sketches: List<Sketch>, sample: Sample) {
 
 test "every unresolved box is reported, and every key in a table is on its plan" (
   sketches: List<Sketch>,
+  waivers: Waivers,
   sample: Sample,
   columns: Small,
 ) {
-  (derivation, model) = run_both(sketches, sample) else return
+  (derivation, model) = run_both(sketches, with_and_without(waivers), sample) else return
   text = report.describe(derivation, columns * columns)
   var drawn = Set<Text>(), copies = 0, shown = 0
   for line in text.lines() {

@@ -1,6 +1,6 @@
 // Reads back what's printed for generated drafts, as a planner would, and compares it with the
 // model's boxes.
-import ./model { Model, Piece, Sample, Sketch, Small, label, run_both }
+import ./model { Model, Piece, Sample, Sketch, Small, Waivers, label, run_both, with_and_without }
 import ./report
 
 fn decimal(units: Int, places: Size) -> Text {
@@ -78,8 +78,12 @@ fn millimetres(metres: Str) -> Int {
   "{whole}{(decimals else "").pad_end(3, '0')}".to_int() else panic("a height is a number")
 }
 
-test "the plans and their tables are the model's" (sketches: List<Sketch>, sample: Sample) {
-  (derivation, boxes) = run_both(sketches, sample) else return
+test "the plans and their tables are the model's" (
+  sketches: List<Sketch>,
+  waivers: Waivers,
+  sample: Sample,
+) {
+  (derivation, boxes) = run_both(sketches, with_and_without(waivers), sample) else return
   sheets = read_sheets(report.describe(derivation, columns: 1))
   var heights = [0] + boxes.pieces.filter(must_be_seen).map(piece => piece.low[2]).sorted()
   heights.dedup()
@@ -120,10 +124,11 @@ fn wall_from(picture: [List<Char>], start: [Int; 2], axis: Int, step: Int) -> In
 
 test "each part is drawn in its place and to scale, with its key and fill, however thin it is" (
   sketches: List<Sketch>,
+  waivers: Waivers,
   sample: Sample,
   scale: Small,
 ) {
-  (derivation, boxes) = run_both(sketches, sample) else return
+  (derivation, boxes) = run_both(sketches, with_and_without(waivers), sample) else return
   columns = scale * scale * scale
   longer_side = max(sample.width.millimetres(), sample.depth.millimetres())
   for sheet in read_sheets(report.describe(derivation, columns)) {
@@ -194,8 +199,12 @@ fn entry_for(piece: Piece) -> List<Text> {
   ]
 }
 
-test "each unresolved box and refused floor is listed" (sketches: List<Sketch>, sample: Sample) {
-  (derivation, boxes) = run_both(sketches, sample) else return
+test "each unresolved box and refused floor is listed" (
+  sketches: List<Sketch>,
+  waivers: Waivers,
+  sample: Sample,
+) {
+  (derivation, boxes) = run_both(sketches, with_and_without(waivers), sample) else return
   var unresolved = List<Text>(), refused = List<Text>()
   for piece in boxes.pieces {
     if piece.state == "unresolved" {
@@ -204,11 +213,10 @@ test "each unresolved box and refused floor is listed" (sketches: List<Sketch>, 
         unresolved.push("There is no rule for the label {label(piece.tier)}.")
       }
     } else if piece.state == "refused" {
-      [more, total, allowed] = [
-        piece.area(),
-        piece.built_before + piece.area(),
-        sample.allowance(),
-      ].map(area => "{decimal(area, 6)} m²") else panic("there are three")
+      (added, made) = boxes.refusals.get(piece.low) else panic("it was tried")
+      [more, total, allowed] = [added, made, sample.allowance()].map(
+        area => "{decimal(area, 6)} m²"
+      ) else panic("there are three")
       refused.extend(entry_for(piece))
       refused.push("Another {more} would make {total}, and {allowed} is allowed.")
     }
@@ -217,4 +225,27 @@ test "each unresolved box and refused floor is listed" (sketches: List<Sketch>, 
   text = report.describe(derivation, columns: 1)
   expect lines_under(text, "Unresolved") == unresolved
   expect lines_under(text, "Floors not added") == refused
+}
+
+test "the floor area and each exemption's line are the model's" (
+  sketches: List<Sketch>,
+  waivers: Waivers,
+  sample: Sample,
+) {
+  (derivation, boxes) = run_both(sketches, waivers, sample) else return
+  [built, counted, allowed] = [boxes.built, boxes.counted(), sample.allowance()].map(
+    area => decimal(area, 6)
+  ) else panic("there are three")
+  hundredths = 100 * boxes.counted() / (sample.width.millimetres() * sample.depth.millimetres())
+  ratio = "{hundredths / 100}.{(hundredths % 100).zero_pad(2)}"
+  var expected =
+    "\nFloor area: {built} m² built, {counted} m² counted of {allowed} m² allowed, FAR {ratio}\n"
+  for exemption in boxes.exemptions {
+    expected.add("Exempt {exemption.labels()}: {decimal(boxes.exempt_under(exemption), 6)} m²")
+    expected.add(" of {decimal(boxes.built_under(exemption), 6)} m²")
+    if exemption.cap is some(cap) { expected.add(", up to {decimal(sample.cap(cap), 6)} m²") }
+    expected.add("\n")
+  }
+
+  expect report.describe(derivation, columns: 1).contains("{expected}Height: ")
 }
