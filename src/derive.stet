@@ -8,7 +8,7 @@ import ./measure { area_places, length_places }
 import ./neighbours
 import ./plots { Plot }
 import ./rules { Draft, Rule, Stack }
-import ./tally { Tally }
+import ./tally { Tally, have_same_terms }
 
 // A rule that was for a box's label, and wasn't used on it.
 pub data Miss { rule: Text, reason: Misfit }
@@ -20,6 +20,7 @@ pub type Derivation {
   growing: Map<Id, Growth> = Map(),  // the shapes that are the top of an unfinished stack
 }
   claim @layout.allowance == @plot.allowance and @layout.site == @plot.block()
+  claim every id, _ in @misses { id < @layout.shapes.size }
 
 // A stack rises one floor at a time, so that the first wing can't take the whole allowance.
 data Growth {
@@ -64,6 +65,11 @@ pub fn derive(plot: Plot, draft: Draft, max_boxes: Int) -> Derivation {
     result.plot == plot and result.layout.counted <= plot.allowance
   }
 
+  // What's taken off is for the draft's own exemptions, whose caps never change.
+  claim if succeeds {
+    any tallies_for(_, _) returned unused { have_same_terms(result.layout.tallies, unused) }
+  }
+
   // No box is left unresolved without every rule for its label having been tried on it.
   claim if succeeds {
     every id in 0..result.layout.shapes.size { has_had_its_turn(result, id, draft) }
@@ -76,34 +82,28 @@ pub fn derive(plot: Plot, draft: Draft, max_boxes: Int) -> Derivation {
       every other in 0..so_far.layout.shapes.size {
         has_had_its_turn(so_far, other, draft)
           or elevation(so_far, other) > elevation(so_far, id)
-          or (elevation(so_far, other) == elevation(so_far, id)
-            and Derivation.develop(id: other) returned :waits)
+          or (elevation(so_far, other) == elevation(so_far, id) and came_to_wait(so_far, other))
       }
     }
   }
 
   start = Layout.new(plot.block(), plot.allowance, rules.plot_label, tallies_for(plot, draft))
+  spec unused = start.tallies
   var derivation = Derivation { plot, layout: start }, queue = Heap<Turn>(), queued = 0
   loop {
     invariant derivation.plot == plot and 0 <= queued <= derivation.layout.shapes.size
+    invariant derivation.layout.counted <= plot.allowance
+    invariant have_same_terms(derivation.layout.tallies, unused)
     invariant every id in 0..queued {
       has_had_its_turn(derivation, id, draft) or is_queued(queue.items(), id)
     }
 
     invariant is_heap(queue.items(), (a, b) => a < b)
-    invariant every turn in queue.items() {
-      turn.2 < derivation.layout.shapes.size
-        and turn.0 == elevation(derivation, turn.2)
-        and if turn.1 { Derivation.develop(id: turn.2) returned :waits } else { true }
-    }
+    invariant every turn in queue.items() { is_turn_of(derivation, turn) }
 
     for id in queued..derivation.layout.shapes.size {
       invariant is_heap(queue.items(), (a, b) => a < b)
-      invariant every turn in queue.items() {
-        turn.2 < derivation.layout.shapes.size
-          and turn.0 == elevation(derivation, turn.2)
-          and if turn.1 { Derivation.develop(id: turn.2) returned :waits } else { true }
-      }
+      invariant every turn in queue.items() { is_turn_of(derivation, turn) }
 
       invariant every earlier in 0..id {
         has_had_its_turn(derivation, earlier, draft) or is_queued(queue.items(), earlier)
@@ -119,8 +119,18 @@ pub fn derive(plot: Plot, draft: Draft, max_boxes: Int) -> Derivation {
     match derivation.develop(id, draft, max_boxes, has_waited) {
       :used(rule) => derivation.limit_boxes(draft.rules[rule], max_boxes)
       :stacks(growth) => {
-        for turn in derivation.grow(id, growth, draft, max_boxes) {
-          queue.push(turn, (a, b) => a < b)
+        turns = derivation.grow(id, growth, draft, max_boxes)
+        for at, next in turns {
+          invariant is_heap(queue.items(), (a, b) => a < b)
+          invariant every turn in queue.items() { is_turn_of(derivation, turn) }
+
+          invariant every other in 0..derivation.layout.shapes.size {
+            has_had_its_turn(derivation, other, draft)
+              or is_queued(queue.items(), other)
+              or is_queued(turns[at..], other)
+          }
+
+          queue.push(next, (a, b) => a < b)
         }
 
         queued = derivation.layout.shapes.size
@@ -137,6 +147,12 @@ fn Derivation.limit_boxes(self, last_used: Rule, max_boxes: Int) {
 
 // Works out the caps on the bare plot.
 fn tallies_for(plot: Plot, draft: Draft) -> List<Tally> {
+  claim if succeeds {
+    result.size == draft.exemptions.size and every at, each in result {
+      each.labels == draft.exemptions[at].labels and each.built == 0
+    }
+  }
+
   bare = Derivation { plot, layout: Layout.new(plot.block(), plot.allowance, rules.plot_label, []) }
   draft.exemptions.map(exemption => {
     cap = exemption.cap.map(
@@ -168,6 +184,19 @@ spec fn elevation(derivation: Derivation, id: Int) -> Int {
   derivation.layout.shapes[id].block.height.start
 }
 
+// A refused floor's ids are used again, so this checks that it was the very same box.
+spec fn came_to_wait(derivation: Derivation, id: Int) -> Bool {
+  any Derivation.develop(then, tried, _, _, _) returned :waits {
+    tried == id and then.layout.shapes.get(id)?.block == derivation.layout.shapes.get(id)?.block
+  }
+}
+
+spec fn is_turn_of(derivation: Derivation, turn: Turn) -> Bool {
+  turn.2 < derivation.layout.shapes.size
+    and turn.0 == elevation(derivation, turn.2)
+    and if turn.1 { came_to_wait(derivation, turn.2) } else { true }
+}
+
 spec fn is_queued(queue: [Turn], id: Int) -> Bool {
   any turn in queue { turn.2 == id }
 }
@@ -197,7 +226,7 @@ fn Derivation.develop(
     (result is :waits) == comes_to_look_beside(old self, id, draft, max_boxes)
   }
 
-  // Otherwise it stays unresolved just when no rule fits it.
+  // Otherwise it stays unresolved just when no rule fits it, or until its floor is tried.
   claim if succeeds {
     (@layout.shapes[id].fate is :unresolved) == (result is not :used(_))
   }
@@ -211,7 +240,14 @@ fn Derivation.develop(
       and @layout.shapes[id].rule == draft.rules[position].name
   }
 
-  claim if succeeds and result is not :waits { has_had_its_turn(self, id, draft) }
+  claim if succeeds and not (old @growing).has(id) and result is :stacks(growth) {
+    is_first_fit(old self, id, draft, growth.rule, max_boxes) and growth.is_first
+  }
+
+  claim if succeeds and result is not :waits | :stacks(_) { has_had_its_turn(self, id, draft) }
+  claim if succeeds and result is not :used(_) { @layout == old @layout }
+  claim @layout.counted <= old @layout.counted
+  claim have_same_terms(@layout.tallies, old @layout.tallies)
   claim @plot == old @plot and @layout.shapes.size >= old @layout.shapes.size
   claim @layout.shapes[id].block == (old @layout.shapes)[id].block
   claim every other in 0..old @layout.shapes.size {
@@ -274,6 +310,10 @@ fn Derivation.choose(self, id: Id, draft: Draft, max_boxes: Int, has_waited: Boo
 
   claim if succeeds and result is some(choice) and choice.fit is some((position, _)) {
     is_first_fit(self, id, draft, position, max_boxes)
+  }
+
+  claim if succeeds and result is some(choice) and choice.fit is some((position, :stack(growth))) {
+    growth.rule == position and growth.is_first
   }
 
   claim if succeeds and result is some(choice) and choice.fit is none {
@@ -382,11 +422,65 @@ fn Derivation.plan_growth(self, id: Id, stack: Stack, rule: Size) -> Growth {
 // Adds one floor, if the allowance has room for what it counts. Returns the turns that the new
 // boxes still have to take.
 fn Derivation.grow(edit self, id: Id, growth: Growth, draft: Draft, max_boxes: Int) -> List<Turn> {
+  require id < @layout.shapes.size
+
   // The floor is as high as the stack's rule said.
   spec storey = old @layout.shapes.size
   claim if succeeds and @layout.shapes[id].fate is not :refused(_, _) {
     storey < @layout.shapes.size and @layout.shapes[storey].block.height.size() == growth.height
   }
+
+  // In a draft with exemptions, it's judged only once each of its pieces has had its turn or waits.
+  claim before Layout.judge_floor(carved, trial) {
+    draft.exemptions.is_empty() or every piece in storey..carved.shapes.size {
+      piece == trial.air()
+        or carved.shapes[piece].fate is not :unresolved
+        or Derivation.develop(id: piece) returned _
+    }
+  }
+
+  // It's refused just when it's judged to take the counted area over the allowance.
+  claim if succeeds {
+    any Layout.judge_floor(judged, _) returned is_kept {
+      is_kept == (@layout.shapes[id].fate is not :refused(_, _))
+        and @layout.counted == judged.counted
+    }
+  }
+
+  // A refused floor leaves no boxes, misses or area behind.
+  claim if succeeds and @layout.shapes[id].fate is :refused(_, _) {
+    @layout.shapes.size == storey
+      and @layout.has_figures_of(old @layout)
+      and every other: Id { @misses.get(other) == (old @misses).get(other) }
+  }
+
+  claim if succeeds { @layout.counted <= max(old @layout.counted, @plot.allowance) }
+  claim if succeeds { have_same_terms(@layout.tallies, old @layout.tallies) }
+  claim if succeeds and growth.is_first { @layout.shapes[id].rule == draft.rules[growth.rule].name }
+  claim if succeeds {
+    @plot == old @plot
+      and @layout.shapes.size >= storey
+      and @layout.shapes[id].fate is not :unresolved
+      and @layout.shapes[id].block == (old @layout.shapes)[id].block
+      and every other in 0..storey {
+        other == id
+          or (@layout.shapes[other] == (old @layout.shapes)[other]
+            and @misses.get(other) == (old @misses).get(other))
+      }
+  }
+
+  // No new box is lost.
+  claim if succeeds {
+    every piece in storey..@layout.shapes.size {
+      has_had_its_turn(self, piece, draft) or is_queued(result, piece)
+    }
+  }
+
+  claim if succeeds {
+    every turn in result { is_turn_of(self, turn) }
+  }
+
+  claim before Derivation.develop(_, _, _, _, has_waited) { not has_waited }
 
   rule = draft.rules[growth.rule]
   floor = growth.next_floor(@layout.shapes[id], rule)
@@ -398,13 +492,21 @@ fn Derivation.grow(edit self, id: Id, growth: Growth, draft: Draft, max_boxes: I
     [@turn(first, has_waited: false)]
   } else {
     @limit_boxes(rule, max_boxes)
-    @carve(first, draft, max_boxes)
+    @carve(first, air, draft, max_boxes)
   }
 
   end = @layout.shapes.size
   if not @layout.judge_floor(trial) {
     // Their misses are the latest, so removing them keeps the others in order.
-    for piece in first..end { _ = @misses.swap_remove(piece) }
+    spec carved = @misses
+    for piece in first..end {
+      invariant every other: Id {
+        @misses.get(other) == if first <= other < piece { none } else { carved.get(other) }
+      }
+
+      _ = @misses.swap_remove(piece)
+    }
+
     return []
   }
 
@@ -432,11 +534,35 @@ fn Growth.next_floor(self, top: Shape, rule: Rule) -> Floor {
 
 // Gives a new floor and its pieces their first try, oldest first. Returns the turns of those that
 // wait.
-fn Derivation.carve(edit self, storey: Id, draft: Draft, max_boxes: Int) -> List<Turn> {
+fn Derivation.carve(edit self, storey: Id, air: Id, draft: Draft, max_boxes: Int) -> List<Turn> {
+  require storey < air < @layout.shapes.size
+  claim if succeeds { @has_only_carved(old self, storey, air) }
+  claim if succeeds {
+    every piece in storey..@layout.shapes.size {
+      piece == air
+        or (Derivation.develop(id: piece) returned _
+          and (has_had_its_turn(self, piece, draft) or is_queued(result, piece)))
+    }
+  }
+
+  claim if succeeds {
+    every turn in result { is_turn_of(self, turn) }
+  }
+
+  claim before Derivation.develop(_, _, _, _, has_waited) { not has_waited }
+
   var waiting = List<Turn>(), next = storey
   while next < @layout.shapes.size {
-    // The only other new box is the air above the floor.
-    if @layout.shapes[next].is_indoors {
+    invariant storey <= next <= @layout.shapes.size and @has_only_carved(old self, storey, air)
+    invariant every piece in storey..next {
+      piece == air
+        or (Derivation.develop(id: piece) returned _
+          and (has_had_its_turn(self, piece, draft) or is_queued(waiting, piece)))
+    }
+
+    invariant every turn in waiting { is_turn_of(self, turn) }
+
+    if next != air {
       match @develop(next, draft, max_boxes, has_waited: false) {
         :used(rule) => @limit_boxes(draft.rules[rule], max_boxes)
         :stacks(_) => panic("no stack fits indoors")
@@ -449,6 +575,18 @@ fn Derivation.carve(edit self, storey: Id, draft: Draft, max_boxes: Int) -> List
   }
 
   waiting
+}
+
+spec fn Derivation.has_only_carved(self, before: Derivation, storey: Id, air: Id) -> Bool {
+  @plot == before.plot
+    and have_same_terms(@layout.tallies, before.layout.tallies)
+    and storey < air < before.layout.shapes.size <= @layout.shapes.size
+    and @layout.shapes[storey].block == before.layout.shapes[storey].block
+    and @layout.shapes[air] == before.layout.shapes[air]
+    and every other in 0..storey {
+      @layout.shapes[other] == before.layout.shapes[other]
+        and @misses.get(other) == before.misses.get(other)
+    }
 }
 
 fn Derivation.turn(self, id: Id, has_waited: Bool) -> Turn {

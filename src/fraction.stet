@@ -60,6 +60,10 @@ pub fn Fraction.to_units(self, places: Size, rounding: Round) -> Int? {
 
 // This is `to_units` for a value of any size.
 pub fn Fraction.to_any_units(self, places: Size, rounding: Round) -> Integer {
+  claim if @top() >= 0 and rounding is :down {
+    result.value() * @bottom() <= @top() * 10.power(places) < (result.value() + 1) * @bottom()
+  }
+
   @numerator.mul_int(10.pow(places)).div_rounded(@denominator, rounding)
     else panic("a denominator isn't 0")
 }

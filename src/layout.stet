@@ -3,7 +3,7 @@
 import ./division { Division }
 import ./geometry { Axis, Block, Point, covers, is_within }
 import ./measure { Area }
-import ./tally { Tally }
+import ./tally { Tally, have_same_terms, taken_off }
 
 // A position in a Layout's shapes. A shape comes after its parent.
 pub type Id = Size
@@ -49,6 +49,14 @@ pub type Layout {
   // What's built is the floor area on the plans.
   claim @built == @shapes.sum(shape => floor_area(shape))
 
+  // Each exemption takes off the area that's built with its labels on the plans, up to its cap.
+  claim @counted == @built - @tallies.sum(tally => taken_off(tally))
+  claim every tally in @tallies { tally.built == area_built_as(@shapes, tally.labels) }
+  claim share_no_label(@tallies)
+
+  // However the exemptions are written, they never free any area for what they don't cover.
+  claim @counted >= area_not_built_as(@shapes, @tallies.map(tally => tally.labels))
+
   // What's covered is the floor area on the ground, and none that's higher.
   claim @covered == @shapes.sum(shape => ground_floor_area(shape, @site))
 
@@ -76,6 +84,30 @@ pub type Layout {
 
 spec fn floor_area(shape: Shape) -> Int {
   if shape.is_part() and shape.is_indoors { shape.block.footprint() } else { 0 }
+}
+
+spec fn area_built_as(shapes: [Shape], labels: [Text]) -> Int {
+  shapes.sum(shape => if shape.fate is :built and labels.has(shape.label) {
+    shape.block.footprint()
+  } else {
+    0
+  })
+}
+
+spec fn area_not_built_as(shapes: [Shape], groups: [List<Text>]) -> Int {
+  shapes.sum(shape => if shape.fate is :built and groups.any(labels => labels.has(shape.label)) {
+    0
+  } else {
+    floor_area(shape)
+  })
+}
+
+pub spec fn share_no_label(tallies: [Tally]) -> Bool {
+  every i in 0..tallies.size {
+    every j in 0..tallies.size {
+      i == j or every label in tallies[i].labels { not tallies[j].labels.has(label) }
+    }
+  }
 }
 
 spec fn ground_floor_area(shape: Shape, site: Block) -> Int {
@@ -141,6 +173,8 @@ spec fn rules_behind(shapes: [Shape], id: Int) -> [Text] {
 pub const root: Id = 0
 
 pub fn Layout.new(site: Block, allowance: Area, label: Str, take tallies: List<Tally>) -> Layout {
+  proved require share_no_label(tallies) and every tally in tallies { tally.built == 0 }
+
   Layout { site, allowance, tallies, shapes: [Shape { block: site, label, parent: none }] }
 }
 
@@ -160,7 +194,28 @@ pub fn Layout.divide(edit self, id: Id, rule: Str, division: Division) {
   @shapes[id].fate =
     :divided(Children { first, end: first + division.pieces.size, row: division.row })
   @shapes[id].rule = rule
+  spec without_pieces = @shapes
+  spec groups = @tallies.map(tally => tally.labels)
+  spec var area_so_far = 0
   for at, block in division.pieces {
+    invariant every point: Point {
+      parts_at(@shapes, point)
+        == parts_at(without_pieces, point)
+          + division.pieces[..at].count(piece => covers(piece, point))
+    }
+
+    invariant @shapes.sum(shape => floor_area(shape))
+      == without_pieces.sum(shape => floor_area(shape)) + area_so_far
+    invariant @shapes.sum(shape => ground_floor_area(shape, @site))
+      == without_pieces.sum(shape => ground_floor_area(shape, @site))
+        + if level == 0 { area_so_far } else { 0 }
+    invariant area_not_built_as(@shapes, groups)
+      == area_not_built_as(without_pieces, groups) + area_so_far
+    invariant every tally in @tallies { tally.built == area_built_as(@shapes, tally.labels) }
+    invariant area_so_far
+      == if is_indoors { division.pieces[..at].sum(piece => piece.footprint()) } else { 0 }
+
+    spec area_so_far += if is_indoors { block.footprint() } else { 0 }
     @shapes.push(Shape { block, label: division.labels[at], parent: id, level, is_indoors })
   }
 }
@@ -170,12 +225,27 @@ pub data Floor { height: Int, label: Text, label_above: Text }
 
 // A floor that hasn't been judged yet, and the figures to go back to if it's refused.
 pub type Trial {
-  id: Id,  // the shape that it was cut from
+  pub readonly before: ProofOnly<Layout>,
+  pub readonly id: Id,  // the shape that it was cut from
   pub readonly storey: Id,
   tallies: List<Tally>,
   built: i128,
   counted: i128,
   covered: Area,
+}
+  claim @id < @storey and @storey == @before.shapes.size
+  claim @before.shapes[@id].fate is :unresolved and not @before.shapes[@id].is_indoors
+  claim @tallies == @before.tallies and @built == @before.built
+  claim @counted == @before.counted and @covered == @before.covered
+
+// Of the shapes that were there before the floor, only the one that it was cut from has changed.
+pub spec fn Trial.can_be_undone(self, now: Layout) -> Bool {
+  now.site == @before.site
+    and now.allowance == @before.allowance
+    and now.shapes.size > @storey
+    and now.shapes[@id]
+      == Shape { ..@before.shapes[@id], fate: now.shapes[@id].fate, rule: now.shapes[@id].rule }
+    and every other in 0..@storey { other == @id or now.shapes[other] == @before.shapes[other] }
 }
 
 pub fn Trial.air(self) -> Id { @storey + 1 }
@@ -188,6 +258,8 @@ pub fn Layout.add_floor(edit self, id: Id, rule: Str?, floor: Floor) -> Trial {
   claim @built == old @built + @shapes[id].block.footprint()
   claim @counted == old @counted + @shapes[id].block.footprint()
   claim is_step(old @shapes, @shapes, id, rule)
+  claim result.before == old self and result.id == id and @shapes[id].fate is :divided(_)
+  claim not @shapes[result.air()].is_indoors
   claim @shapes.size == old @shapes.size + 2 and result.storey == old @shapes.size
   claim @shapes[result.storey].is_indoors
     and @shapes[result.storey].block.height.size() == floor.height
@@ -196,6 +268,7 @@ pub fn Layout.add_floor(edit self, id: Id, rule: Str?, floor: Floor) -> Trial {
   level = @shapes[id].level
   first = @shapes.size
   trial = Trial {
+    before: proof_only(self),
     id,
     storey: first,
     tallies: @tallies,
@@ -218,7 +291,19 @@ pub fn Layout.add_floor(edit self, id: Id, rule: Str?, floor: Floor) -> Trial {
 // Keeps the floor if the counted area is within the allowance. Otherwise takes it away with all its
 // pieces, marks its place as refused and returns false.
 pub fn Layout.judge_floor(edit self, take trial: Trial) -> Bool {
+  proved require trial.can_be_undone(self)
   claim result == (old @counted <= @allowance)
+  claim if result { self == old self }
+
+  // A refused floor leaves nothing but that mark.
+  claim if not result {
+    is_step(trial.before.shapes, @shapes, trial.id, (old @shapes)[trial.id].rule)
+      and @shapes.size == trial.storey
+      and @shapes[trial.id].fate is :refused(so_far, more)
+      and so_far == @counted
+      and so_far + more == old @counted
+      and @has_figures_of(trial.before)
+  }
 
   if @counted <= @allowance { return true }
   @shapes.truncate(trial.storey)
@@ -230,10 +315,19 @@ pub fn Layout.judge_floor(edit self, take trial: Trial) -> Bool {
   false
 }
 
+pub spec fn Layout.has_figures_of(self, other: Layout) -> Bool {
+  @tallies == other.tallies
+    and @built == other.built
+    and @counted == other.counted
+    and @covered == other.covered
+}
+
 // Leaves a shape as it is, which is built if it's indoors and otherwise open.
 pub fn Layout.finish(edit self, id: Id, rule: Str?) {
   require id < @shapes.size and @shapes[id].fate is :unresolved
   claim is_step(old @shapes, @shapes, id, rule) and @shapes.size == old @shapes.size
+  claim @counted <= old @counted and (@shapes[id].is_indoors or @counted == old @counted)
+  claim have_same_terms(@tallies, old @tallies)
 
   @shapes[id].fate = if @shapes[id].is_indoors { :built } else { :open }
   @shapes[id].rule = rule

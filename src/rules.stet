@@ -13,7 +13,16 @@ pub const plot_label = "plot"
 // The label of what's above a stack, if its rule gives none.
 pub const roof_label = "roof"
 
-pub data Draft { rules: List<Rule>, exemptions: List<Exemption> }
+pub type Draft { pub readonly rules: List<Rule>, pub readonly exemptions: List<Exemption> }
+  claim share_no_label(@exemptions)
+
+spec fn share_no_label(exemptions: [Exemption]) -> Bool {
+  every i in 0..exemptions.size {
+    every j in 0..exemptions.size {
+      i == j or every label in exemptions[i].labels { not exemptions[j].labels.has(label) }
+    }
+  }
+}
 
 // What's built with these labels doesn't count against the allowance, up to the cap.
 pub data Exemption { line: Int, labels: List<Text>, cap: Formula? }
@@ -66,6 +75,11 @@ pub fn parse(text: Str) -> Draft {
   var starts = List<Size>(), exemptions = List<Exemption>(), exempted = Map<Text, Size>()
   lines = scan.LineIndex.new(input.text)
   while input.skip_to_token() is not none {
+    invariant share_no_label(exemptions)
+    invariant every exemption in exemptions {
+      every label in exemption.labels { exempted.has(label) }
+    }
+
     start = input.offset()
     rule = {
       if syntax.eat_keyword(edit input, "exempt") {
@@ -113,8 +127,16 @@ pub fn parse(text: Str) -> Draft {
 //
 // `exempted` has each label that's exempt so far, with its place in the file.
 fn parse_exemption(edit input: Scanner, line: Int, edit exempted: Map<Text, Size>) -> Exemption {
+  claim every label, _ in old exempted { exempted.has(label) }
+  claim if succeeds {
+    every label in result.labels { exempted.has(label) and not (old exempted).has(label) }
+  }
+
   var labels = List<Text>()
   while labels.is_empty() or input.eat_token(",") {
+    invariant every label, _ in old exempted { exempted.has(label) }
+    invariant every label in labels { exempted.has(label) and not (old exempted).has(label) }
+
     start = syntax.next_offset(edit input)
     label = parse_label(edit input)
     if exempted.has(label) { fail input.error_at(start, "`{label}` is exempted twice") }
