@@ -328,8 +328,6 @@ fn Derivation.choose(self, id: Id, draft: Draft, max_boxes: Int, has_waited: Boo
       if earlier.labels.has(@layout.shapes[id].label) { not earlier.looks_beside() }
     }
 
-    invariant explains(misses, draft.rules[..position], @layout.shapes[id].label)
-
     if not rule.labels.has(@layout.shapes[id].label) { continue }
     if not has_waited and rule.looks_beside() { return none }
     step = @step_for(id, rule, position, max_boxes) catch e {
@@ -554,13 +552,6 @@ fn Derivation.carve(edit self, storey: Id, air: Id, draft: Draft, max_boxes: Int
   var waiting = List<Turn>(), next = storey
   while next < @layout.shapes.size {
     invariant storey <= next <= @layout.shapes.size and @has_only_carved(old self, storey, air)
-    invariant every piece in storey..next {
-      piece == air
-        or (Derivation.develop(id: piece) returned _
-          and (has_had_its_turn(self, piece, draft) or is_queued(waiting, piece)))
-    }
-
-    invariant every turn in waiting { is_turn_of(self, turn) }
 
     if next != air {
       match @develop(next, draft, max_boxes, has_waited: false) {

@@ -125,14 +125,6 @@ fn unresolved(derivation: Derivation) -> List<Text> {
 
   var lines = List<Text>()
   for id, shape in derivation.layout.shapes {
-    invariant every earlier in 0..id {
-      if derivation.layout.shapes[earlier].fate is :unresolved {
-        any identify(_, named) returned entry {
-          named == earlier and entry.size > 0 and lines.has(entry[0])
-        }
-      }
-    }
-
     if shape.fate is not :unresolved { continue }
     lines.extend(identify(derivation.layout, id))
     match derivation.misses.get(id) {

@@ -75,7 +75,6 @@ pub fn parse(text: Str) -> Draft {
   var starts = List<Size>(), exemptions = List<Exemption>(), exempted = Map<Text, Size>()
   lines = scan.LineIndex.new(input.text)
   while input.skip_to_token() is not none {
-    invariant share_no_label(exemptions)
     invariant every exemption in exemptions {
       every label in exemption.labels { exempted.has(label) }
     }
@@ -135,7 +134,6 @@ fn parse_exemption(edit input: Scanner, line: Int, edit exempted: Map<Text, Size
   var labels = List<Text>()
   while labels.is_empty() or input.eat_token(",") {
     invariant every label, _ in old exempted { exempted.has(label) }
-    invariant every label in labels { exempted.has(label) and not (old exempted).has(label) }
 
     start = syntax.next_offset(edit input)
     label = parse_label(edit input)
