@@ -58,3 +58,26 @@ echo 'plot vast width 1000000 depth 1000000 far 1' > plots
 echo 'rule up: plot -> stack floors of 3 as storey  rule use: storey -> built' > rules
 expect_exit 0 "$PROGRAM" plots rules
 expect_text out 'would make 2000000000000 m²'
+
+# Exempt floors on that plot, until the limit on boxes. Their area is far too large for 64 bits.
+echo 'exempt storey  rule up: plot -> stack 49999 floors of 3 as storey
+      rule use: storey -> built' > rules
+expect_exit 0 "$PROGRAM" plots rules
+expect_text out 'Floor area: 49999000000000000 m² built, 0 m² counted'
+echo 'exempt storey  rule up: plot -> stack floors of 3 as storey  rule use: storey -> built' > rules
+expect_exit 2 "$PROGRAM" plots rules
+expect_text err 'rule up goes past 100000 boxes'
+
+# 10,000 stacks that each end in a floor that's carved and then refused, within a second of work.
+echo 'plot town width 1000 depth 1000 allowance 800000' > plots
+cat > rules <<'END'
+exempt stairs up to 50% * allowance
+rule rows: plot -> repeat depth every 10 as row
+rule bays: row -> repeat width every 10 as bay
+rule up: bay -> stack floors of 3 as storey
+rule core: storey -> split depth into rest as flat, 2 as stairs
+rule use: flat, stairs -> built
+END
+expect_exit 0 sh -c 'ulimit -t 1 && exec "$PROGRAM" plots rules --summary'
+tr -s ' ' < out > figures
+expect_text figures 'town 1000000 800000 1000000 200000 800000 0.80 1 3 0 10000 0'
