@@ -78,7 +78,7 @@ box is **unresolved**: it's drawn with `?`, and listed with the reason why each 
 | `trim front 3 as yard, left 1 as lane, rest as core` | Takes strips off in that order. Something has to be left. |
 | `split width into 6 as wing, 2 shares as court, 1 share as wing` | Cuts along `width` from the left, or `depth` from the front. Shares divide what the fixed sizes leave, and `rest` is one share. |
 | `repeat depth every 4 as flat` | Makes as many pieces as fit, and stretches them evenly. With `, rest as store` they keep their size, and what's over gets that label. |
-| `stack 4 floors of 3 as storey` | Adds floors, and counts each one's footprint against the allowance. The count is rounded down, and without one it goes on until a floor is refused. What's above is left open as `roof`, or with `, rest as upper` goes on to other rules. |
+| `stack 4 floors of 3 as storey` | Adds floors, and counts each one's footprint against the allowance, less what's [exempt](#exemptions). The count is rounded down, and without one it goes on until a floor is refused. What's above is left open as `roof`, or with `, rest as upper` goes on to other rules. |
 | `relabel as shop` | Gives the box another label. |
 | `open` | Leaves the box open to the sky. |
 | `built` | Accepts a floor, or a piece of one, as it is. |
@@ -95,6 +95,7 @@ Any size can be a formula, with `+ - * /`, brackets, `10%`, `min(…)`, `max(…
 | `plot.width`, `plot.depth`, `plot.area`, `allowance` | of the plot |
 | `road.front` and so on | that road's width, or 0 if there's none |
 | `built`, `covered` | the floor area added so far, and the part of it that's on the ground |
+| `counted` | the floor area added so far, less what's exempt |
 
 `10%` is just 0.1, so for a tenth of the depth write `10% * depth`. A percentage or a measure is
 *bare* if it's inside no `*` or `/`. A draft is refused if it has a bare percentage in a size or a
@@ -115,7 +116,8 @@ A condition joins these tests with `and`, `or`, `not` and brackets:
 | `over shop` | a box with that label is directly under some of it |
 
 **Order.** The lowest box is taken first, and at one height the oldest, so wings rise together.
-The allowance goes to floors in the order that they're tried.
+The allowance goes to floors in the order that they're tried. In a draft with exemptions, a new floor
+and its pieces go first, as described below.
 
 A box **waits** when it comes to a rule whose condition has `touches LABEL` anywhere in it, so it sees
 every label that boxes at its height get without waiting, whichever side they're on. `touches road`,
@@ -134,6 +136,41 @@ A neighbour that has since been divided, or whose floor was refused, still count
 label. Everything but a floor reaches the sky, so a fifth-floor flat touches the yard beside it,
 and to ask about a neighbouring floor you name that floor's label.
 
+## Exemptions
+
+    exempt parking
+    exempt stairs, lift up to 15% * allowance
+
+These may stand before, between or after the rules. An exemption covers the parts that end as `built`
+with one of its labels. Earlier labels don't matter, and an unresolved piece is never exempt. Its
+labels share the cap, over the whole plot, and area beyond the cap counts. The **counted** area is all
+the floor area, less what's exempt, and that's what the allowance limits. `built`, `covered`, `level`,
+and the printed floors, height and ground still include what's exempt.
+
+A cap is a formula in m², which is worked out for each plot before any rule. Its only measures are
+`allowance`, `plot.…` and `road.…`. A draft is refused if a cap has any other, a bare percentage or a
+comma that could be inside a number, or if a label is exempted twice or no rule gives it.
+
+**A floor is judged by what it counts.** A 100 m² floor with 20 m² of exempt stairs fits when 80 m² is
+left. So in a draft with any exemption, each floor that's tried is carved at once: it and its pieces
+get their rules, oldest first, before any other box, and their formulas see the floor as added. It
+stays if the counted area is then within the allowance. Otherwise it's refused whole, and its carving
+leaves no trace. Dividing by zero or making too many boxes while carving stops the draft, even if the
+floor would have been refused. So give a count to a stack that's wholly exempt.
+
+**A piece that waits counts in full until it's built, which can cost a floor.** With
+`rule serve: stairs when touches flat -> built`, the stairs are still waiting when their floor is
+judged, so that same floor needs 100 m² to be left. To avoid that, make and build exempt parts by rules
+that have no `touches LABEL`, and put those before any rule for the same label that has.
+
+With any exemption, the FAR is that of the counted area, and so are both figures in "Another 80 m²
+would make 320 m²". The summary gains `Exempt m²` and `Counted m²`, and a plot has a line for each
+exemption, with the exempt area, the area built with its labels, and any cap:
+
+    Floor area: 400 m² built, 250 m² counted of 250 m² allowed, FAR 1.66
+    Exempt parking: 100 m² of 100 m²
+    Exempt stairs: 50 m² of 60 m², up to 50 m²
+
 ## What's proved
 
 These hold for every plot and every draft, in runs that finish. Each says where its proof stops.
@@ -145,14 +182,25 @@ These hold for every plot and every draft, in runs that finish. Each says where 
   that its rule asked for is only tested.
 
 **Floors**
-- The footprints of all the indoor parts add up to the floor area that was counted, and that is never
-  more than the plot's allowance. Nothing is marked as built outside a floor. Turning a FAR into an
-  allowance is only tested.
-- When a stack tries a floor, it's refused if, and only if, it would exceed the allowance. How many
-  floors it tries, and which wing goes first, are only tested.
+- The footprints of all the indoor parts add up to the floor area that's built, and the counted area of
+  a finished layout is never more than the plot's allowance. Nothing is marked as built outside a
+  floor. Turning a FAR into an allowance is only tested.
+- When a stack tries a floor, it's refused if, and only if, the counted area is over the allowance when
+  it's judged. In a draft with exemptions, that's only once each of its pieces has had a first try. How
+  many floors a stack tries, which wing goes first, and the order of carving are only tested.
+- A refused floor leaves the other boxes, the reasons on record, and the built, covered, counted and
+  exempt areas just as they were, and adds no box.
 - Everything above the ground stands wholly on an indoor box directly beneath it.
 - A stack's height is rounded to the nearest millimetre, and a floor is added with the height that
   it's given. Carrying that height from one floor to the next is only tested.
+
+**Exemptions**
+- Each exemption takes off exactly the area of the parts that are built with its labels, or its cap if
+  that's less. The counted area is the floor area less those, and no label is in two exemptions.
+- Whatever the exemptions say, the counted area is at least that of all the indoor parts that aren't
+  built with an exempt label.
+- A cap is rounded down to a square millimetre, is never negative, and doesn't change as the rules are
+  used. That it comes from its own exemption's formula is only tested.
 
 **Unresolved boxes**
 - A box gets the first rule for its label that fits it, and is left unresolved only when every such
@@ -190,20 +238,22 @@ These hold for every plot and every draft, in runs that finish. Each says where 
 - Each `+`, `-`, `*`, `/`, `min`, `max` and comparison is exact, even at a tie. Putting them together
   into a formula or a condition is only tested.
 - `built` is the area of all the floors so far, and `covered` is that of the ground floors alone.
-  `level` is 0 just on the ground, and otherwise one more than that of a floor directly beneath. The
-  other measures are only tested.
+  `counted` is the counted area so far. `level` is 0 just on the ground, and otherwise one more than
+  that of a floor directly beneath. The other measures are only tested.
 
 The claims and the code share the few lines that give a box's size, footprint and overlap, so a slip
 there would be for the tests to catch.
 
 ## What's only tested
 
-Besides what's named above: reading the files, with their line ends and the refusals of percentages
-and commas, finding neighbours, the totals and the summary, the limit on boxes, and all the words that
-are printed.
+Besides what's named above: reading the files, with their line ends and the refusals of percentages,
+commas and exemptions, finding neighbours, the totals and the summary, the limit on boxes, and all the
+words that are printed.
 
 - src/model.tests generates plots, and drafts with every form of every action and conditions on every
-  measure. It compares each box, chain, total and reason with those of a separate, plain model. Its
-  plots are about 12 m a side at most, and its drafts are stopped at 400 boxes.
+  measure, each with exemptions and without. It compares each box, chain, total and reason with those
+  of a separate, plain model. Its plots are about 12 m a side at most, and its drafts are stopped at
+  400 boxes.
 - src/printed.tests reads the printed plans, tables and lists back, and compares them with that model.
-- test/run.sh runs the built program on 90,000 rooms, on the largest plot, and with a full disk.
+- test/run.sh runs the built program on 90,000 rooms, on the largest plot, with a full disk, and on
+  10,000 stacks that each end in a refused floor, which get a second of processor time.
