@@ -114,7 +114,7 @@ test "a floor may use the last of the allowance, and not a square millimetre mor
   plot = "plot a width 10 depth 20 allowance {allowance}"
   result = run("rule up: plot -> stack floors of 3 as storey", plot).layout
   expect result.built == floors * 200_000_000
-  expect result.shapes.last()?.fate == :refused(result.built, 200_000_000)
+  expect result.shapes.last()?.fate == :refused(floors * 200_000_000, 200_000_000)
 }
 
 test "wings rise together, and a small one can use what a large one can't" {

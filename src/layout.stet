@@ -14,7 +14,7 @@ pub type Fate =
   | divided(Children)
   | open
   | built
-  | refused(counted_so_far: i128, more: i128)  // a floor here would have exceeded the allowance
+  | refused(counted_so_far: Area, more: Area)  // a floor here would have exceeded the allowance
 
 pub data Children { first: Id, end: Id, row: Axis? }
 
@@ -307,7 +307,9 @@ pub fn Layout.judge_floor(edit self, take trial: Trial) -> Bool {
 
   if @counted <= @allowance { return true }
   @shapes.truncate(trial.storey)
-  @shapes[trial.id].fate = :refused(trial.counted, @counted - trial.counted)
+
+  // The first figure is within the allowance, and the second is at most the floor's footprint.
+  @shapes[trial.id].fate = :refused(Int(trial.counted), Int(@counted - trial.counted))
   @tallies = trial.tallies
   @built = trial.built
   @counted = trial.counted

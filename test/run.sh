@@ -62,8 +62,12 @@ expect_text out 'would make 2000000000000 m²'
 # Exempt floors on that plot, until the limit on boxes. Their area is far too large for 64 bits.
 echo 'exempt storey  rule up: plot -> stack 49999 floors of 3 as storey
       rule use: storey -> built' > rules
-expect_exit 0 "$PROGRAM" plots rules
-expect_text out 'Floor area: 49999000000000000 m² built, 0 m² counted'
+expect_exit 0 "$PROGRAM" plots rules --summary
+tr -s ' ' < out > figures
+expect_text figures '49999000000000000 49999000000000000 0 0.00 49999'
+sed 's/49999/1000/' rules > fewer
+expect_exit 0 "$PROGRAM" plots fewer
+expect_text out 'Floor area: 1000000000000000 m² built, 0 m² counted'
 echo 'exempt storey  rule up: plot -> stack floors of 3 as storey  rule use: storey -> built' > rules
 expect_exit 2 "$PROGRAM" plots rules
 expect_text err 'rule up goes past 100000 boxes'
