@@ -9,6 +9,7 @@ None.
    floor is refused. It's judged once it's carved, when a piece that's waiting still counts in full.
 3. No floor hangs in the air: each stands on the ground or on the floor below.
 4. A box that no rule fits is reported as unresolved, and can be seen on the plan however thin it is.
+   It's reported even if `--floor` leaves out the plans that it's on.
 5. The chain printed for a part is the rules that really made it, in order.
 6. A condition means what it says, even at a tie: a 9 m road is "at least 9", and a third of a
    width, times three, is that width.
@@ -19,6 +20,8 @@ None.
    less. The counted area is all the floor area, less that.
 10. The carving of a refused floor leaves no trace: no parts, neighbours, unresolved boxes, misfits,
     used rules or used cap.
+11. Apart from its title, a plan that `--floor` prints is the very one that the full report has for
+    that height. The option changes nothing but the plans.
 
 ## Other rules
 - Formulas are exact. A cut or a floor's height is then rounded to the nearest millimetre, and a half
@@ -55,8 +58,12 @@ None.
   A count of floors may be a percentage.
 - A comma that could be inside a number is refused even in a rule that's never used, and the message
   points at it. That includes `min(1,500.5)`, but not `min(area * 10%,500)`, where it follows the `%`.
-- There's a plan of the ground, and one at each height where a floor or an unresolved box begins. So
-  a terrace at the very top has no plan. A run of upper plans that are alike is printed once.
+- The full report has a plan of the ground, and one at each height where a floor or an unresolved box
+  begins. So a terrace at the very top has no plan. A run of upper plans that are alike is printed once.
+- `--floor N` keeps just the plans where a floor at `level` N begins, and the ground's for 0. A floor
+  that's unresolved inside is still a floor. An unresolved box in the open air isn't one.
+- N may be of any size. `+2` and `02` are read as 2, and printed so, but `2.0` is refused, as in the
+  other options. A bad N is refused even with `--summary`.
 - A plan is to scale, to the nearest character, except that a part too thin for its number is drawn
   wider, and two walls that would fall on one line are drawn one apart. Either moves the walls just
   beyond it, no further than it has to. The plan's table is exact.
