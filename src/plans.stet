@@ -1,11 +1,16 @@
 // Chooses the heights at which a layout gets a plan, and the parts that each plan shows.
+import big { Integer }
 import ./layout { Id, Layout, Shape }
 
 // The parts are in order from the front left corner.
 pub data Plan { elevation: Int, parts: List<Id> }
 
-// There's a plan of the ground, and one wherever a floor or an unresolved box begins.
-pub fn plans(site: Layout) -> List<Plan> {
+// Floors are numbered by their level. One that's asked for needn't exist, so it can be of any size.
+pub type FloorNumber = Integer where it.sign() >= 0, "must be at least 0"
+
+// There's a plan of the ground, and one wherever a floor or an unresolved box begins. Given a
+// floor, this returns just that floor's.
+pub fn plans(site: Layout, floor: FloorNumber?) -> List<Plan> {
   // Each floor and each unresolved box is on a plan at the height where it begins.
   claim every id, shape in site.shapes {
     if must_be_seen(shape) { is_planned(result, id, shape.block.height.start) }
@@ -61,7 +66,7 @@ pub fn plans(site: Layout) -> List<Plan> {
 
     starting = starting_at.get(elevation) else panic("it's one of the keys")
     rising.retain(id => site.shapes[id].block.height.end > elevation)
-    if elevation == 0 or starting.any(id => needs_plan(site.shapes[id])) {
+    if starting.any(id => calls_for_plan(site.shapes[id], floor)) {
       parts = (rising + starting).sorted_by(id => {
         (site.shapes[id].block.depth.start, site.shapes[id].block.width.start)
       })
@@ -74,6 +79,14 @@ pub fn plans(site: Layout) -> List<Plan> {
   }
 
   found
+}
+
+// Returns whether there's to be a plan where this part begins. The ground has one even if it's
+// bare.
+fn calls_for_plan(part: Shape, floor: FloorNumber?) -> Bool {
+  is_on_ground = part.block.height.start == 0
+  number = floor else return is_on_ground or needs_plan(part)
+  number.to_int() == part.level and (is_on_ground or part.is_indoors)
 }
 
 fn needs_plan(part: Shape) -> Bool { part.is_indoors or part.fate is :unresolved }

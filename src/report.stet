@@ -5,7 +5,7 @@ import ./derive { Derivation, Miss }
 import ./drawing { Fill, Region }
 import ./layout { Id, Layout, Shape }
 import ./measure { metres, square_metres }
-import ./plans { Plan }
+import ./plans { FloorNumber, Plan }
 import ./plots { Plot }
 import ./rules { Draft }
 import ./tally
@@ -17,7 +17,8 @@ pub const legend = """
 
   """
 
-pub fn describe(derivation: Derivation, columns: Int) -> Text {
+// Given a floor, this leaves out the plans of the others.
+pub fn describe(derivation: Derivation, columns: Int, floor: FloorNumber? = none) -> Text {
   // Each built part and each unresolved box is marked on one of the plans that are drawn.
   claim every shape in derivation.layout.shapes {
     if plans.must_be_seen(shape) {
@@ -28,7 +29,8 @@ pub fn describe(derivation: Derivation, columns: Int) -> Text {
   }
 
   var text = heading(derivation.plot) + figures(derivation)
-  all = sheets(derivation.layout)
+  all = sheets(derivation.layout, floor)
+  if floor is some(number) and all.is_empty() { text.add("\nThis plot has no floor {number}.\n") }
   for at, sheet in all {
     invariant every done in 0..at {
       any drawing.draw(_, regions, _) returned _ { regions == all[done].regions }
@@ -214,7 +216,7 @@ pub fn summary(derivations: [Derivation], draft: Draft) -> Text {
 // One drawing with its table of parts, which stands for a run of floors that are alike.
 data Sheet { elevations: List<Int>, regions: List<Region>, rows: List<List<Text>> }
 
-fn sheets(site: Layout) -> List<Sheet> {
+fn sheets(site: Layout, floor: FloorNumber?) -> List<Sheet> {
   claim every sheet in result { drawing.are_apart(sheet.regions) }
 
   // Each built part and each unresolved box is on a sheet for its height, even where sheets merge.
@@ -223,7 +225,7 @@ fn sheets(site: Layout) -> List<Sheet> {
   }
 
   var all = List<Sheet>()
-  chosen = plans.plans(site)
+  chosen = plans.plans(site, floor)
   for at, plan in chosen {
     invariant every done in chosen[..at] {
       every id in done.parts { is_on_a_sheet(all, site.shapes[id], done.elevation) }
@@ -238,7 +240,7 @@ fn sheets(site: Layout) -> List<Sheet> {
       layout.parts_are_apart(site, plan.parts[i], plan.parts[j])
     }
 
-    if all.size > 1 and all[all.size - 1].is_like(sheet) {
+    if floor is none and all.size > 1 and all[all.size - 1].is_like(sheet) {
       all[all.size - 1].elevations.push(plan.elevation)
     } else {
       all.push(sheet)
