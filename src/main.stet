@@ -6,6 +6,7 @@ import io
 import scan
 import system
 import ./derive { Stopped }
+import ./plans { FloorNumber }
 import ./plots { Plot }
 import ./report
 import ./rules
@@ -15,6 +16,7 @@ data Options {
   plots: cli.File,                // the sample plots
   rules: cli.File,                // the draft rules
   plot: Text?,                    // try only this plot
+  floor: FloorNumber?,            // print only the plans of floor N, where 0 is the ground
   summary: Bool,                  // print only the table that compares the plots
   columns: Columns = 48,          // draw a plot's longer side N characters long
   max_boxes: MaxBoxes = 100_000,  // stop a draft that makes more than N boxes on one plot
@@ -23,7 +25,9 @@ data Options {
 type Columns = Int where 1 <= it <= 1000
 type MaxBoxes = Int where it >= 1
 
-Options is cli.Cli { plots as "PLOTS", rules as "RULES", plot as "--plot NAME" }
+Options is cli.Cli {
+  plots as "PLOTS", rules as "RULES", plot as "--plot NAME", floor as "--floor N"
+}
 
 // Something is wrong with the planner's files or options.
 type BadInput { message: Text }
@@ -83,7 +87,7 @@ fn run(options: Options) -> u8 {
   if not options.summary {
     io.write_stdout(report.legend + "\n")
     for derivation in derivations {
-      io.write_stdout(report.describe(derivation, options.columns) + "\n")
+      io.write_stdout(report.describe(derivation, options.columns, options.floor) + "\n")
     }
   }
 
