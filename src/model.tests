@@ -335,7 +335,7 @@ fn Model.covered(self) -> Int {
   ground.filter(piece => piece.is_indoors).sum(piece => piece.area())
 }
 
-fn Model.floors_beneath(self, piece: Piece) -> Int {
+pub fn Model.floors_beneath(self, piece: Piece) -> Int {
   @pieces.count(other => {
     other.is_indoors
       and other.state != "divided"

@@ -1,5 +1,6 @@
 // Reads back what's printed for generated drafts, as a planner would, and compares it with the
 // model's boxes.
+import big { Integer }
 import ./model { Model, Piece, Sample, Sketch, Small, Waivers, label, run_both, with_and_without }
 import ./report
 
@@ -94,6 +95,43 @@ test "the plans and their tables are the model's" (
       parts = parts_on_plan(boxes, elevation)
       expect sheet.rows == List.filled_by(parts.size, at => row_of(parts[at], at, elevation))
     }
+  }
+}
+
+// Gives a report's paragraphs, without their last line ends.
+fn paragraphs(text: Str) -> List<Text> { text.trim_end().split_text("\n\n").map(each => "{each}") }
+
+test "one floor's report is the full one, with just the plans where that floor begins" (
+  sketches: List<Sketch>,
+  waivers: Waivers,
+  sample: Sample,
+  columns: Small,
+) {
+  (derivation, boxes) = run_both(sketches, with_and_without(waivers), sample) else return
+  text = report.describe(derivation, columns)
+  (full, sheets) = (paragraphs(text), read_sheets(text))
+
+  // The heights at which each floor begins.
+  var starts = Map<Int, Set<Int>>.of_pairs([(0, Set.of([0]))])
+  for piece in boxes.pieces {
+    if piece.is_indoors {
+      starts.get_or_insert(boxes.floors_beneath(piece), Set()).add(piece.low[2])
+    }
+  }
+
+  // The last of these is one that the plot doesn't have.
+  for floor in 0..=starts.size {
+    var expected: List<Text> = [full[0]]
+    for height in (starts.get(floor) else Set()).keys().sorted() {
+      at = sheets.find_where(sheet => sheet.elevations.has(height)) else panic("it has a plan")
+      title: Text = if height == 0 { "Ground plan" } else { "Plan at {decimal(height, 3)} m" }
+      expected.push(full[1 + at].replace(full[1 + at].lines()[0], title))
+    }
+
+    if not starts.has(floor) { expected.push("This plot has no floor {floor}.") }
+    expected.extend(full[1 + sheets.size..])
+    expect report.describe(derivation, columns, Integer.from_int(floor))
+      == expected.join("\n\n") + "\n"
   }
 }
 
