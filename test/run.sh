@@ -34,6 +34,7 @@ fi
 
 expect_exit 0 "$PROGRAM" --help
 expect_text out usage
+expect_text out '--floor N'
 
 # Nearly as many boxes as one plot may have, each of which consults its neighbours.
 echo 'plot big width 300 depth 300 road front 30 far 1' > plots
@@ -65,6 +66,9 @@ echo 'exempt storey  rule up: plot -> stack 49999 floors of 3 as storey
 expect_exit 0 "$PROGRAM" plots rules --summary
 tr -s ' ' < out > figures
 expect_text figures '49999000000000000 49999000000000000 0 0.00 49999'
+# One floor's plan doesn't cost the work of all the others.
+expect_exit 0 sh -c 'ulimit -t 5 && exec "$PROGRAM" plots rules --floor 49998'
+[ "$(grep '^Plan at' out)" = 'Plan at 149994 m' ]
 sed 's/49999/1000/' rules > fewer
 expect_exit 0 "$PROGRAM" plots fewer
 expect_text out 'Floor area: 1000000000000000 m² built, 0 m² counted'
