@@ -11,15 +11,26 @@ pub type FloorNumber = Integer where it.sign() >= 0, "must be at least 0"
 // There's a plan of the ground, and one wherever a floor or an unresolved box begins. Given a
 // floor, this returns just that floor's.
 pub fn plans(site: Layout, floor: FloorNumber?) -> List<Plan> {
-  // Each floor and each unresolved box is on a plan at the height where it begins.
+  // Each floor and each unresolved box that's asked for is on a plan at the height where it begins.
   claim every id, shape in site.shapes {
-    if must_be_seen(shape) { is_planned(result, id, shape.block.height.start) }
+    if must_be_seen(shape, floor) { is_planned(result, id, shape.block.height.start) }
   }
 
   // A plan shows only parts that are really at its height.
   claim every plan in result {
     every id in plan.parts { is_part_at(site.shapes, id, plan.elevation) }
   }
+
+  // A plan's parts depend on its height alone, and not on which floor was asked for.
+  claim every plan in result { has_its_parts(plan, site.shapes) }
+
+  // One floor's plans are all at heights where it begins.
+  claim if floor is some(number) {
+    every plan in result { begins_at(site.shapes, number.value(), plan.elevation) }
+  }
+
+  // The lowest is first, and no height has two.
+  claim every at in 1..result.size { result[at - 1].elevation < result[at].elevation }
 
   // No part is on a plan twice.
   claim every plan in result { are_distinct(plan.parts) }
@@ -52,7 +63,7 @@ pub fn plans(site: Layout, floor: FloorNumber?) -> List<Plan> {
   for at, elevation in elevations {
     invariant are_distinct(rising) and every plan in found { are_distinct(plan.parts) }
     invariant every id, shape in site.shapes {
-      if must_be_seen(shape) and elevations[..at].has(shape.block.height.start) {
+      if must_be_seen(shape, floor) and elevations[..at].has(shape.block.height.start) {
         is_planned(found, id, shape.block.height.start)
       }
     }
@@ -64,6 +75,21 @@ pub fn plans(site: Layout, floor: FloorNumber?) -> List<Plan> {
         and site.shapes[id].block.height.start <= elevations[at - 1]
     }
 
+    invariant every id in rising { needs_plan(site.shapes[id]) }
+    invariant every id, shape in site.shapes {
+      if at > 0
+          and shape.is_part()
+          and needs_plan(shape)
+          and shape.block.height.start <= elevations[at - 1] < shape.block.height.end {
+        rising.has(id)
+      }
+    }
+
+    invariant every plan in found { has_its_parts(plan, site.shapes) }
+    invariant every plan in found { at > 0 and plan.elevation <= elevations[at - 1] }
+    invariant every i in 1..found.size { found[i - 1].elevation < found[i].elevation }
+
+    prove at == 0 or elevations[at - 1] < elevation
     starting = starting_at.get(elevation) else panic("it's one of the keys")
     rising.retain(id => site.shapes[id].block.height.end > elevation)
     if starting.any(id => calls_for_plan(site.shapes[id], floor)) {
@@ -71,6 +97,15 @@ pub fn plans(site: Layout, floor: FloorNumber?) -> List<Plan> {
         (site.shapes[id].block.depth.start, site.shapes[id].block.width.start)
       })
 
+      prove are_distinct(rising + starting)
+      prove are_distinct(parts)
+      prove every shape in site.shapes {
+        if shape.is_part() and shape.block.height.start < elevation {
+          at > 0 and shape.block.height.start <= elevations[at - 1]
+        }
+      }
+
+      prove every id, shape in site.shapes { parts.has(id) == belongs_at(shape, elevation) }
       found.push(Plan { elevation, parts })
     }
 
@@ -91,7 +126,32 @@ fn calls_for_plan(part: Shape, floor: FloorNumber?) -> Bool {
 
 fn needs_plan(part: Shape) -> Bool { part.is_indoors or part.fate is :unresolved }
 
-pub spec fn must_be_seen(shape: Shape) -> Bool { shape.fate is :unresolved | :built }
+pub spec fn must_be_seen(shape: Shape, floor: FloorNumber?) -> Bool {
+  shape.fate is :unresolved | :built
+    and if floor is some(number) {
+      shape.level == number.value() and (shape.is_indoors or shape.block.height.start == 0)
+    } else {
+      true
+    }
+}
+
+spec fn has_its_parts(plan: Plan, shapes: [Shape]) -> Bool {
+  every id, shape in shapes { plan.parts.has(id) == belongs_at(shape, plan.elevation) }
+}
+
+// A plan has what begins at its height, and the floors and unresolved boxes that pass through it.
+spec fn belongs_at(shape: Shape, elevation: Int) -> Bool {
+  height = shape.block.height
+  shape.is_part()
+    and (height.start == elevation
+      or (shape.is_indoors or shape.fate is :unresolved) and height.start < elevation < height.end)
+}
+
+spec fn begins_at(shapes: [Shape], floor: Int, elevation: Int) -> Bool {
+  floor == 0 and elevation == 0 or any shape in shapes {
+    shape.is_indoors and shape.level == floor and shape.block.height.start == elevation
+  }
+}
 
 pub spec fn is_planned(all: [Plan], id: Id, elevation: Int) -> Bool {
   any plan in all { plan.elevation == elevation and plan.parts.has(id) }
