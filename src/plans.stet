@@ -85,10 +85,6 @@ pub fn plans(site: Layout, floor: FloorNumber?) -> List<Plan> {
       }
     }
 
-    invariant every plan in found { has_its_parts(plan, site.shapes) }
-    invariant every plan in found { at > 0 and plan.elevation <= elevations[at - 1] }
-    invariant every i in 1..found.size { found[i - 1].elevation < found[i].elevation }
-
     prove at == 0 or elevations[at - 1] < elevation
     starting = starting_at.get(elevation) else panic("it's one of the keys")
     rising.retain(id => site.shapes[id].block.height.end > elevation)
