@@ -62,8 +62,8 @@ None.
   begins. So a terrace at the very top has no plan. A run of upper plans that are alike is printed once.
 - `--floor N` keeps just the plans where a floor at `level` N begins, and the ground's for 0. A floor
   that's unresolved inside is still a floor. An unresolved box in the open air isn't one.
-- N may be of any size. `+2` and `02` are read as 2, and printed so, but `2.0` is refused, as in the
-  other options. A bad N is refused even with `--summary`.
+- N may have up to 5,000 digits. `+2` and `02` are read as 2, and printed so, but `2.0` is refused, as
+  in the other options. A bad N is refused even with `--summary`.
 - A plan is to scale, to the nearest character, except that a part too thin for its number is drawn
   wider, and two walls that would fall on one line are drawn one apart. Either moves the walls just
   beyond it, no further than it has to. The plan's table is exact.

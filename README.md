@@ -7,6 +7,7 @@ chain of rules behind each part.
     stet build                                             # writes tmp/main
     tmp/main examples/sample.plots examples/draft.rules
     tmp/main examples/sample.plots examples/draft.rules --plot corner --columns 72
+    tmp/main examples/sample.plots examples/draft.rules --floor 0
     tmp/main examples/sample.plots examples/draft.rules --summary
 
 The last of those prints:
@@ -53,6 +54,21 @@ files or options, and 3 if the output couldn't be written.
       house, 10 × 6 m, at (0, 2), 9 m up
         Rules: setback > up
         Another 60 m² would make 240 m², and 200 m² is allowed.
+
+## Just one floor
+
+`--floor N` prints the same floor of each plot, in place of its usual run of plans. N is a whole
+number, 0 or more, and floors are numbered as `level` numbers them: 0 is the ground, and 1 is the floor
+above it, even over stilts. A refused floor doesn't count as one.
+
+A plot shows the plan at each height where a floor numbered N begins, lowest first, so wings with
+different floor heights can give more than one. Each has the drawing and the table that it has in the
+full report, with any other wings at that height. Its title names that height alone, and two heights
+are printed separately even if they're alike. `--floor 0` gives the ground plan even if nothing is
+built. A plot without the floor says `This plot has no floor 4.`, which isn't an error.
+
+The figures, the lists after the plans, the summary and the exit code are still those of the whole
+plot. The option works with `--plot` and `--columns`, and changes nothing with `--summary`.
 
 ## Plots
 
@@ -226,7 +242,12 @@ These hold for every plot and every draft, in runs that finish. Each says where 
 
 **Plans and chains**
 - Each built part and each unresolved box is on the plan for the height where it begins, and an
-  unresolved box's key starts with `?`. A plan has only parts that are at its height, and none twice.
+  unresolved box's key starts with `?`. With `--floor`, that holds of those on the floor that's asked
+  for, which for 0 is all the ground. A plan has only parts that are at its height, and none twice.
+- The plans for `--floor N` are chosen only at heights where a floor numbered N begins, or on the ground
+  for 0, lowest first. Each has the same parts as it has without the option. That they're numbered,
+  drawn and printed the same, that bare ground gets its plan, and that the rest of the report doesn't
+  change, are only tested.
 - Each key on a plan gets room of its own, however thin its part is, and nothing is drawn over it.
   That parts are drawn in their places and to scale, their walls, and the plan's title, table and
   printing are only tested.
@@ -255,5 +276,7 @@ words that are printed.
   of a separate, plain model. Its plots are about 12 m a side at most, and its drafts are stopped at
   400 boxes.
 - src/printed.tests reads the printed plans, tables and lists back, and compares them with that model.
-- test/run.sh runs the built program on 90,000 rooms, on the largest plot, with a full disk, and on
-  10,000 stacks that each end in a refused floor, which get a second of processor time.
+  It also compares the report for each floor with the full one.
+- test/run.sh runs the built program on 90,000 rooms, on the largest plot, with a full disk, on the
+  top floor of the tallest stack, and on 10,000 stacks that each end in a refused floor, which get a
+  second of processor time.

@@ -5,7 +5,7 @@ import ./layout { Id, Layout, Shape }
 // The parts are in order from the front left corner.
 pub data Plan { elevation: Int, parts: List<Id> }
 
-// Floors are numbered by their level. One that's asked for needn't exist, so it can be of any size.
+// Floors are numbered by their level. One that's asked for needn't exist, so it can outgrow an Int.
 pub type FloorNumber = Integer where it.sign() >= 0, "must be at least 0"
 
 // There's a plan of the ground, and one wherever a floor or an unresolved box begins. Given a
