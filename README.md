@@ -195,7 +195,7 @@ These hold for every plot and every draft, in runs that finish. Each says where 
 - The pieces of a trim, a split or a repeat exactly fill their parent, and the parts of a finished
   layout exactly fill the plot and the air above it, with no overlap. That a split's or a repeat's
   rounded sizes still add up is checked on every call. That each piece has the size and the place
-  that its rule asked for is only tested.
+  that its rule asked for is only tested, and so is the label of every piece and floor.
 
 **Floors**
 - The footprints of all the indoor parts add up to the floor area that's built, and the counted area of
@@ -207,8 +207,8 @@ These hold for every plot and every draft, in runs that finish. Each says where 
 - A refused floor leaves the other boxes, the reasons on record, and the built, covered, counted and
   exempt areas just as they were, and adds no box.
 - Everything above the ground stands wholly on an indoor box directly beneath it.
-- A stack's height is rounded to the nearest millimetre, and a floor is added with the height that
-  it's given. Carrying that height from one floor to the next is only tested.
+- The floor height in a `stack` rule is rounded to the nearest millimetre. That every floor of the
+  stack then gets that height is only tested.
 
 **Exemptions**
 - Each exemption takes off exactly the area of the parts that are built with its labels, or its cap if
@@ -216,7 +216,7 @@ These hold for every plot and every draft, in runs that finish. Each says where 
 - Whatever the exemptions say, the counted area is at least that of all the indoor parts that aren't
   built with an exempt label.
 - A cap is rounded down to a square millimetre, is never negative, and doesn't change as the rules are
-  used. That it comes from its own exemption's formula is only tested.
+  used. That each exemption gets the cap that its formula gives is only tested.
 
 **Unresolved boxes**
 - A box gets the first rule for its label that fits it, and is left unresolved only when every such
@@ -232,8 +232,8 @@ These hold for every plot and every draft, in runs that finish. Each says where 
   and otherwise 0. Choosing the plots, and the codes 2 and 3, are only tested.
 
 **Waiting**
-- On its first try, a box waits if, and only if, it comes to a rule that looks beside it. That such a
-  rule is just one with `touches LABEL` in it is only tested.
+- On its first try, a box waits if, and only if, it comes to a rule that asks what's beside it.
+  Recognizing those rules, by their `touches LABEL`, is only tested.
 - A box that has waited goes only when every lower box has had its turn, and every box at its height
   has either had its turn or waited too. That it then finds its neighbours' labels, and that the
   oldest goes first, are only tested.
@@ -242,15 +242,16 @@ These hold for every plot and every draft, in runs that finish. Each says where 
 
 **Plans and chains**
 - Each built part and each unresolved box is on the plan for the height where it begins, and an
-  unresolved box's key starts with `?`. With `--floor`, that holds of those on the floor that's asked
-  for, which for 0 is all the ground. A plan has only parts that are at its height, and none twice.
-- The plans for `--floor N` are chosen only at heights where a floor numbered N begins, or on the ground
-  for 0, lowest first. Each has the same parts as it has without the option. That they're numbered,
-  drawn and printed the same, that bare ground gets its plan, and that the rest of the report doesn't
-  change, are only tested.
+  unresolved box's key starts with `?`. A plan has only parts that are at its height, and none twice.
+- With `--floor N`, each built or unresolved part of that floor is still on a plan, and for 0, so is
+  each unresolved box on the ground. Any other unresolved box may appear only in the list.
+- The heights chosen for `--floor N` are only those where a floor numbered N begins, or the ground for
+  0, lowest first. A plan has the same parts with the option as without it. The rest is only tested:
+  that just those plans are printed, that they look as they do in the full report, that bare ground
+  gets its plan, and that nothing else in the report changes.
 - Each key on a plan gets room of its own, however thin its part is, and nothing is drawn over it.
-  That parts are drawn in their places and to scale, their walls, and the plan's title, table and
-  printing are only tested.
+  That parts are drawn in their places and to scale is only tested. So are their walls and shading,
+  and the plan's title, table and printing.
 - The rule that's recorded on a box is the one that was chosen for it, and a chain is the rules
   recorded on a part's ancestors, in order, and then on the part. Naming a stack's rule only once,
   and printing the chain, are only tested.
@@ -262,14 +263,13 @@ These hold for every plot and every draft, in runs that finish. Each says where 
   `counted` is the counted area so far. `level` is 0 just on the ground, and otherwise one more than
   that of a floor directly beneath. The other measures are only tested.
 
-The claims and the code share the few lines that give a box's size, footprint and overlap, so a slip
-there would be for the tests to catch.
+The proofs take on trust the few lines that turn a plot into its first box, and that give a box's size,
+footprint and overlap. A slip there would be for the tests to catch.
 
 ## What's only tested
 
-Besides what's named above: reading the files, with their line ends and the refusals of percentages,
-commas and exemptions, finding neighbours, the totals and the summary, the limit on boxes, and all the
-words that are printed.
+Besides what's named above: reading the options and the files, refusing the mistakes in them, finding
+neighbours, the totals and the summary, the limit on boxes, and all the words that are printed.
 
 - src/model.tests generates plots, and drafts with every form of every action and conditions on every
   measure, each with exemptions and without. It compares each box, chain, total and reason with those
