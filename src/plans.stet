@@ -11,7 +11,7 @@ pub type FloorNumber = Integer where it.sign() >= 0, "must be at least 0"
 // There's a plan of the ground, and one wherever a floor or an unresolved box begins. Given a
 // floor, this returns just that floor's.
 pub fn plans(site: Layout, floor: FloorNumber?) -> List<Plan> {
-  // Each floor and each unresolved box that's asked for is on a plan at the height where it begins.
+  // Each unresolved box, and each built part that's asked for, is on a plan where it begins.
   claim every id, shape in site.shapes {
     if must_be_seen(shape, floor) { is_planned(result, id, shape.block.height.start) }
   }
@@ -122,13 +122,11 @@ fn calls_for_plan(part: Shape, floor: FloorNumber?) -> Bool {
 
 fn needs_plan(part: Shape) -> Bool { part.is_indoors or part.fate is :unresolved }
 
+// Asking for one floor never hides an unresolved box.
 pub spec fn must_be_seen(shape: Shape, floor: FloorNumber?) -> Bool {
-  shape.fate is :unresolved | :built
-    and if floor is some(number) {
-      shape.level == number.value() and (shape.is_indoors or shape.block.height.start == 0)
-    } else {
-      true
-    }
+  shape.fate is :unresolved
+    or (shape.fate is :built
+      and if floor is some(number) { shape.level == number.value() } else { true })
 }
 
 spec fn has_its_parts(plan: Plan, shapes: [Shape]) -> Bool {

@@ -101,7 +101,7 @@ test "the plans and their tables are the model's" (
 // Gives a report's paragraphs, without their last line ends.
 fn paragraphs(text: Str) -> List<Text> { text.trim_end().split_text("\n\n").map(each => "{each}") }
 
-test "one floor's report is the full one, with just the plans where that floor begins" (
+test "one floor's report is the full one, with just the plans where it or an unresolved box begins" (
   sketches: List<Sketch>,
   waivers: Waivers,
   sample: Sample,
@@ -119,16 +119,18 @@ test "one floor's report is the full one, with just the plans where that floor b
     }
   }
 
+  unresolved = boxes.pieces.filter(piece => piece.state == "unresolved").map(piece => piece.low[2])
+
   // The last of these is one that the plot doesn't have.
   for floor in 0..=starts.size {
     var expected: List<Text> = [full[0]]
-    for height in (starts.get(floor) else Set()).keys().sorted() {
+    if not starts.has(floor) { expected.push("This plot has no floor {floor}.") }
+    for height in Set.of(unresolved).union(starts.get(floor) else Set()).keys().sorted() {
       at = sheets.find_where(sheet => sheet.elevations.has(height)) else panic("it has a plan")
       title: Text = if height == 0 { "Ground plan" } else { "Plan at {decimal(height, 3)} m" }
       expected.push(full[1 + at].replace(full[1 + at].lines()[0], title))
     }
 
-    if not starts.has(floor) { expected.push("This plot has no floor {floor}.") }
     expected.extend(full[1 + sheets.size..])
     expect report.describe(derivation, columns, Integer.from_int(floor))
       == expected.join("\n\n") + "\n"

@@ -19,7 +19,7 @@ pub const legend = """
 
 // Given a floor, this leaves out the plans of the others.
 pub fn describe(derivation: Derivation, columns: Int, floor: FloorNumber? = none) -> Text {
-  // Each built part and each unresolved box that's asked for is marked on a plan that's drawn.
+  // Each unresolved box, and each built part that's asked for, is marked on a plan that's drawn.
   claim every shape in derivation.layout.shapes {
     if plans.must_be_seen(shape, floor) {
       any drawing.draw(_, regions, _) returned _ {
@@ -219,7 +219,7 @@ data Sheet { elevations: List<Int>, regions: List<Region>, rows: List<List<Text>
 fn sheets(site: Layout, floor: FloorNumber?) -> List<Sheet> {
   claim every sheet in result { drawing.are_apart(sheet.regions) }
 
-  // Each built part and each unresolved box that's asked for is on a sheet for its height, even
+  // Each unresolved box, and each built part that's asked for, is on a sheet for its height, even
   // where sheets merge.
   claim every shape in site.shapes {
     if plans.must_be_seen(shape, floor) { is_on_a_sheet(result, shape, shape.block.height.start) }
