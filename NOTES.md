@@ -9,7 +9,7 @@ None.
    floor is refused. It's judged once it's carved, when a piece that's waiting still counts in full.
 3. No floor hangs in the air: each stands on the ground or on the floor below.
 4. A box that no rule fits is reported as unresolved, and can be seen on the plan however thin it is.
-   It's reported even if `--floor` leaves out the plans that it's on.
+   It's on the printed plan for the height where it begins, with `--floor` or without.
 5. The chain printed for a part is the rules that really made it, in order.
 6. A condition means what it says, even at a tie: a 9 m road is "at least 9", and a third of a
    width, times three, is that width.
@@ -60,8 +60,8 @@ None.
   points at it. That includes `min(1,500.5)`, but not `min(area * 10%,500)`, where it follows the `%`.
 - The full report has a plan of the ground, and one at each height where a floor or an unresolved box
   begins. So a terrace at the very top has no plan. A run of upper plans that are alike is printed once.
-- `--floor N` keeps just the plans where a floor at `level` N begins, and the ground's for 0. A floor
-  that's unresolved inside is still a floor. An unresolved box in the open air isn't one.
+- For `--floor N`, a floor that's unresolved inside is still a floor. An unresolved box in the open air
+  isn't one, though it gets its plan.
 - N may have up to 5,000 digits. `+2` and `02` are read as 2, and printed so, but `2.0` is refused, as
   in the other options. A bad N is refused even with `--summary`.
 - A plan is to scale, to the nearest character, except that a part too thin for its number is drawn

@@ -61,11 +61,13 @@ files or options, and 3 if the output couldn't be written.
 number, 0 or more, and floors are numbered as `level` numbers them: 0 is the ground, and 1 is the floor
 above it, even over stilts. A refused floor doesn't count as one.
 
-A plot shows the plan at each height where a floor numbered N begins, lowest first, so wings with
-different floor heights can give more than one. Each has the drawing and the table that it has in the
-full report, with any other wings at that height. Its title names that height alone, and two heights
-are printed separately even if they're alike. `--floor 0` gives the ground plan even if nothing is
-built. A plot without the floor says `This plot has no floor 4.`, which isn't an error.
+A plot shows the plan at each height where a floor numbered N begins, so wings with different floor
+heights can give more than one. It also shows the plan at each height where an unresolved box begins,
+whichever floor you ask for. They come lowest first, and each height once. Each has the drawing and the
+table that it has in the full report, with any other wings at that height. Its title names that height
+alone, and two heights are printed separately even if they're alike. `--floor 0` gives the ground plan
+even if nothing is built. A plot without the floor says `This plot has no floor 4.` before any plans,
+which isn't an error.
 
 The figures, the lists after the plans, the summary and the exit code are still those of the whole
 plot. The option works with `--plot` and `--columns`, and changes nothing with `--summary`.
@@ -241,14 +243,15 @@ These hold for every plot and every draft, in runs that finish. Each says where 
   a reason on record for each rule for its label.
 
 **Plans and chains**
-- Each built part and each unresolved box is on the plan for the height where it begins, and an
-  unresolved box's key starts with `?`. A plan has only parts that are at its height, and none twice.
-- With `--floor N`, each built or unresolved part of that floor is still on a plan, and for 0, so is
-  each unresolved box on the ground. Any other unresolved box may appear only in the list.
-- The heights chosen for `--floor N` are only those where a floor numbered N begins, or the ground for
-  0, lowest first. A plan has the same parts with the option as without it. The rest is only tested:
-  that just those plans are printed, that they look as they do in the full report, that bare ground
-  gets its plan, and that nothing else in the report changes.
+- Each unresolved box is on the plan for the height where it begins, with `--floor` or without, and its
+  key starts with `?`.
+- Each built part is on the plan for the height where it begins, unless `--floor` asks for another
+  floor. A plan has only parts that are at its height, and none twice.
+- The heights chosen for `--floor N` are only those where a floor numbered N or an unresolved box
+  begins, or the ground for 0, lowest first and each once. A plan has the same parts with the option as
+  without it. The rest is only tested: that just those plans are printed, that they look as they do in
+  the full report, that bare ground gets its plan, when a plot is said to have no such floor, and that
+  nothing else in the report changes.
 - Each key on a plan gets room of its own, however thin its part is, and nothing is drawn over it.
   That parts are drawn in their places and to scale is only tested. So are their walls and shading,
   and the plan's title, table and printing.

@@ -16,7 +16,7 @@ data Options {
   plots: cli.File,                // the sample plots
   rules: cli.File,                // the draft rules
   plot: Text?,                    // try only this plot
-  floor: FloorNumber?,            // print only the plans of floor N, where 0 is the ground
+  floor: FloorNumber?,            // draw only floor N (0 is the ground) and what's unresolved
   summary: Bool,                  // print only the table that compares the plots
   columns: Columns = 48,          // draw a plot's longer side N characters long
   max_boxes: MaxBoxes = 100_000,  // stop a draft that makes more than N boxes on one plot

@@ -9,7 +9,7 @@ pub data Plan { elevation: Int, parts: List<Id> }
 pub type FloorNumber = Integer where it.sign() >= 0, "must be at least 0"
 
 // There's a plan of the ground, and one wherever a floor or an unresolved box begins. Given a
-// floor, this returns just that floor's.
+// floor, this returns just that floor's and those where an unresolved box begins.
 pub fn plans(site: Layout, floor: FloorNumber?) -> List<Plan> {
   // Each unresolved box, and each built part that's asked for, is on a plan where it begins.
   claim every id, shape in site.shapes {
@@ -24,9 +24,12 @@ pub fn plans(site: Layout, floor: FloorNumber?) -> List<Plan> {
   // A plan's parts depend on its height alone, and not on which floor was asked for.
   claim every plan in result { has_its_parts(plan, site.shapes) }
 
-  // One floor's plans are all at heights where it begins.
+  // Given a floor, the plans are all at heights where it or an unresolved box begins.
   claim if floor is some(number) {
-    every plan in result { begins_at(site.shapes, number.value(), plan.elevation) }
+    every plan in result {
+      begins_at(site.shapes, number.value(), plan.elevation)
+        or is_unresolved_from(site.shapes, plan.elevation)
+    }
   }
 
   // The lowest is first, and no height has two.
@@ -115,9 +118,17 @@ pub fn plans(site: Layout, floor: FloorNumber?) -> List<Plan> {
 // Returns whether there's to be a plan where this part begins. The ground has one even if it's
 // bare.
 fn calls_for_plan(part: Shape, floor: FloorNumber?) -> Bool {
-  is_on_ground = part.block.height.start == 0
-  number = floor else return is_on_ground or needs_plan(part)
-  number.to_int() == part.level and (is_on_ground or part.is_indoors)
+  number = floor else return part.block.height.start == 0 or needs_plan(part)
+  part.fate is :unresolved or is_of_floor(part, number)
+}
+
+// Floor 0 is all the ground, so every plot has it.
+pub fn has_floor(site: Layout, number: FloorNumber) -> Bool {
+  site.shapes.any(shape => is_of_floor(shape, number))
+}
+
+fn is_of_floor(shape: Shape, number: FloorNumber) -> Bool {
+  number.to_int() == shape.level and (shape.block.height.start == 0 or shape.is_indoors)
 }
 
 fn needs_plan(part: Shape) -> Bool { part.is_indoors or part.fate is :unresolved }
@@ -144,6 +155,12 @@ spec fn belongs_at(shape: Shape, elevation: Int) -> Bool {
 spec fn begins_at(shapes: [Shape], floor: Int, elevation: Int) -> Bool {
   floor == 0 and elevation == 0 or any shape in shapes {
     shape.is_indoors and shape.level == floor and shape.block.height.start == elevation
+  }
+}
+
+spec fn is_unresolved_from(shapes: [Shape], elevation: Int) -> Bool {
+  any shape in shapes {
+    shape.fate is :unresolved and shape.block.height.start == elevation
   }
 }
 

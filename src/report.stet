@@ -17,7 +17,7 @@ pub const legend = """
 
   """
 
-// Given a floor, this leaves out the plans of the others.
+// Given a floor, this leaves out the plans of the others, except where an unresolved box begins.
 pub fn describe(derivation: Derivation, columns: Int, floor: FloorNumber? = none) -> Text {
   // Each unresolved box, and each built part that's asked for, is marked on a plan that's drawn.
   claim every shape in derivation.layout.shapes {
@@ -29,8 +29,11 @@ pub fn describe(derivation: Derivation, columns: Int, floor: FloorNumber? = none
   }
 
   var text = heading(derivation.plot) + figures(derivation)
+  if floor is some(number) and not plans.has_floor(derivation.layout, number) {
+    text.add("\nThis plot has no floor {number}.\n")
+  }
+
   all = sheets(derivation.layout, floor)
-  if floor is some(number) and all.is_empty() { text.add("\nThis plot has no floor {number}.\n") }
   for at, sheet in all {
     invariant every done in 0..at {
       any drawing.draw(_, regions, _) returned _ { regions == all[done].regions }

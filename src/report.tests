@@ -52,9 +52,14 @@ test "a floor that's unresolved inside is a floor, but a box that's refused or i
       rule e: flat -> built
       """,
   )
-  expect outline(derivation, floor: 1)
-    == ["Plan at 3 m: ?1 attic UNRESOLVED from below, ?2 odd UNRESOLVED, 3 flat built from below"]
-  expect outline(derivation, floor: 2).is_empty()
+  expect outline(derivation, floor: 1) == [
+    "Ground plan: 1 flat built, ?2 odd UNRESOLVED, 3 flat built",
+    "Plan at 2 m: ?1 attic UNRESOLVED, ?2 odd UNRESOLVED from below, 3 flat built from below",
+    "Plan at 3 m: ?1 attic UNRESOLVED from below, ?2 odd UNRESOLVED, 3 flat built from below",
+  ]
+  expect outline(derivation, floor: 2) == outline(derivation, floor: 1)
+  expect not describe(derivation, 9, Integer.from_int(1)).contains("has no floor")
+  expect describe(derivation, 9, Integer.from_int(2)).contains("has no floor 2.\n\nGround plan\n")
 }
 
 test "one floor's plans aren't merged, however many are alike" {
