@@ -1090,3 +1090,17 @@ test "with --floor, each unresolved height gets a plan of its own, lowest first"
     """
   expect_unresolved_report(plots, draft, "--floor 1", expected)
 }
+
+test "a misspelt label before the arrow doesn't let a laxer rule take over" with scenarios {
+  draft = """
+    rule cut: plot -> split width into rest as wing, rest as annex
+    rule strict: wing, anex -> stack 1 floors of 3 as storey
+    rule lax: annex -> stack 4 floors of 3 as storey
+    rule use: storey -> built
+    """
+  message = "rules:2:1: rule strict is for `anex`, but no rule gives a box that label"
+  with_files("plot a width 10 depth 10 far 3", draft, () => {
+    expect run_command("plots rules {each("--summary", "")}")
+      == CommandResult { exit_code: 2, stderr: "plotrules: {message}\n" }
+  })
+}
