@@ -16,6 +16,15 @@ pub const roof_label = "roof"
 pub type Draft { pub readonly rules: List<Rule>, pub readonly exemptions: List<Exemption> }
   claim share_no_label(@exemptions)
 
+  // No rule is for a label that no box could have, where a later rule would take its place unseen.
+  claim every rule in @rules {
+    every label in rule.labels { label == plot_label or is_given(@rules, label) }
+  }
+
+spec fn is_given(rules: [Rule], label: Text) -> Bool {
+  any rule in rules { rule.action.labels().has(label) }
+}
+
 spec fn share_no_label(exemptions: [Exemption]) -> Bool {
   every i in 0..exemptions.size {
     every j in 0..exemptions.size {

@@ -64,6 +64,40 @@ test "a condition can look for any label that some action gives" {
   expect problem("rule x: y when touches {label} -> open  rule z: plot -> {action}") == "none"
 }
 
+// An action, with the labels that it gives.
+table Giver | action: Str                            | gives: Str {
+  trim      | "trim front 1 as a, rest as b"         | "a b"
+  split     | "split width into 1 as b, rest as c"   | "b c"
+  repeat    | "repeat depth every 1 as c"            | "c"
+  left_over | "repeat depth every 1 as a, rest as c" | "a c"
+  stack     | "stack floors of 3 as a"               | "a roof"
+  upper     | "stack 1 floor of 3 as c, rest as b"   | "c b"
+  relabel   | "relabel as b"                         | "b"
+  open      | "open"                                 | ""
+  built     | "built"                                | ""
+}
+
+type Label = plot | a | b | c | roof
+type Labels = List<Label> where 1 <= it.size <= 3
+data Outline { labels: Labels, giver: Giver }
+type Outlines = List<Outline> where it.size <= 5
+
+test "a draft is refused just when a rule is for a label, other than plot, that no rule gives" (
+  outlines: Outlines,
+) {
+  var draft = "", mistakes = List<Text>()
+  for at, outline in outlines {
+    labels = outline.labels.map(label => "{label}")
+    draft.add("rule r{at}: {labels.join(", ")} -> {outline.giver.action}\n")
+    for label in labels {
+      if label == "plot" or outlines.any(other => other.giver.gives.words().has(label)) { continue }
+      mistakes.push("{at + 1}:1 rule r{at} is for `{label}`, but no rule gives a box that label")
+    }
+  }
+
+  expect problem(draft) == (mistakes.first() else "none")
+}
+
 // A formula is drawn from the inside out, as a term and then each thing that's put around it.
 table Term   | written: Str {
   number     | "3"
