@@ -49,8 +49,10 @@ None.
   nothing is built with its labels.
 - While a floor is carved, it, its pieces and the air above it count towards `--max-boxes`. Once it's
   refused, they no longer do.
-- A draft is refused if a condition names a neighbour's label that no rule gives, if two rules share
-  a name, or if brackets nest about 200 deep. `road` can't be a label.
+- A draft is refused if two rules share a name, or if brackets nest about 200 deep. `road` can't be a
+  label.
+- Only a draft's first mistake is reported. A label before an arrow that no rule gives is looked for
+  last. A rule may give its own label, and a stack with no `rest as` gives `roof`.
 - A label is exempted twice even if both are in one exemption. No comma may follow a cap, so
   `up to 1,500` is refused.
 - A bare percentage is refused even in a rule that's never used, and the message points at it. In a

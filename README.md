@@ -91,6 +91,10 @@ Each plot starts as one box labelled `plot`, which reaches up to the sky. A box 
 that has its label, whose condition (if any) holds, and whose action fits it. If there's none, the
 box is **unresolved**: it's drawn with `?`, and listed with the reason why each rule didn't fit.
 
+To catch misspellings, a draft is refused if a rule is for a label, other than `plot`, that no rule
+gives, or if a condition looks for one that no rule gives. A rule that's never used still gives its
+labels.
+
 | Action | What it does |
 |-|-|
 | `trim front 3 as yard, left 1 as lane, rest as core` | Takes strips off in that order. Something has to be left. |
@@ -192,6 +196,10 @@ exemption, with the exempt area, the area built with its labels, and any cap:
 ## What's proved
 
 These hold for every plot and every draft, in runs that finish. Each says where its proof stops.
+
+**Labels**
+- In a draft that's accepted, each label before an arrow is `plot` or one that some rule gives. Finding
+  the labels that an action gives is only tested, and so is accepting the drafts that are sound.
 
 **Pieces**
 - The pieces of a trim, a split or a repeat exactly fill their parent, and the parts of a finished

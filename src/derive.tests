@@ -323,7 +323,7 @@ test "a box sees each label that its neighbours get without waiting, whichever s
       rule {label}2: {label}2 when not over court -> relabel as {label}1
       rule {label}1: {label}1 -> relabel as {label}0
       rule {label}0: {label}0 -> relabel as {label}
-      rule {label}_unused: {label}0 when touches court -> open
+      rule {label}_unused: {label}0 when touches court -> relabel as {label}3
 
       """)
   }

@@ -106,7 +106,7 @@ test "the summary compares the plots, and names the rules that weren't used" wit
     Rules never used: spare
 
     """
-  with_files(two_plots, house + " rule spare: court -> open", () => {
+  with_files(two_plots, house + " rule spare: yard -> open", () => {
     expect run_command("plots rules --summary") == CommandResult { exit_code: 1, stdout }
   })
 }

@@ -258,8 +258,9 @@ fn with_fallbacks(sketches: [Sketch]) -> List<Sketch> {
 const max_boxes = 400
 
 fn run_real(draft: [Sketch], exemptions: [Exemption], sample: Sample) -> Derivation {
-  // Nothing has the label `spare`. This only lets any condition name any tier.
-  var text = "rule x: spare -> split width into 1 as t1, 1 as t2, 1 as t3, 1 as t4, 1 as t5\n"
+  // No box gets the label `spare`. This only lets any rule or condition name any tier.
+  var text = "rule x: spare -> split width into 1 as spare"
+    + ", 1 as t1, 1 as t2, 1 as t3, 1 as t4, 1 as t5\n"
   for name, sketch in draft { text.add(sketch.text(name)) }
   for exemption in exemptions { text.add(exemption.text()) }
   derive.derive(plots.parse(sample.text())[0], rules.parse(text), max_boxes)

@@ -190,7 +190,7 @@ test "every exemption has a line, in the order written, with its cap however lar
       rule a: plot -> stack floors of 3 as storey
       rule b: storey -> split width into 1 as lift, 2 as stairs, 1 as duct, 1 as bin, rest as flat
       rule c: lift, stairs, duct, bin, flat -> built
-      rule d: other -> relabel as spare
+      rule d: spare -> relabel as spare
       """,
   )
   expect floor_area(derivation) == [

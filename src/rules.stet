@@ -128,6 +128,14 @@ pub fn parse(text: Str) -> Draft {
     fail input.error_at(start, "`{label}` is exempted, but no rule gives a box that label")
   }
 
+  for position, rule in rules {
+    for label in rule.labels {
+      if label == plot_label or made.has(label) { continue }
+      message = "rule {rule.name} is for `{label}`, but no rule gives a box that label"
+      fail input.error_at(starts[position], message)
+    }
+  }
+
   Draft { rules, exemptions }
 }
 

@@ -61,7 +61,7 @@ test "a condition can look for any label that some action gives" {
     ("stack 1 floor of 3 as a", "roof"),
     ("stack 1 floor of 3 as a, rest as b", "b"),
   )
-  expect problem("rule x: y when touches {label} -> open  rule z: plot -> {action}") == "none"
+  expect problem("rule x: plot when touches {label} -> open  rule z: plot -> {action}") == "none"
 }
 
 // An action, with the labels that it gives.
@@ -169,7 +169,7 @@ table Slot    | action: Str                                 | is_in_metres: Bool
 
 test "a formula is refused just where a bare percentage would be metres" (formula: Drawn) {
   for slot in Slot.all {
-    draft = "rule never_used: x -> {slot.action.replace("?", formula.written())}"
+    draft = "rule never_used: plot -> {slot.action.replace("?", formula.written())}"
     expect_verdict(draft, slot.is_in_metres and has_percentage(formula.bare()))
   }
 }
@@ -189,12 +189,12 @@ test "a comparison is refused just when it has a bare percentage and a bare meas
 
   comparisons = chain.map(formula => formula.written()).join(" <= ")
   for condition in ["?", "not (?)", "10% < 1 and width > 1 or ((?) and touches road)"] {
-    expect_verdict("rule a: x when {condition.replace("?", comparisons)} -> open", is_refused)
+    expect_verdict("rule a: plot when {condition.replace("?", comparisons)} -> open", is_refused)
   }
 }
 
 test "in a chain, only neighbours are compared" {
-  expect problem("rule a: x when 10% < covered / plot.area < level -> open") == "none"
+  expect problem("rule a: plot when 10% < covered / plot.area < level -> open") == "none"
   expect problem("rule a: x when 10% < 1 < level < 200% -> open").starts_with("1:34 say what")
 }
 
@@ -238,7 +238,7 @@ test "a comma is refused just when it could be inside a number, wherever min or 
   for rule in actions + ["when ? > 1 -> open", "when not (1 < ?) -> open", "when (? > 1) -> open"] {
     for list in lists {
       (head, some(tail)) =
-        "rule never_used: x {rule.replace("?", list)}".cut('?') else panic("it has a ?")
+        "rule never_used: plot {rule.replace("?", list)}".cut('?') else panic("it has a ?")
       outcome = problem("{head}{before.written},{after.written}{tail}")
       if before.ends_in_number and after.is_three_digits {
         expect outcome.starts_with("1:{head.size + before.written.size + 1} this comma")
@@ -252,7 +252,8 @@ test "a comma is refused just when it could be inside a number, wherever min or 
 test "a comma in a number is named inside min's brackets too, but not outside min and max" {
   expect problem("rule a: x when min((1,500), 2) > 1 -> open").starts_with("1:22 this comma")
   expect problem("rule a: x -> trim front 1,500 as a, rest as b") == "1:26 expected `as`"
-  expect problem("rule a: 1,500 when min(1, 2 # 1,500\n) > 1 -> open") == "none"
+  expect problem("rule a: 1,500 when min(1, 2 # 1,500\n) > 1 -> trim left 1 as 1, rest as 500")
+    == "none"
 }
 
 const gives_labels = "rule z: plot -> split width into 1 as stairs, 1 as lift, rest as parking"
@@ -262,12 +263,13 @@ test "exemptions may stand before, between or after the rules" {
     exempt parking
     {gives_labels}
     exempt stairs,
-      lift up to 15% * allowance rule exempt: exempt, up -> relabel as up
+      lift up to 15% * allowance rule exempt: exempt, up ->
+      trim front 1 as exempt, rest as up
     exempt up up to 10
     """)
   expect draft.rules.map(rule => rule.name) == ["z", "exempt"]
   expect draft.exemptions.map(each => (each.line, each.labels.join(" "), each.cap is not none))
-    == [(1, "parking", false), (3, "stairs lift", true), (5, "up", true)]
+    == [(1, "parking", false), (3, "stairs lift", true), (6, "up", true)]
 }
 
 table BadExemption | written: Str                               | message: Str {
