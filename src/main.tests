@@ -1104,3 +1104,41 @@ test "a misspelt label before the arrow doesn't let a laxer rule take over" with
       == CommandResult { exit_code: 2, stderr: "plotrules: {message}\n" }
   })
 }
+
+test "the summary says where a setback was dropped" with scenarios {
+  plots = """
+    plot narrow width 5 depth 20 far 3
+    plot shallow width 10 depth 10 far 3
+    plot roomy width 10 depth 20 far 3
+    plot small width 5 depth 10 far 3
+    """
+  draft = """
+    rule highway: plot when road.front >= 30 -> trim front 15 as yard, rest as block
+    rule strict: plot -> trim front 6 as yard, rear 6 as yard, rest as block
+    rule lax: plot -> relabel as block
+    rule sides: block -> trim left 3 as yard, right 3 as yard, rest as house
+    rule row: block -> relabel as house
+    rule up: house -> stack 2 floors of 3 as storey
+    rule use: storey -> built
+    rule air: yard -> open
+    """
+  stdout = """
+    SUMMARY
+    Plot     Area m²  Allowed m²  Built m²   FAR  Floors  Height m  Open m²  Refused  Unresolved
+    narrow       100         300        80  0.80       2         6       60        0           0
+    shallow      100         300        80  0.80       2         6       60        0           0
+    roomy        200         600        64  0.32       2         6      168        0           0
+    small         50         150       100  2.00       2         6        0        0           0
+    Rule strict didn't fit, and a later one was used, on: shallow, small
+    Rule sides didn't fit, and a later one was used, on: narrow, small
+    Rules never used: highway
+
+    """
+  with_files(plots, draft, () => {
+    expect run_command("plots rules --summary") == CommandResult { stdout }
+    expect run_command("plots rules").stdout.ends_with("\n\n{stdout}")
+    expect run_command("plots rules --plot shallow --summary").stdout.ends_with(
+      "0\nRule strict didn't fit, and a later one was used, on: shallow\nRules never used: highway, strict, row\n"
+    )
+  })
+}
