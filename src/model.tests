@@ -21,14 +21,14 @@ pub fn Extent.millimetres(self) -> Int { @metres * 1000 + @spare }
 
 fn Extent.text(self) -> Text { "{@metres}.00{@spare}" }
 
-fn Sample.text(self) -> Text {
+fn Sample.text(self, name: Str) -> Text {
   roads = Wall.all.filter_map(wall => @roads[Int(wall)].map(width => "road {wall} {width}"))
   limit: Text = match @limit {
     :allowance(area) => "allowance {area}"
     :far(ratio) => "far {ratio}"
   }
 
-  "plot a width {@width.text()} depth {@depth.text()} {roads.join(" ")} {limit}"
+  "plot {name} width {@width.text()} depth {@depth.text()} {roads.join(" ")} {limit}"
 }
 
 fn Sample.area(self) -> Int { @width.millimetres() * @depth.millimetres() }
@@ -257,13 +257,13 @@ fn with_fallbacks(sketches: [Sketch]) -> List<Sketch> {
 // A draft may run away, and then both the real code and the model have to stop it.
 const max_boxes = 400
 
-fn run_real(draft: [Sketch], exemptions: [Exemption], sample: Sample) -> Derivation {
+pub fn real_draft(sketches: [Sketch], waivers: [Waiver]) -> rules.Draft {
   // No box gets the label `spare`. This only lets any rule or condition name any tier.
   var text = "rule x: spare -> split width into 1 as spare"
     + ", 1 as t1, 1 as t2, 1 as t3, 1 as t4, 1 as t5\n"
-  for name, sketch in draft { text.add(sketch.text(name)) }
-  for exemption in exemptions { text.add(exemption.text()) }
-  derive.derive(plots.parse(sample.text())[0], rules.parse(text), max_boxes)
+  for name, sketch in with_fallbacks(sketches) { text.add(sketch.text(name)) }
+  for exemption in exemptions_of(waivers) { text.add(exemption.text()) }
+  rules.parse(text)
 }
 
 // The corners are in millimetres, as left to right, front to rear and upward.
@@ -611,14 +611,19 @@ pub fn with_and_without(waivers: [Waiver]) -> [Waiver] { waivers[..each(waivers.
 
 // Runs a draft both ways. Returns none if it runs away, once the real code has been seen to stop
 // it.
-pub fn run_both(sketches: [Sketch], waivers: [Waiver], sample: Sample) -> (Derivation, Model)? {
-  (draft, exemptions) = (with_fallbacks(sketches), exemptions_of(waivers))
-  model = run_model(draft, exemptions, sample) else {
-    expect run_real(draft, exemptions, sample) fails derive.Stopped { cause: :too_many_boxes, .. }
+pub fn run_both(
+  sketches: [Sketch],
+  waivers: [Waiver],
+  sample: Sample,
+  name: Str = "a",
+) -> (Derivation, Model)? {
+  (plot, draft) = (plots.parse(sample.text(name))[0], real_draft(sketches, waivers))
+  model = run_model(with_fallbacks(sketches), exemptions_of(waivers), sample) else {
+    expect derive.derive(plot, draft, max_boxes) fails derive.Stopped { cause: :too_many_boxes, .. }
     return none
   }
 
-  (run_real(draft, exemptions, sample), model)
+  (derive.derive(plot, draft, max_boxes), model)
 }
 
 test "every box, its state and its chain are the model's" (

@@ -1,6 +1,7 @@
 // Reads back what's printed for generated drafts, as a planner would, and compares it with the
 // model's boxes.
 import big { Integer }
+import ./derive { Derivation }
 import ./model { Model, Piece, Sample, Sketch, Small, Waivers, label, run_both, with_and_without }
 import ./report
 
@@ -265,6 +266,46 @@ test "each unresolved box and refused floor is listed" (
   text = report.describe(derivation, columns: 1)
   expect lines_under(text, "Unresolved") == unresolved
   expect lines_under(text, "Floors not added") == refused
+}
+
+type Samples = List<Sample> where 1 <= it.size <= 3
+
+test "the summary names a rule on just the plots whose reports list it as giving way" (
+  sketches: List<Sketch>,
+  waivers: Waivers,
+  samples: Samples,
+) {
+  exempt = with_and_without(waivers)
+  var derivations = List<Derivation>(), listed = List<(Text, Text)>()
+  for at, sample in samples {
+    // The table's order isn't that of the names.
+    name = ["west", "east", "north"][at]
+    (derivation, boxes) = run_both(sketches, exempt, sample, name) else continue
+    misses =
+      boxes.pieces.filter(piece => piece.state != "unresolved").flat_map(piece => piece.misses)
+    gave_way = Set.of(
+      misses.filter(miss => not miss.ends_with(" condition_false")).map(miss => "{miss.cut(' ').0}")
+    )
+
+    text = report.describe(derivation, columns: 1)
+    lines = lines_under(text, "Rules that didn't fit, where a later one was used")
+    rules = lines.filter_map(line => line.strip_prefix("Rule ").map(rule => "{rule}"))
+    expect rules.sorted() == gave_way.keys().sorted()
+    for rule in rules { listed.push((rule, name)) }
+    derivations.push(derivation)
+  }
+
+  draft = model.real_draft(sketches, exempt)
+  var expected = ""
+  for rule in draft.rules {
+    names = listed.filter(pair => pair.0 == rule.name).map(pair => pair.1)
+    if names.is_empty() { continue }
+    expected.add("Rule {rule.name} didn't fit, and a later one was used, on: {names.join(", ")}\n")
+  }
+
+  // No box gets the draft's first rule, so that's always among those never used.
+  below_table = report.summary(derivations, draft).lines()[2 + derivations.size..].join("\n")
+  expect below_table.starts_with("{expected}Rules never used: x")
 }
 
 test "the floor area and each exemption's line are the model's" (
