@@ -22,6 +22,8 @@ None.
     used rules or used cap.
 11. Apart from its title, a plan that `--floor` prints is the very one that the full report has for
     that height. The option changes nothing but the plans.
+12. The summary names a rule as not fitting on a plot if, and only if, that plot's full report lists it
+    as having given way to a later one.
 
 ## Other rules
 - Formulas are exact. A cut or a floor's height is then rounded to the nearest millimetre, and a half
@@ -41,7 +43,8 @@ None.
 - A piece that no rule fits while its floor is carved isn't tried again. One that waits then has had
   its first try.
 - A negative size means that the rule doesn't fit. When a rule's condition holds but its action
-  doesn't fit, and a later rule is used, the report points that out.
+  doesn't fit, and a later rule is used, the report and the summary point that out. They do so even if
+  the later rule's floor is refused, or its pieces end unresolved.
 - A rule isn't used twice on the very same box, so rules that relabel in a circle leave it unresolved.
 - A draft is stopped with exit code 2, and no results are printed, if on any plot it divides by zero,
   makes more than `--max-boxes` boxes (100,000 unless it's given), or tries a floor that would reach

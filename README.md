@@ -19,8 +19,16 @@ The last of those prints:
     sliver       42          50         0  0.00       0         0        0        0           1
     Rules never used: full
 
-It exits with 0 if every box is resolved, 1 if any isn't (as on `sliver`), 2 for a mistake in the
-files or options, and 3 if the output couldn't be written.
+If a rule's condition holds for a box but its action doesn't fit, and a later rule is used, a setback
+may have been dropped. The plot's report lists the rule, and the summary has a line for it after the
+table, which doesn't change the exit code:
+
+    Rule strict didn't fit, and a later one was used, on: shallow, small
+
+Rules come in the draft's order, and plots in the table's. A box that ends unresolved doesn't count.
+
+The command exits with 0 if every box is resolved, 1 if any isn't (as on `sliver`), 2 for a mistake in
+the files or options, and 3 if the output couldn't be written.
 
 ## A first draft
 
@@ -241,6 +249,11 @@ These hold for every plot and every draft, in runs that finish. Each says where 
 - Once the results are printed, the exit code is 1 if a box is unresolved on any of the chosen plots,
   and otherwise 0. Choosing the plots, and the codes 2 and 3, are only tested.
 
+**Rules that gave way**
+- A plot's list of the rules that gave way, and the summary's lines, are made for the same rules: just
+  those on record as not fitting a box that didn't stay unresolved, for a reason other than their
+  condition. The lines' words and order, and that they're printed, are only tested.
+
 **Waiting**
 - On its first try, a box waits if, and only if, it comes to a rule that asks what's beside it.
   Recognizing those rules, by their `touches LABEL`, is only tested.
@@ -287,7 +300,7 @@ neighbours, the totals and the summary, the limit on boxes, and all the words th
   of a separate, plain model. Its plots are about 12 m a side at most, and its drafts are stopped at
   400 boxes.
 - src/printed.tests reads the printed plans, tables and lists back, and compares them with that model.
-  It also compares the report for each floor with the full one.
+  It also compares the report for each floor with the full one, and the summary with the reports.
 - test/run.sh runs the built program on 90,000 rooms, on the largest plot, with a full disk, on the
   top floor of the tallest stack, and on 10,000 stacks that each end in a refused floor, which get a
   second of processor time.

@@ -142,17 +142,50 @@ fn unresolved(derivation: Derivation) -> List<Text> {
 }
 
 // A strict rule that's too large for a box lets a laxer one in, which its author may not expect.
-fn passed_over(derivation: Derivation) -> List<Text> {
+// This returns each such rule, with the boxes where that happened.
+fn giving_way(derivation: Derivation) -> Map<Text, List<(Id, Miss)>> {
+  claim every rule: Text { result.has(rule) == has_given_way(derivation, rule) }
+  claim every rule, found in result { found.size > 0 and found[0].1.rule == rule }
+
   var cases = Map<Text, List<(Id, Miss)>>()
   for id, misses in derivation.misses {
+    invariant every done, of_box in derivation.misses {
+      if not _rest.has(done) and derivation.layout.shapes[done].fate is not :unresolved {
+        every miss in of_box { miss.reason is :condition_false or cases.has(miss.rule) }
+      }
+    }
+
     if derivation.layout.shapes[id].fate is :unresolved { continue }
-    for miss in misses {
+    spec before = cases
+    for at, miss in misses {
+      invariant every rule, _ in before { cases.has(rule) }
+      invariant every done in misses[..at] {
+        done.reason is :condition_false or cases.has(done.rule)
+      }
+
       if miss.reason is not :condition_false { cases.get_or_insert(miss.rule, []).push((id, miss)) }
     }
   }
 
+  cases
+}
+
+// The rule's condition held for a box that it didn't fit, and that box didn't stay unresolved.
+spec fn has_given_way(derivation: Derivation, rule: Str) -> Bool {
+  any id, misses in derivation.misses {
+    derivation.layout.shapes[id].fate is not :unresolved
+      and any miss in misses { miss.rule == rule and miss.reason is not :condition_false }
+  }
+}
+
+fn passed_over(derivation: Derivation) -> List<Text> {
+  // It names each rule that gave way, and no other.
+  claim every rule: Text {
+    has_given_way(derivation, rule) == any explain(miss) returned _ { miss.rule == rule }
+  }
+
   var lines = List<Text>()
-  for _, of_one_rule in cases {
+  for _, of_one_rule in giving_way(derivation) {
     (id, miss) = of_one_rule[0]
     lines.extend(identify(derivation.layout, id))
     lines.push("  {explain(miss)}")
@@ -174,7 +207,7 @@ fn identify(site: Layout, id: Id) -> List<Text> {
 
 fn explain(miss: Miss) -> Text { "Rule {miss.rule} doesn't fit: {miss.reason.explanation()}." }
 
-// Compares the plots, and names the rules that none of them tried out.
+// Compares the plots, and names the rules that gave way on any and those that none tried out.
 pub fn summary(derivations: [Derivation], draft: Draft) -> Text {
   has_exemptions = not draft.exemptions.is_empty()
   var headings: List<Text> = ["Plot", "Area m²", "Allowed m²", "Built m²"]
@@ -213,7 +246,50 @@ pub fn summary(derivations: [Derivation], draft: Draft) -> Text {
     List<unicode.Align>.filled_by(rows[0].size, at => if at == 0 { :left } else { :right })
   unused = draft.rules.map(rule => rule.name).filter(name => not used.has(name))
   footnote = if unused.is_empty() { "" } else { "Rules never used: {unused.join(", ")}\n" }
-  "SUMMARY\n{unicode.format_table(rows, alignments)}{footnote}"
+  "SUMMARY\n{unicode.format_table(rows, alignments)}{warnings(derivations, draft)}{footnote}"
+}
+
+fn warnings(derivations: [Derivation], draft: Draft) -> Text {
+  // It names a rule with each plot on which it gave way, and with no other.
+  claim every rule in draft.rules { has_warned_of(rule.name, derivations) }
+  claim before warning(rule, names) {
+    every name in names {
+      any derivation in derivations {
+        derivation.plot.name == name and has_given_way(derivation, rule)
+      }
+    }
+  }
+
+  found = derivations.map(derivation => giving_way(derivation))
+  var text = ""
+  for position, rule in draft.rules {
+    invariant every done in draft.rules[..position] { has_warned_of(done.name, derivations) }
+
+    var names = List<Text>()
+    for at, derivation in derivations {
+      invariant every done in 0..at {
+        if found[done].has(rule.name) { names.has(derivations[done].plot.name) }
+      }
+
+      if found[at].has(rule.name) { names.push(derivation.plot.name) }
+    }
+
+    if not names.is_empty() { text.add(warning(rule.name, names)) }
+  }
+
+  text
+}
+
+spec fn has_warned_of(rule: Str, derivations: [Derivation]) -> Bool {
+  every derivation in derivations {
+    if has_given_way(derivation, rule) {
+      any warning(named, names) returned _ { named == rule and names.has(derivation.plot.name) }
+    }
+  }
+}
+
+fn warning(rule: Str, plot_names: [Text]) -> Text {
+  "Rule {rule} didn't fit, and a later one was used, on: {plot_names.join(", ")}\n"
 }
 
 // One drawing with its table of parts, which stands for a run of floors that are alike.
