@@ -1142,3 +1142,27 @@ test "the summary says where a setback was dropped" with scenarios {
     )
   })
 }
+
+test "--plot a --plot b is refused, and doesn't pass for a run of both" with scenarios {
+  plots = "plot a width 10 depth 10 far 1\nplot b width 12 depth 10 far 1"
+  with_files(plots, "rule air: plot when width > 10 -> open", () => {
+    result = run_command("plots rules --plot a --plot b --summary")
+    expect result.exit_code == 2 and result.stdout == ""
+    expect result.stderr.contains("--plot was given twice")
+  })
+}
+
+test "any option that's given twice is refused and named, even with the same value" with scenarios {
+  (option, again) = each(
+    ("--plot a", "--plot a"),
+    ("--floor 0", "--floor=1"),
+    ("--summary", "--summary"),
+    ("--columns 48", "--columns 48"),
+    ("--max-boxes 50", "--max-boxes 60"),
+  )
+  with_files(two_plots, house, () => {
+    result = run_command("{option} plots rules {again}")
+    expect result.exit_code == 2 and result.stdout == ""
+    expect result.stderr.contains("{option.cut(' ').0} was given twice")
+  })
+}
