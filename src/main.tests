@@ -1166,3 +1166,18 @@ test "any option that's given twice is refused and named, even with the same val
     expect result.stderr.contains("{option.cut(' ').0} was given twice")
   })
 }
+
+test "no option that the help lists can be given twice" with scenarios {
+  with_files(two_plots, house, () => {
+    lines = run_command("--help").stdout.lines().filter(line => line.starts_with("  --"))
+    expect lines.size >= 5
+    for line in lines {
+      (name, value) = line.trim().cut_text("  ").0.cut(' ')
+      option: Text = if value is none { name } else { "{name} 1" }
+      expect run_command("plots rules {option} {option}") == CommandResult {
+        exit_code: 2,
+        stderr: "plotrules: {name} was given twice (see --help)\n",
+      }
+    }
+  })
+}
