@@ -28,7 +28,8 @@ table, which doesn't change the exit code:
 Rules come in the draft's order, and plots in the table's. A box that ends unresolved doesn't count.
 
 The command exits with 0 if every box is resolved, 1 if any isn't (as on `sliver`), 2 for a mistake in
-the files or options, and 3 if the output couldn't be written.
+the files or options, and 3 if the output couldn't be written. Giving an option twice is a mistake,
+even with the same value, so `--plot` picks just one plot.
 
 ## A first draft
 

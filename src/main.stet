@@ -101,8 +101,26 @@ spec fn are_all_resolved(derivations: [derive.Derivation]) -> Bool {
   }
 }
 
+fn read_options() -> Options {
+  options = cli.read<Options>("plotrules", reject_repeats: true)
+
+  // That still lets a flag be given twice. No option's value can begin with two dashes by itself.
+  var seen = Set<Text>()
+  for argument in Env.args() {
+    word: Text = "{argument}"
+    if word == "--" { break }
+    if word.starts_with("--") and seen.has(word) {
+      fail cli.invalid("plotrules", "{system.unquoted_line(word)} was given twice")
+    }
+
+    seen.add(word)
+  }
+
+  options
+}
+
 fn main() -> u8 {
-  options = cli.read<Options>("plotrules") catch e { return cli.report(e) }
+  options = read_options() catch e { return cli.report(e) }
   run(options) catch failure {
     match failure {
       BadInput(bad) => io.report(2, "plotrules: {system.unquoted_line(bad.message)}")
