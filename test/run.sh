@@ -89,3 +89,51 @@ END
 expect_exit 0 sh -c 'ulimit -t 1 && exec "$PROGRAM" plots rules --summary'
 tr -s ' ' < out > figures
 expect_text figures 'town 1000000 800000 1000000 200000 800000 0.80 1 3 0 10000 0'
+
+# Runs the program on the files plots and rules, with three seconds of processor time.
+expect_quick_exit() {
+  quick_code=$1
+  shift
+  expect_exit "$quick_code" sh -c 'ulimit -t 3 && exec "$PROGRAM" plots rules "$@"' sh "$@"
+}
+
+# An exempt stack that lacks its count is soon stopped.
+echo 'plot a width 20 depth 20 far 2' > plots
+cat > rules <<'END'
+exempt parking
+rule up: plot -> stack floors of 3 as deck
+rule shops: deck when over shop -> relabel as shop
+rule homes: deck when over flat -> relabel as flat
+rule park: deck -> relabel as parking
+rule use: parking, shop, flat -> built
+END
+expect_quick_exit 2 --summary
+expect_text err 'rule up goes past 100000 boxes'
+[ ! -s out ]
+
+# A lift shaft that lacks its count takes all the allowance that's left.
+echo 'plot a width 200 depth 200 far 3' > plots
+cat > shaft <<'END'
+rule site: plot -> trim front 12 as yard, rest as envelope
+rule cut: envelope -> split width into 20 as wing, 2 as strip, rest as yard
+rule core: strip -> split depth into 2 as core, rest as yard
+rule up: wing -> stack 4 floors of 3 as storey
+rule shaft: core -> stack floors of 3 as lift
+rule use: storey -> built
+rule serve: lift when level = 0 or over lift -> built
+rule air: yard -> open
+END
+cat > summary <<'END'
+SUMMARY
+Plot  Area m²  Allowed m²  Built m²   FAR  Floors  Height m  Open m²  Refused  Unresolved
+a       40000      120000    120000  3.00   26240     78720    36236        1           0
+END
+for condition in 'when level = 0 or over lift' ''; do
+  sed "s/when level = 0 or over lift/$condition/" shaft > rules
+  expect_quick_exit 0 --summary
+  cmp out summary
+  expect_quick_exit 0
+  tail -n 3 out | cmp - summary
+  expect_text out ', 78714, 78717 m'
+  [ "$(grep -c 'site > cut > core > shaft > serve$' out)" = 4 ]
+done
