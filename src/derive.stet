@@ -5,7 +5,7 @@ import ./formulas { DivisionByZero, Formula, Quantity }
 import ./fraction { Fraction }
 import ./layout { Floor, Id, Layout, Shape }
 import ./measure { area_places, length_places }
-import ./neighbours
+import ./neighbours { Columns }
 import ./plots { Plot }
 import ./rules { Draft, Rule, Stack }
 import ./tally { Tally, have_same_terms }
@@ -18,6 +18,7 @@ pub type Derivation {
   pub readonly layout: Layout,
   pub readonly misses: Map<Id, List<Miss>> = Map(),
   growing: Map<Id, Growth> = Map(),  // the shapes that are the top of an unfinished stack
+  columns: Columns = Columns.new(),
 }
   claim @layout.allowance == @plot.allowance and @layout.site == @plot.block()
   claim every id, _ in @misses { id < @layout.shapes.size }
@@ -509,6 +510,7 @@ fn Derivation.grow(edit self, id: Id, growth: Growth, draft: Draft, max_boxes: I
   }
 
   @limit_boxes(rule, max_boxes)
+  @columns.add(@layout, id)
   if growth.floors_left != 1 {
     floors_left = growth.floors_left.map(count => count - 1)
     @growing[air] = Growth { ..growth, is_first: false, floors_left }
@@ -618,7 +620,8 @@ fn Derivation.has(self, id: Id, contact: Contact) -> Bool {
   block = @layout.shapes[id].block
   match contact {
     :road(sides) => sides.any(side => @plot.roads.has(side) and @plot.setback(block, side) == 0)
-    :beside(label, sides) => sides.any(side => neighbours.is_beside(@layout, id, side, label))
-    :over(label) => neighbours.is_over(@layout, id, label)
+    :beside(label, sides) =>
+      sides.any(side => neighbours.is_beside(@layout, @columns, id, side, label))
+    :over(label) => neighbours.is_over(@layout, @columns, id, label)
   }
 }
