@@ -305,3 +305,5 @@ neighbours, the totals and the summary, the limit on boxes, and all the words th
 - test/run.sh runs the built program on 90,000 rooms, on the largest plot, with a full disk, on the
   top floor of the tallest stack, and on 10,000 stacks that each end in a refused floor, which get a
   second of processor time.
+- test/run.sh and test/tall.sh give three seconds each to stacks that lack a count, and rise for 20,000
+  floors or more. src/neighbours.tests compares the neighbours found in towers with a plain search.

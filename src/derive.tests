@@ -1,3 +1,4 @@
+import ./chains { Chains }
 import ./measure { metres, square_metres }
 
 const corner_plot = "plot a width 10 depth 20 road front 9 road left 6 far 1"
@@ -9,10 +10,12 @@ fn run(draft: Str, plot: Str = corner_plot) -> Derivation {
 // Describes each part, with the rules behind it.
 fn Derivation.parts(self) -> List<Text> {
   var lines = List<Text>()
+  lineage = Chains.of(@layout)
   for id, shape in @layout.shapes {
     if not shape.is_part() { continue }
     size = "{metres(shape.block.width.size())}x{metres(shape.block.depth.size())}"
-    lines.push("{shape.label} {size} {shape.fate}: {@layout.chain(id).join(" ")}")
+    chain = lineage.behind(id).flat_map(each => List.filled(each.times, each.rule))
+    lines.push("{shape.label} {size} {shape.fate}: {chain.join(" ")}")
   }
 
   lines

@@ -157,19 +157,6 @@ pub spec fn is_step(before: [Shape], after: [Shape], id: Id, rule: Text?) -> Boo
     }
 }
 
-// The rules that were used on a shape's ancestors, from the root down, and then on the shape.
-spec fn rules_behind(shapes: [Shape], id: Int) -> [Text] {
-  decreases id
-
-  shape = shapes.get(id) else return []
-  own: [Text] = if shape.rule is some(rule) { [rule] } else { [] }
-  if shape.parent is some(parent) and parent < id {
-    rules_behind(shapes, parent) + own
-  } else {
-    own
-  }
-}
-
 pub const root: Id = 0
 
 pub fn Layout.new(site: Block, allowance: Area, label: Str, take tallies: List<Tally>) -> Layout {
@@ -339,22 +326,6 @@ pub fn Layout.finish(edit self, id: Id, rule: Str?) {
     @tallies[at].built += shape.block.footprint()
     @counted -= @tallies[at].exempt() - exempt_before
   }
-}
-
-// Returns the rules that led to a shape and then the one used on it, starting from the plot.
-pub fn Layout.chain(self, id: Id) -> List<Str> {
-  claim result == rules_behind(@shapes, id)
-
-  var rules = List<Str>(), next: Id? = id
-  while next is some(current) {
-    invariant rules_behind(@shapes, id) == rules_behind(@shapes, next else -1) + rules.reversed()
-
-    if @shapes[current].rule is some(rule) { rules.push(rule) }
-    next = @shapes[current].parent
-  }
-
-  rules.reverse()
-  rules
 }
 
 // Returns whether the rule has already been used on this very box, perhaps under another label.

@@ -1,5 +1,6 @@
 // Runs generated drafts through the real code, and through a slow, plain model that's written from
 // README.md and shares nothing with it.
+import ./chains { Chains }
 import ./derive { Derivation }
 import ./plots
 import ./report
@@ -635,13 +636,14 @@ test "every box, its state and its chain are the model's" (
   site = derivation.layout
   expect site.built == model.built and site.shapes.size == model.pieces.size
   expect site.counted == model.counted()
+  lineage = Chains.of(site)
   for id, piece in model.pieces {
     shape = site.shapes[id]
     spans = [shape.block.width, shape.block.depth, shape.block.height]
     expect spans.map(span => span.start) == piece.low and spans.map(span => span.end) == piece.high
     expect shape.label == label(piece.tier) and "{shape.fate}".starts_with(piece.state)
     expect shape.level == model.floors_beneath(piece)
-    expect site.chain(id).join(" ") == piece.chain.join(" ")
+    expect lineage.behind(id).flat_map(run => List.filled(run.times, run.rule)) == piece.chain
     misses = derivation.misses.get(id) else []
     expect misses.map(miss => "{miss.rule} {"{miss.reason}".cut('(').0}") == piece.misses
   }

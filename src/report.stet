@@ -1,6 +1,7 @@
 // What's printed for a plot.
 import decimal
 import unicode
+import ./chains { Chains }
 import ./derive { Derivation, Miss }
 import ./drawing { Fill, Region }
 import ./layout { Id, Layout, Shape }
@@ -33,7 +34,8 @@ pub fn describe(derivation: Derivation, columns: Int, floor: FloorNumber? = none
     text.add("\nThis plot has no floor {number}.\n")
   }
 
-  all = sheets(derivation.layout, floor)
+  lineage = Chains.of(derivation.layout)
+  all = sheets(derivation.layout, lineage, floor)
   for at, sheet in all {
     invariant every done in 0..at {
       any drawing.draw(_, regions, _) returned _ { regions == all[done].regions }
@@ -44,9 +46,10 @@ pub fn describe(derivation: Derivation, columns: Int, floor: FloorNumber? = none
     text.add(unicode.format_table([copy part_headings] + sheet.rows, part_alignments))
   }
 
-  text.add(section("Floors not added", refusals(derivation.layout)))
-  text.add(section("Unresolved", unresolved(derivation)))
-  text + section("Rules that didn't fit, where a later one was used", passed_over(derivation))
+  text.add(section("Floors not added", refusals(derivation.layout, lineage)))
+  text.add(section("Unresolved", unresolved(derivation, lineage)))
+  text
+    + section("Rules that didn't fit, where a later one was used", passed_over(derivation, lineage))
 }
 
 fn heading(plot: Plot) -> Text {
@@ -103,11 +106,11 @@ fn section(title: Str, lines: [Text]) -> Text {
   if lines.is_empty() { "" } else { "\n{title}\n{lines.map(line => "  {line}\n").join("")}" }
 }
 
-fn refusals(site: Layout) -> List<Text> {
+fn refusals(site: Layout, lineage: Chains) -> List<Text> {
   var lines = List<Text>()
   for id, shape in site.shapes {
     :refused(counted_so_far, more) = shape.fate else continue
-    lines.extend(identify(site, id))
+    lines.extend(identify(site, lineage, id))
     lines.push(
       "  Another {square_metres(more)} m² would make {square_metres(counted_so_far + more)} m², "
         + "and {square_metres(site.allowance)} m² is allowed."
@@ -117,12 +120,12 @@ fn refusals(site: Layout) -> List<Text> {
   lines
 }
 
-fn unresolved(derivation: Derivation) -> List<Text> {
+fn unresolved(derivation: Derivation, lineage: Chains) -> List<Text> {
   // It names each unresolved box, and no other.
-  claim before identify(_, id) { derivation.layout.shapes[id].fate is :unresolved }
+  claim before identify(_, _, id) { derivation.layout.shapes[id].fate is :unresolved }
   claim every id, shape in derivation.layout.shapes {
     if shape.fate is :unresolved {
-      any identify(_, named) returned entry {
+      any identify(_, _, named) returned entry {
         named == id and entry.size > 0 and result.has(entry[0])
       }
     }
@@ -131,7 +134,7 @@ fn unresolved(derivation: Derivation) -> List<Text> {
   var lines = List<Text>()
   for id, shape in derivation.layout.shapes {
     if shape.fate is not :unresolved { continue }
-    lines.extend(identify(derivation.layout, id))
+    lines.extend(identify(derivation.layout, lineage, id))
     match derivation.misses.get(id) {
       some(misses) => for miss in misses { lines.push("  {explain(miss)}") }
       none => lines.push("  There is no rule for the label {shape.label}.")
@@ -178,7 +181,7 @@ spec fn has_given_way(derivation: Derivation, rule: Str) -> Bool {
   }
 }
 
-fn passed_over(derivation: Derivation) -> List<Text> {
+fn passed_over(derivation: Derivation, lineage: Chains) -> List<Text> {
   // It names each rule that gave way, and no other.
   claim every rule: Text {
     has_given_way(derivation, rule) == any explain(miss) returned _ { miss.rule == rule }
@@ -187,7 +190,7 @@ fn passed_over(derivation: Derivation) -> List<Text> {
   var lines = List<Text>()
   for _, of_one_rule in giving_way(derivation) {
     (id, miss) = of_one_rule[0]
-    lines.extend(identify(derivation.layout, id))
+    lines.extend(identify(derivation.layout, lineage, id))
     lines.push("  {explain(miss)}")
     others = of_one_rule.size - 1
     if others > 0 {
@@ -198,11 +201,14 @@ fn passed_over(derivation: Derivation) -> List<Text> {
   lines
 }
 
-fn identify(site: Layout, id: Id) -> List<Text> {
+fn identify(site: Layout, lineage: Chains, id: Id) -> List<Text> {
   shape = site.shapes[id]
   start = shape.block.height.start
   elevation = if start == 0 { "on the ground" } else { "{metres(start)} m up" }
-  ["{shape.label}, {size(shape)} m, at ({place(shape)}), {elevation}", "  Rules: {chain(site, id)}"]
+  [
+    "{shape.label}, {size(shape)} m, at ({place(shape)}), {elevation}",
+    "  Rules: {chain(lineage, id)}",
+  ]
 }
 
 fn explain(miss: Miss) -> Text { "Rule {miss.rule} doesn't fit: {miss.reason.explanation()}." }
@@ -295,7 +301,7 @@ fn warning(rule: Str, plot_names: [Text]) -> Text {
 // One drawing with its table of parts, which stands for a run of floors that are alike.
 data Sheet { elevations: List<Int>, regions: List<Region>, rows: List<List<Text>> }
 
-fn sheets(site: Layout, floor: FloorNumber?) -> List<Sheet> {
+fn sheets(site: Layout, lineage: Chains, floor: FloorNumber?) -> List<Sheet> {
   claim every sheet in result { drawing.are_apart(sheet.regions) }
 
   // Each unresolved box, and each built part that's asked for, is on a sheet for its height, even
@@ -311,7 +317,7 @@ fn sheets(site: Layout, floor: FloorNumber?) -> List<Sheet> {
       every id in done.parts { is_on_a_sheet(all, site.shapes[id], done.elevation) }
     }
 
-    sheet = sheet_for(site, plan)
+    sheet = sheet_for(site, lineage, plan)
     prove every i in 0..plan.parts.size {
       every j in 0..i {
         not site.shapes[plan.parts[i]].block.overlaps(site.shapes[plan.parts[j]].block)
@@ -374,7 +380,7 @@ spec fn stands_for(region: Region, part: Shape) -> Bool {
     and if part.fate is :unresolved { region.key.starts_with("?") } else { true }
 }
 
-fn sheet_for(site: Layout, plan: Plan) -> Sheet {
+fn sheet_for(site: Layout, lineage: Chains, plan: Plan) -> Sheet {
   claim result.elevations == [plan.elevation] and result.regions.size == plan.parts.size
   claim every at, id in plan.parts { stands_for(result.regions[at], site.shapes[id]) }
 
@@ -403,7 +409,7 @@ fn sheet_for(site: Layout, plan: Plan) -> Sheet {
       size(part),
       square_metres(block.footprint()),
       place(part),
-      chain(site, id),
+      chain(lineage, id),
     ])
   }
 
@@ -421,13 +427,8 @@ fn place(shape: Shape) -> Text {
 }
 
 // A rule that was used several times in a row is named once, with the count.
-fn chain(site: Layout, id: Id) -> Text {
-  rules = site.chain(id)
-  if rules.is_empty() { return "(none)" }
-  var links = List<Text>()
-  for run in rules.chunks_by(rule => rule) {
-    links.push(if run.size == 1 { run[0] } else { "{run[0]} ×{run.size}" })
-  }
-
-  links.join(" > ")
+fn chain(lineage: Chains, id: Id) -> Text {
+  runs = lineage.behind(id)
+  if runs.is_empty() { return "(none)" }
+  runs.map(run => if run.times == 1 { run.rule } else { "{run.rule} ×{run.times}" }).join(" > ")
 }

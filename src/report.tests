@@ -4,11 +4,14 @@ fn run(plot: Str, draft: Str) -> Derivation {
   derive.derive(plots.parse(plot)[0], rules.parse(draft), max_boxes: 1000)
 }
 
+fn chains_of(derivation: Derivation) -> Chains { Chains.of(derivation.layout) }
+
 // Gives each sheet's title, and then the key, label and state of its parts.
 fn outline(derivation: Derivation, floor: Int? = none) -> List<Text> {
-  sheets(derivation.layout, floor.map(number => Integer.from_int(number))).map(sheet => {
-    "{sheet.title()}: {sheet.rows.map(row => row[..3].join(" ")).join(", ")}"
-  })
+  sheets(derivation.layout, chains_of(derivation), floor.map(number => Integer.from_int(number)))
+    .map(sheet => {
+      "{sheet.title()}: {sheet.rows.map(row => row[..3].join(" ")).join(", ")}"
+    })
 }
 
 test "a tall floor and an unresolved box show on the plans that cut them" {
@@ -73,8 +76,10 @@ test "one floor's plans aren't merged, however many are alike" {
       rule d: flat -> built
       """,
   )
-  expect sheets(derivation.layout, none).last()?.title() == "Plan at 4, 5, 6 m"
-  expect sheets(derivation.layout, Integer.from_int(3)).map(sheet => sheet.title())
+  expect sheets(derivation.layout, chains_of(derivation), none).last()?.title()
+    == "Plan at 4, 5, 6 m"
+  expect sheets(derivation.layout, chains_of(derivation), Integer.from_int(3))
+      .map(sheet => sheet.title())
     == ["Plan at 3 m", "Plan at 4 m", "Plan at 5 m", "Plan at 6 m"]
 }
 
@@ -86,7 +91,7 @@ test "a rule that's used again and again is named once" {
       rule air: plot, strip -> open
       """,
   )
-  expect chain(derivation.layout, derivation.layout.shapes.size - 1) == "peel ×4 > air"
+  expect chain(chains_of(derivation), derivation.layout.shapes.size - 1) == "peel ×4 > air"
 }
 
 test "an unresolved box is reported with why each rule didn't fit" {
@@ -98,7 +103,7 @@ test "an unresolved box is reported with why each rule didn't fit" {
       rule c: house -> repeat depth every 6 as bay
       """,
   )
-  expect unresolved(derivation) == [
+  expect unresolved(derivation, chains_of(derivation)) == [
     "house, 4 × 5 m, at (0, 0), on the ground",
     "  Rules: a",
     "  Rule b doesn't fit: its condition is false.",
@@ -107,7 +112,7 @@ test "an unresolved box is reported with why each rule didn't fit" {
     "  Rules: a",
     "  There is no rule for the label shed.",
   ]
-  expect passed_over(derivation).is_empty()
+  expect passed_over(derivation, chains_of(derivation)).is_empty()
 }
 
 test "falling back on a laxer rule is pointed out, unless a condition asked for it" {
@@ -120,7 +125,7 @@ test "falling back on a laxer rule is pointed out, unless a condition asked for 
       rule lax: bay -> open
       """,
   )
-  expect passed_over(derivation) == [
+  expect passed_over(derivation, chains_of(derivation)) == [
     "bay, 3 × 5 m, at (0, 0), on the ground",
     "  Rules: a > lax",
     "  Rule strict doesn't fit: its strips would leave nothing of the box.",
@@ -158,7 +163,8 @@ table Reason | draft: Str                                | words: Str {
 test "each reason for not fitting is put in words" {
   reason = each(Reason.all)
   derivation = run("plot a width 9 depth 5 far 1", "rule a: {reason.draft}")
-  expect unresolved(derivation).last() == "  Rule a doesn't fit: {reason.words}."
+  expect unresolved(derivation, chains_of(derivation)).last()
+    == "  Rule a doesn't fit: {reason.words}."
 }
 
 test "ground that's refused or unresolved isn't counted as open" {
@@ -200,6 +206,6 @@ test "every exemption has a line, in the order written, with its cap however lar
     "Exempt duct: 0.000033 m² of 10 m², up to 0.000033 m²",
     "Exempt bin: 0 m² of 10 m², up to 0 m²",
   ]
-  expect refusals(derivation.layout).last()
+  expect refusals(derivation.layout, chains_of(derivation)).last()
     == "  Another 70 m² would make 139.999967 m², and 100 m² is allowed."
 }
