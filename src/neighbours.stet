@@ -36,19 +36,34 @@ pub fn Columns.add(edit self, site: Layout, id: Id) {
 // Returns whether a shape with this label shares some of that side's wall. A corner isn't enough.
 pub fn is_beside(site: Layout, columns: Columns, id: Id, side: Side, label: Str) -> Bool {
   face = site.shapes[id].block.layer_outside(side.axis, side.is_at_start) else return false
-  has_neighbour_in(site, columns, id, face, label)
+  has_neighbour_in(site, columns, layout.root, id, face, label)
 }
 
 // Returns whether a shape with this label is directly under some of this one.
 pub fn is_over(site: Layout, columns: Columns, id: Id, label: Str) -> Bool {
   face = site.shapes[id].block.layer_outside(:height, is_at_start: true) else return false
-  has_neighbour_in(site, columns, id, face, label)
+
+  // The floor beneath was cut from the nearest ancestor that begins lower.
+  var around = id
+  while not site.shapes[around].block.overlaps(face) {
+    around = site.shapes[around].parent else panic("the plot begins on the ground")
+  }
+
+  has_neighbour_in(site, columns, around, id, face, label)
 }
 
-// Walks down the tree, and enters only the shapes that reach the face.
-fn has_neighbour_in(site: Layout, columns: Columns, id: Id, face: Block, label: Str) -> Bool {
+// Walks down the tree from a shape that has all of the face, and enters only the shapes that reach
+// the face.
+fn has_neighbour_in(
+  site: Layout,
+  columns: Columns,
+  around: Id,
+  id: Id,
+  face: Block,
+  label: Str,
+) -> Bool {
   block = site.shapes[id].block
-  var to_visit: List<Id> = [layout.root]
+  var to_visit: List<Id> = [around]
   while to_visit.pop() is some(current) {
     shape = site.shapes[current]
     if not shape.block.overlaps(face) { continue }

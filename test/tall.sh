@@ -48,4 +48,15 @@ for rising in at_once one_by_one; do
   check 1 'Plan at 59997 m' --floor 0
 done
 
+# A tower that steps back has a new footprint on every floor.
+rising=stepped question='level = 0 or over flat'
+echo 'plot a width 41 depth 1 allowance 840020' > plots
+cat > rules <<END
+rule up: plot, wing -> stack 1 floor of 3 as flat, rest as upper
+rule back: upper -> trim left 0.001 as ledge, rest as wing
+rule use: flat when $question -> built
+rule air: ledge -> open
+END
+check 0 ' 40000 120000 0 1 0' --summary --max-boxes 200000
+
 exit $status
