@@ -73,6 +73,7 @@ fn has_neighbour_in(
     // The floors that end below the face can't reach it. The air that they were cut from does, but
     // the lowest with a label can answer for the rest.
     if children.row == :height
+        and keeps_footprint(site.shapes[children.end - 1])
         and columns.by_footprint.get(footprint_of(shape.block)) is some(column)
         and column.highest_up_to(site, face.height.start) is some(higher)
         and higher > current {
@@ -99,6 +100,11 @@ fn has_neighbour_in(
 // A shape that the block was cut from surrounds it, and isn't its neighbour.
 fn is_neighbour(shape: Shape, block: Block, face: Block, label: Str) -> Bool {
   shape.label == label and shape.block.overlaps(face) and not shape.block.overlaps(block)
+}
+
+// Returns whether it was stacked on or relabelled, so that its column may go on.
+fn keeps_footprint(air: Shape) -> Bool {
+  air.fate is :divided(children) and (children.row == :height or children.end == children.first + 1)
 }
 
 // Returns the highest of its stacked shapes that begins at this elevation or below.
