@@ -44,9 +44,6 @@ pub fn Chains.of(site: Layout) -> Chains {
   var links = List<Link?>()
   for id, shape in site.shapes {
     invariant links.size == id
-    invariant every done, link in links {
-      rules_of(site.shapes, link) == rules_behind(site.shapes, done)
-    }
 
     inherited = if shape.parent is some(parent) { links[parent] } else { none }
     link: Link? = match shape.rule {

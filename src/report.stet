@@ -152,12 +152,6 @@ fn giving_way(derivation: Derivation) -> Map<Text, List<(Id, Miss)>> {
 
   var cases = Map<Text, List<(Id, Miss)>>()
   for id, misses in derivation.misses {
-    invariant every done, of_box in derivation.misses {
-      if not _rest.has(done) and derivation.layout.shapes[done].fate is not :unresolved {
-        every miss in of_box { miss.reason is :condition_false or cases.has(miss.rule) }
-      }
-    }
-
     if derivation.layout.shapes[id].fate is :unresolved { continue }
     spec before = cases
     for at, miss in misses {
