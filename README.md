@@ -279,7 +279,7 @@ These hold for every plot and every draft, in runs that finish. Each says where 
   and the plan's title, table and printing.
 - The rule that's recorded on a box is the one that was chosen for it, and a chain is the rules
   recorded on a part's ancestors, in order, and then on the part. Naming a stack's rule only once,
-  and printing the chain, are only tested.
+  and printing each part's own chain beside it, are only tested.
 
 **Formulas**
 - Each `+`, `-`, `*`, `/`, `min`, `max` and comparison is exact, even at a tie. Putting them together
@@ -294,7 +294,7 @@ footprint and overlap. A slip there would be for the tests to catch.
 ## What's only tested
 
 Besides what's named above: reading the options and the files, refusing the mistakes in them, finding
-neighbours, the totals and the summary, the limit on boxes, and all the words that are printed.
+neighbours, the totals and the summary's table, the limit on boxes, and all the words that are printed.
 
 - src/model.tests generates plots, and drafts with every form of every action and conditions on every
   measure, each with exemptions and without. It compares each box, chain, total and reason with those
