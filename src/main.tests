@@ -1181,3 +1181,216 @@ test "no option that the help lists can be given twice" with scenarios {
     }
   })
 }
+
+test "rounded sizes are printed as they are, and roads on their own sides" with scenarios {
+  plots = "plot a width 10 depth 4 road rear 7.5 road right 6 far 3"
+  draft = """
+    rule up: plot -> stack 3 floors of 10 / 3 as storey
+    rule rooms: storey -> repeat width every 3 as room
+    rule use: room -> built
+    """
+  stdout = """
+    {report.legend}
+    PLOT a
+    10 m wide, 4 m deep, 40 m²
+    Roads: rear 7.5 m, right 6 m
+    Floor area: 120 m² of 120 m² allowed, FAR 3.00
+    Height: 9.999 m, in 3 floors
+    Ground: 40 m² covered, 0 m² open
+
+    Ground plan
+    ░░░░░░░░░░░ road 7.5 m ░░░░░░░░░░░
+    ┌─────────┬─────────┬─────────┐ ░░
+    │         │         │         │ ░░
+    │         │         │         │ ░░
+    │ 1 room  │ 2 room  │ 3 room  │ ░░
+    │         │         │         │ ░░
+    │         │         │         │ ░░
+    └─────────┴─────────┴─────────┘ ░░
+    Part  Label  State  Size m             Area m²  Place m   Rules
+       1  room   built  3.333 × 4 × 3.333   13.332  0, 0      up > rooms > use
+       2  room   built  3.334 × 4 × 3.333   13.336  3.333, 0  up > rooms > use
+       3  room   built  3.333 × 4 × 3.333   13.332  6.667, 0  up > rooms > use
+
+    Plan at 3.333, 6.666 m
+    ░░░░░░░░░░░ road 7.5 m ░░░░░░░░░░░
+    ┌─────────┬─────────┬─────────┐ ░░
+    │         │         │         │ ░░
+    │         │         │         │ ░░
+    │ 1 room  │ 2 room  │ 3 room  │ ░░
+    │         │         │         │ ░░
+    │         │         │         │ ░░
+    └─────────┴─────────┴─────────┘ ░░
+    Part  Label  State  Size m             Area m²  Place m   Rules
+       1  room   built  3.333 × 4 × 3.333   13.332  0, 0      up > rooms > use
+       2  room   built  3.334 × 4 × 3.333   13.336  3.333, 0  up > rooms > use
+       3  room   built  3.333 × 4 × 3.333   13.332  6.667, 0  up > rooms > use
+
+    SUMMARY
+    Plot  Area m²  Allowed m²  Built m²   FAR  Floors  Height m  Open m²  Refused  Unresolved
+    a          40         120       120  3.00       3     9.999        0        0           0
+
+    """
+  with_files(plots, draft, () => {
+    expect run_command("plots rules --columns 30") == CommandResult { stdout }
+  })
+}
+
+test "a report lists a thin unresolved box, and each rule that gave way" with scenarios {
+  plots = "plot a width 12 depth 9 far 1"
+  draft = """
+    rule edge: plot -> trim right 0.001 as sliver, rest as land
+    rule spin: sliver -> relabel as sliver
+    rule peel: land -> trim front 3 as strip, rest as land
+    rule deep: strip -> trim front 4 as yard, rest as yard
+    rule air: strip, land, yard -> open
+    """
+  stdout = """
+    {report.legend}
+    PLOT a
+    12 m wide, 9 m deep, 108 m²
+    Roads: none
+    Floor area: 0 m² of 108 m² allowed, FAR 0.00
+    Height: 0 m, in 0 floors
+    Ground: 0 m² covered, 107.991 m² open, 0.009 m² unresolved
+
+    Ground plan
+    ┌───────────────────────┬──┐
+    │·······················│??│
+    │······· 4 land ········│??│
+    ├───────────────────────┤??│
+    │·······················│??│
+    │······· 3 strip ·······│?2│
+    ├───────────────────────┤??│
+    │·······················│??│
+    │······· 1 strip ·······│??│
+    └───────────────────────┴──┘
+    Part  Label   State       Size m      Area m²  Place m    Rules
+       1  strip   open        11.999 × 3   35.997  0, 0       edge > peel > air
+      ?2  sliver  UNRESOLVED  0.001 × 9     0.009  11.999, 0  edge > spin
+       3  strip   open        11.999 × 3   35.997  0, 3       edge > peel ×2 > air
+       4  land    open        11.999 × 3   35.997  0, 6       edge > peel ×2 > air
+
+    Unresolved
+      sliver, 0.001 × 9 m, at (11.999, 0), on the ground
+        Rules: edge > spin
+        Rule spin doesn't fit: it has already been used on this very box, and would go round in a circle.
+
+    Rules that didn't fit, where a later one was used
+      strip, 11.999 × 3 m, at (0, 0), on the ground
+        Rules: edge > peel > air
+        Rule deep doesn't fit: its strips would leave nothing of the box.
+        Nor did it fit 1 other box.
+      land, 11.999 × 3 m, at (0, 6), on the ground
+        Rules: edge > peel ×2 > air
+        Rule peel doesn't fit: its strips would leave nothing of the box.
+
+    SUMMARY
+    Plot  Area m²  Allowed m²  Built m²   FAR  Floors  Height m  Open m²  Refused  Unresolved
+    a         108         108         0  0.00       0         0  107.991        0           1
+    Rule peel didn't fit, and a later one was used, on: a
+    Rule deep didn't fit, and a later one was used, on: a
+    Rules never used: deep
+
+    """
+  with_files(plots, draft, () => {
+    expect run_command("plots rules --columns 24") == CommandResult { exit_code: 1, stdout }
+  })
+}
+
+test "a floor touches the air above a neighbouring stack, under the label that it once had"
+    with scenarios {
+  plots = "plot a width 20 depth 10 far 30"
+  draft = """
+    exempt balcony
+    rule cut: plot -> split width into rest as west, rest as east
+    rule low: west -> stack 10 floors of 2 as shop, rest as gap
+    rule name: gap -> relabel as refuge
+    rule high: refuge -> stack 10 floors of 2 as office
+    rule up: east -> stack 15 floors of 3 as storey
+    rule view: storey when touches gap and not touches roof -> split depth into rest as flat, 1 as balcony
+    rule use: shop, office, storey, flat, balcony -> built
+    """
+  stdout = """
+    SUMMARY
+    Plot  Area m²  Allowed m²  Built m²  Exempt m²  Counted m²    FAR  Floors  Height m  Open m²  Refused  Unresolved
+    a         200        6000      3500         70        3430  17.15      20        45        0        0           0
+
+    """
+  expect_summary(plots, draft, stdout)
+}
+
+test "`touches` misses a neighbour that begins higher up" with scenarios {
+  plots = "plot a width 20 depth 10 far 9"
+  draft = """
+    rule cut: plot -> split width into rest as wing, rest as gap
+    rule up: wing -> stack 1 floor of 3 as shop, rest as upper
+    rule more: upper -> stack 2 floors of 3 as flat
+    rule light: gap when touches flat -> open
+    rule infill: gap -> stack 4 floors of 3 as shop
+    rule use: shop, flat -> built
+    """
+  stdout = """
+    SUMMARY
+    Plot  Area m²  Allowed m²  Built m²   FAR  Floors  Height m  Open m²  Refused  Unresolved
+    a         200        1800       700  3.50       4        12        0        0           0
+    Rules never used: light
+
+    """
+  expect_summary(plots, draft, stdout)
+}
+
+test "`over` isn't true of a wing's label, and the height and floors can be different wings'"
+    with scenarios {
+  plots = "plot a width 20 depth 10 far 9"
+  draft = """
+    rule cut: plot -> split width into rest as hall, rest as podium
+    rule tall: hall -> stack 1 floor of 12 as room
+    rule base: podium -> stack 1 floor of 3 as shop, rest as upper
+    rule garden: upper when over podium -> open
+    rule homes: upper when over shop -> stack 2 floors of 3 as room
+    rule use: room, shop -> built
+    """
+  stdout = """
+    SUMMARY
+    Plot  Area m²  Allowed m²  Built m²   FAR  Floors  Height m  Open m²  Refused  Unresolved
+    a         200        1800       400  2.00       3        12        0        0           0
+    Rules never used: garden
+
+    """
+  expect_summary(plots, draft, stdout)
+}
+
+test "a misspelt label is reported in a condition first, and then in an exemption" with scenarios {
+  (condition, message) = each(
+    (" when touches falt", "4:1: rule use looks for `falt`"),
+    ("", "2:8: `stiars` is exempted"),
+  )
+  draft = """
+    rule up: plot, wnig -> stack 2 floors of 3 as storey
+    exempt stiars
+    rule core: storey -> split depth into rest as flat, 2 as stairs
+    rule use: flat, stairs{condition} -> built
+    """
+  stderr = "plotrules: rules:{message}, but no rule gives a box that label\n"
+  with_files("plot a width 10 depth 10 far 2", draft, () => {
+    expect run_command("plots rules --summary") == CommandResult { exit_code: 2, stderr }
+  })
+}
+
+test "a size that divides by zero on a later plot leaves no results for the first" with scenarios {
+  plots = """
+    plot a width 10 depth 10 road front 9 far 2
+    plot b width 10 depth 10 far 2
+    """
+  draft = """
+    rule setback: plot -> trim front 18 / road.front as yard, rest as house
+    rule up: house -> stack 2 floors of 3 as storey
+    rule use: storey -> built
+    rule air: yard -> open
+    """
+  stderr = "plotrules: rules:1: on plot b, rule setback divides by zero\n"
+  with_files(plots, draft, () => {
+    expect run_command("plots rules") == CommandResult { exit_code: 2, stderr }
+  })
+}
