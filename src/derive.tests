@@ -1,11 +1,8 @@
 import ./chains { Chains }
 import ./measure { metres, square_metres }
+import ./samples { run }
 
 const corner_plot = "plot a width 10 depth 20 road front 9 road left 6 far 1"
-
-fn run(draft: Str, plot: Str = corner_plot) -> Derivation {
-  derive(plots.parse(plot)[0], rules.parse(draft), max_boxes: 1000)
-}
 
 // Describes each part, with the rules behind it.
 fn Derivation.parts(self) -> List<Text> {
@@ -22,7 +19,7 @@ fn Derivation.parts(self) -> List<Text> {
 }
 
 test "rules replace boxes, and each part remembers its chain" {
-  expect run("""
+  expect run(corner_plot, """
     rule setbacks: plot -> trim front 3 as yard, rest as envelope
     rule wings: envelope -> split width into 4 as wing, rest as yard
     rule bays: wing -> repeat depth every 8 as bay
@@ -38,7 +35,7 @@ test "rules replace boxes, and each part remembers its chain" {
 }
 
 test "the first rule that fits is used, and the misses are kept" {
-  derivation = run("""
+  derivation = run(corner_plot, """
     rule wide_road: plot when road.front > 9 -> open
     rule too_deep: plot -> trim front 20 as yard, rest as house
     rule fits: plot -> relabel as house
@@ -58,7 +55,7 @@ test "conditions see the box, the plot and its roads" {
     "road.front = 9 and road.left = 6 and road.rear = 0 and road.right = 0",
     "setback.front = 1 and setback.rear = 2 and setback.left = 4.5 and setback.right = 0.5",
   )
-  expect run("""
+  expect run(corner_plot, """
     rule a: plot -> trim front 1 as y, rear 2 as y, left 4.5 as y, right 0.5 as y, rest as core
     rule b: core when {condition} -> open
     """)
@@ -68,25 +65,26 @@ test "conditions see the box, the plot and its roads" {
 }
 
 test "rules that go round in a circle leave the box unresolved" {
-  derivation = run("rule a: plot -> relabel as x  rule b: x -> trim left 0 as y, rest as plot")
+  derivation =
+    run(corner_plot, "rule a: plot -> relabel as x  rule b: x -> trim left 0 as y, rest as plot")
   expect derivation.parts() == ["plot 10x20 unresolved: a b"]
   expect derivation.misses.get(2) == [Miss { rule: "a", reason: :already_used }]
 }
 
 test "a rule can be used again on a smaller box" {
-  expect run("rule peel: plot -> trim front 8 as strip, rest as plot").parts().last()
+  expect run(corner_plot, "rule peel: plot -> trim front 8 as strip, rest as plot").parts().last()
     == "plot 10x4 unresolved: peel peel"
 }
 
 test "a draft that runs away or divides by zero is stopped" {
   action = each("repeat width every 0.001 as x", "split depth into rest as plot, rest as plot")
-  expect run("rule a: plot -> {action}") fails Stopped {
+  expect run(corner_plot, "rule a: plot -> {action}") fails Stopped {
     rule: "a",
     line: 1,
     cause: :too_many_boxes,
   }
 
-  expect run("\nrule a: plot when 1 / road.rear > 0 -> open") fails Stopped {
+  expect run(corner_plot, "\nrule a: plot when 1 / road.rear > 0 -> open") fails Stopped {
     rule: "a",
     line: 2,
     cause: :division_by_zero,
@@ -101,11 +99,11 @@ fn Derivation.elevations(self) -> List<Text> {
 
 test "a stack adds floors, and leaves a roof" {
   derivation = run(
+    "plot a width 10 depth 20 far 9",
     """
       rule up: plot -> stack 2.9 floors of 3 as storey
       rule use: storey -> built
       """,
-    "plot a width 10 depth 20 far 9",
   )
   expect derivation.elevations() == ["storey@0 built", "storey@3 built", "roof@6 open"]
   expect derivation.parts()[1] == "storey 10x20 built: up use"
@@ -115,19 +113,19 @@ test "a stack adds floors, and leaves a roof" {
 test "a floor may use the last of the allowance, and not a square millimetre more" {
   (allowance, floors) = each(("400", 2), ("399.999999", 1), ("599.999999", 2), ("0", 0))
   plot = "plot a width 10 depth 20 allowance {allowance}"
-  result = run("rule up: plot -> stack floors of 3 as storey", plot).layout
+  result = run(plot, "rule up: plot -> stack floors of 3 as storey").layout
   expect result.built == floors * 200_000_000
   expect result.shapes.last()?.fate == :refused(floors * 200_000_000, 200_000_000)
 }
 
 test "wings rise together, and a small one can use what a large one can't" {
   derivation = run(
+    "plot a width 10 depth 10 allowance 220",
     """
       rule wings: plot -> split width into 8 as large, 2 as small
       rule up: large, small -> stack 3 floors of 3 as storey
       rule use: storey -> built
       """,
-    "plot a width 10 depth 10 allowance 220",
   )
   expect derivation.elevations() == [
     "storey@0 built",
@@ -142,6 +140,7 @@ test "wings rise together, and a small one can use what a large one can't" {
 
 test "what's above a stack can step back, and consult the area built so far" {
   derivation = run(
+    "plot a width 10 depth 20 allowance 250",
     """
       rule base: plot -> stack 1 floor of 4 as shop, rest as upper
       rule step: upper when level = 1 and elevation = 4 and built = 200 and covered = 200 ->
@@ -150,7 +149,6 @@ test "what's above a stack can step back, and consult the area built so far" {
       rule use: shop, flat -> built
       rule air: terrace -> open
       """,
-    "plot a width 10 depth 20 allowance 250",
   )
   expect derivation.parts() == [
     "shop 10x20 built: base use",
@@ -162,12 +160,12 @@ test "what's above a stack can step back, and consult the area built so far" {
 
 test "`covered` is the ground floors alone, however many are above them" {
   derivation = run(
+    "plot a width 10 depth 10 far 9",
     """
       rule wings: plot -> split width into 4 as wing, 2 as yard, 4 as wing
       rule base: wing -> stack 2 floors of 3 as storey, rest as upper
       rule coverage: upper when covered = 80 and built = 160 -> open
       """,
-    "plot a width 10 depth 10 far 9",
   )
   expect derivation.elevations().count(part => part == "upper@6 open") == 2
 }
@@ -179,12 +177,12 @@ test "the pieces of an upper floor, or of the air above one, keep its level" {
     "repeat depth every 10 as piece",
   )
   derivation = run(
+    "plot a width 10 depth 20 far 9",
     """
       rule base: plot -> stack 2 floors of 3 as storey, rest as upper
       rule cut: storey, upper -> {action}
       rule check: piece when level = elevation / 3 -> relabel as found
       """,
-    "plot a width 10 depth 20 far 9",
   )
   found = derivation.layout.shapes.filter(shape => shape.label == "found")
   expect found.map(shape => shape.level) == [0, 0, 1, 1, 2, 2]
@@ -194,13 +192,13 @@ test "a floor's height is rounded to the nearest millimetre, and a half goes up"
   (height, millimetres) =
     each(("8 / 3", 2667), ("10 / 3", 3333), ("3.0005", 3001), ("3.00049", 3000), ("0.001", 1))
   derivation =
-    run("rule up: plot -> stack 2 floors of {height} as storey", "plot a width 1 depth 1 far 9")
+    run("plot a width 1 depth 1 far 9", "rule up: plot -> stack 2 floors of {height} as storey")
   floors = derivation.layout.shapes.filter(shape => shape.is_indoors)
   expect floors.map(floor => floor.block.height.end) == [millimetres, 2 * millimetres]
 }
 
 test "only a floor can be built, and a floor can't be opened or stacked on from inside" {
-  derivation = run("""
+  derivation = run(corner_plot, """
     rule a: plot -> built
     rule b: plot -> stack 0.9 floors of 3 as storey
     rule c: plot -> stack 1 floor of 0 as storey
@@ -215,17 +213,17 @@ test "only a floor can be built, and a floor can't be opened or stacked on from 
 
 test "a stack that runs away is stopped" {
   plot = "plot a width 1 depth 1 far 100000"
-  expect run("rule a: plot -> stack floors of 3 as x", plot) fails Stopped {
+  expect run(plot, "rule a: plot -> stack floors of 3 as x") fails Stopped {
     cause: :too_many_boxes,
     ..,
   }
 
   expect run(
-    "rule a: plot -> stack floors of {each("500000", "9".repeat(30))} as x",
     plot,
+    "rule a: plot -> stack floors of {each("500000", "9".repeat(30))} as x",
   ) fails Stopped { cause: :too_high, .. }
 
-  expect run("rule a: plot -> stack {"9".repeat(30)} floors of 3 as x", plot) fails Stopped {
+  expect run(plot, "rule a: plot -> stack {"9".repeat(30)} floors of 3 as x") fails Stopped {
     cause: :too_many_boxes,
     ..,
   }
@@ -233,7 +231,7 @@ test "a stack that runs away is stopped" {
 
 test "the allowance ends a stack, however many floors it asks for" {
   count = each("9223372036854775807", "9223372036854775808", "9".repeat(30))
-  expect run("rule up: plot -> stack {count} floors of 3 as storey").elevations()
+  expect run(corner_plot, "rule up: plot -> stack {count} floors of 3 as storey").elevations()
     == ["storey@0 unresolved", "plot@3 refused(200000000, 200000000)"]
 }
 
@@ -257,7 +255,7 @@ table Touch    | condition: Str                                  | cells: Str {
 
 test "a box touches what shares its wall, and not its corner" {
   touch = each(Touch.all)
-  derivation = run("""
+  derivation = run(corner_plot, """
     rule a: plot -> split depth into rest as half, rest as row
     rule b: half -> split width into rest as court, rest as cell
     rule c: row -> repeat width every 5 as cell
@@ -268,6 +266,7 @@ test "a box touches what shares its wall, and not its corner" {
 
 test "an upper floor sees what it's over, and the open space beside it" {
   derivation = run(
+    "plot a width 10 depth 20 far 9",
     """
       rule a: plot -> trim rear 5 as yard, rest as house
       rule b: house -> stack 1 floor of 3 as ground, rest as upper
@@ -276,7 +275,6 @@ test "an upper floor sees what it's over, and the open space beside it" {
       rule e: storey -> repeat width every 5 as flat
       rule f: flat when over shop and touches yard at rear -> relabel as found
       """,
-    "plot a width 10 depth 20 far 9",
   )
   expect derivation.labelled("found") == ["0,0"]
 }
@@ -338,7 +336,7 @@ test "a box sees each label that its neighbours get without waiting, whichever s
     expected.push(if is_by_court { "yes" } else { "no" })
   }
 
-  answers = run(draft).layout.shapes.filter(shape => shape.label is "yes" | "no")
+  answers = run(corner_plot, draft).layout.shapes.filter(shape => shape.label is "yes" | "no")
   in_order = answers.sorted_by(shape => (shape.block.width.start, shape.block.depth.start))
   expect in_order.map(shape => shape.label) == expected
 }
@@ -350,6 +348,7 @@ fn Derivation.exempt_areas(self) -> List<Text> {
 
 test "an exemption covers what ends as built with its labels, and nothing else" {
   derivation = run(
+    "plot a width 10 depth 20 far 9",
     """
       exempt stairs, lift
       exempt storey, store, yard
@@ -360,7 +359,6 @@ test "an exemption covers what ends as built with its labels, and nothing else" 
       rule e: stairs, lift, flat -> built
       rule f: yard -> open
       """,
-    "plot a width 10 depth 20 far 9",
   )
   expect derivation.exempt_areas() == ["60 of 60", "0 of 0"]
   expect derivation.layout.built == 200_000_000 and derivation.layout.counted == 140_000_000
@@ -376,7 +374,7 @@ test "labels share a cap, which is rounded down and is never negative" {
     ("road.left - road.front", "0"),
     ("0 - {"9".repeat(50)}", "0"),
   )
-  expect run("""
+  expect run(corner_plot, """
     exempt stairs, lift up to {cap}
     rule a: plot -> stack 1 floor of 3 as storey
     rule b: storey -> split width into rest as stairs, rest as lift
@@ -388,7 +386,7 @@ test "labels share a cap, which is rounded down and is never negative" {
 
 test "`counted` leaves out what's exempt, and the other measures don't" {
   (exemption, counted) = each(("", 200), ("exempt parking", 0), ("exempt parking up to 50", 150))
-  expect run("""
+  expect run(corner_plot, """
     {exemption}
     rule a: plot -> stack 1 floor of 3 as parking, rest as upper
     rule b: parking -> built
@@ -406,9 +404,9 @@ test "exempt floors can add up to more than any allowance, until today's limits 
     rule b: deck -> built
     rule c: upper when built = 20 * plot.area and counted = 0 -> open
     """
-  expect run(draft.replace("?", "20"), plot).elevations().last() == "upper@60 open"
-  expect run(draft.replace("?", ""), plot) fails Stopped { cause: :too_many_boxes, .. }
-  expect run(draft.replace("? floors of 3", "floors of 30000"), plot) fails Stopped {
+  expect run(plot, draft.replace("?", "20")).elevations().last() == "upper@60 open"
+  expect run(plot, draft.replace("?", "")) fails Stopped { cause: :too_many_boxes, .. }
+  expect run(plot, draft.replace("? floors of 3", "floors of 30000")) fails Stopped {
     cause: :too_high,
     ..,
   }
@@ -429,11 +427,12 @@ test "a floor fits when there's room for what it counts, and not a square millim
     ("up to 30", "169.999999", 1),
   )
   plot = "plot a width 10 depth 10 allowance {allowance}"
-  expect run("exempt stairs {cap} {flats_and_stairs}", plot).layout.built == floors * 100_000_000
+  expect run(plot, "exempt stairs {cap} {flats_and_stairs}").layout.built == floors * 100_000_000
 }
 
 test "a floor is carved before any other box, and its pieces see it as added" {
   expect run(
+    "plot a width 10 depth 10 allowance 40",
     """
       exempt stairs
       rule wings: plot -> split width into rest as wing, rest as later
@@ -444,7 +443,6 @@ test "a floor is carved before any other box, and its pieces see it as added" {
       rule second: flat when counted = 40 -> built
       rule last: later when counted = 40 -> open
       """,
-    "plot a width 10 depth 10 allowance 40",
   ).parts()
     == [
       "later 5x10 open: wings last",
@@ -456,7 +454,7 @@ test "a floor is carved before any other box, and its pieces see it as added" {
 
 test "a piece has just one first try, whether it waits or no rule fits it" {
   // By the time that the shop is added, a rule would fit either piece.
-  derivation = run("""
+  derivation = run(corner_plot, """
     exempt stairs
     rule wings: plot -> split width into rest as wing, rest as annexe
     rule up: wing -> stack 1 floor of 3 as storey
@@ -472,7 +470,7 @@ test "a piece has just one first try, whether it waits or no rule fits it" {
 }
 
 test "a piece that waits during carving goes after the younger boxes that don't wait" {
-  derivation = run("""
+  derivation = run(corner_plot, """
     exempt stairs
     rule wings: plot -> split width into 4 as wing, 4 as annexe, 2 as gap
     rule up: wing -> stack 1 floor of 3 as stairs
@@ -488,6 +486,7 @@ test "a piece that waits during carving goes after the younger boxes that don't 
 
 test "a refused floor's carving leaves no trace" {
   derivation = run(
+    "plot a width 20 depth 10 allowance 40",
     """
       exempt stairs up to 30
       rule parts: plot -> split width into 15 as big, rest as small
@@ -500,7 +499,6 @@ test "a refused floor's carving leaves no trace" {
       rule core: storey -> split depth into rest as flat, 2 as stairs
       rule use: shop, flat, stairs -> built
       """,
-    "plot a width 20 depth 10 allowance 40",
   )
   expect derivation.parts() == [
     "big 15x10 refused(0, 120000000): parts hall",
@@ -520,9 +518,9 @@ test "a fault in carving stops the draft, even if the floor would have been refu
     ("split width into rest as x, rest as x", Cause.too_many_boxes),
   )
   draft = "rule up: plot -> stack floors of 3 as x\nrule cut: x -> {action}"
-  expect run("{draft} exempt x", plot) fails Stopped { rule: "cut", line: 2, cause: found }
+  expect run(plot, "{draft} exempt x") fails Stopped { rule: "cut", line: 2, cause: found }
     and found == cause
-  expect run(draft, plot).elevations() == ["plot@0 refused(0, 100000000)"]
+  expect run(plot, draft).elevations() == ["plot@0 refused(0, 100000000)"]
 }
 
 test "the boxes of a refused floor count towards the limit only while it's carved" {
@@ -533,8 +531,8 @@ test "the boxes of a refused floor count towards the limit only while it's carve
     rule up: bay -> stack floors of 3 as storey
     rule rooms: storey -> repeat depth every 1 as room
     """
-  expect run(draft, "plot a width 100 depth 897 allowance 0").layout.shapes.size == 101
-  expect run(draft, "plot a width 100 depth 898 allowance 0") fails Stopped {
+  expect run("plot a width 100 depth 897 allowance 0", draft).layout.shapes.size == 101
+  expect run("plot a width 100 depth 898 allowance 0", draft) fails Stopped {
     cause: :too_many_boxes,
     ..,
   }
@@ -546,8 +544,8 @@ test "a floor and its air are too many boxes, even if no rule fits it and it wou
     rule bays: plot -> repeat width every 1 as bay
     rule up: bay -> stack floors of 3 as storey
     """
-  expect run(draft, "plot a width 997 depth 1 allowance 0").layout.shapes.size == 998
-  expect run(draft, "plot a width 998 depth 1 allowance 0") fails Stopped {
+  expect run("plot a width 997 depth 1 allowance 0", draft).layout.shapes.size == 998
+  expect run("plot a width 998 depth 1 allowance 0", draft) fails Stopped {
     rule: "up",
     cause: :too_many_boxes,
     ..,

@@ -1,8 +1,5 @@
 import big { Integer }
-
-fn run(plot: Str, draft: Str) -> Derivation {
-  derive.derive(plots.parse(plot)[0], rules.parse(draft), max_boxes: 1000)
-}
+import ./samples { run }
 
 fn chains_of(derivation: Derivation) -> Chains { Chains.of(derivation.layout) }
 
