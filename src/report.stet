@@ -1,16 +1,16 @@
 // What's printed for a plot.
 import decimal
 import unicode
-import ./chains { Chains }
 import ./derive { Derivation, Miss }
 import ./drawing { Fill, Region }
-import ./layout { Id, Layout, Shape }
+import ./layout { Id, Shape }
 import ./measure { metres, square_metres }
 import ./plans { FloorNumber, Plan }
 import ./plots { Plot }
 import ./rules { Draft }
 import ./tally
 import ./totals
+import ./traced { Traced, place, size }
 
 pub const legend = """
   Plans have the front at the bottom. Blank is built, · is open, ? is unresolved, and x is a floor
@@ -34,8 +34,8 @@ pub fn describe(derivation: Derivation, columns: Int, floor: FloorNumber? = none
     text.add("\nThis plot has no floor {number}.\n")
   }
 
-  lineage = Chains.of(derivation.layout)
-  all = sheets(derivation.layout, lineage, floor)
+  traced = Traced.of(derivation)
+  all = sheets(traced, floor)
   for at, sheet in all {
     invariant every done in 0..at {
       any drawing.draw(_, regions, _) returned _ { regions == all[done].regions }
@@ -46,10 +46,9 @@ pub fn describe(derivation: Derivation, columns: Int, floor: FloorNumber? = none
     text.add(unicode.format_table([copy part_headings] + sheet.rows, part_alignments))
   }
 
-  text.add(section("Floors not added", refusals(derivation.layout, lineage)))
-  text.add(section("Unresolved", unresolved(derivation, lineage)))
-  text
-    + section("Rules that didn't fit, where a later one was used", passed_over(derivation, lineage))
+  text.add(section("Floors not added", refusals(traced)))
+  text.add(section("Unresolved", unresolved(traced)))
+  text + section("Rules that didn't fit, where a later one was used", passed_over(traced))
 }
 
 fn heading(plot: Plot) -> Text {
@@ -106,11 +105,12 @@ fn section(title: Str, lines: [Text]) -> Text {
   if lines.is_empty() { "" } else { "\n{title}\n{lines.map(line => "  {line}\n").join("")}" }
 }
 
-fn refusals(site: Layout, lineage: Chains) -> List<Text> {
+fn refusals(traced: Traced) -> List<Text> {
+  site = traced.derivation.layout
   var lines = List<Text>()
   for id, shape in site.shapes {
     :refused(counted_so_far, more) = shape.fate else continue
-    lines.extend(identify(site, lineage, id))
+    lines.extend(traced.identify(id))
     lines.push(
       "  Another {square_metres(more)} m² would make {square_metres(counted_so_far + more)} m², "
         + "and {square_metres(site.allowance)} m² is allowed."
@@ -120,22 +120,22 @@ fn refusals(site: Layout, lineage: Chains) -> List<Text> {
   lines
 }
 
-fn unresolved(derivation: Derivation, lineage: Chains) -> List<Text> {
+fn unresolved(traced: Traced) -> List<Text> {
   // It names each unresolved box, and no other.
-  claim before identify(_, _, id) { derivation.layout.shapes[id].fate is :unresolved }
-  claim every id, shape in derivation.layout.shapes {
+  claim before Traced.identify(_, id) { traced.derivation.layout.shapes[id].fate is :unresolved }
+  claim every id, shape in traced.derivation.layout.shapes {
     if shape.fate is :unresolved {
-      any identify(_, _, named) returned entry {
+      any Traced.identify(_, named) returned entry {
         named == id and entry.size > 0 and result.has(entry[0])
       }
     }
   }
 
   var lines = List<Text>()
-  for id, shape in derivation.layout.shapes {
+  for id, shape in traced.derivation.layout.shapes {
     if shape.fate is not :unresolved { continue }
-    lines.extend(identify(derivation.layout, lineage, id))
-    match derivation.misses.get(id) {
+    lines.extend(traced.identify(id))
+    match traced.derivation.misses.get(id) {
       some(misses) => for miss in misses { lines.push("  {explain(miss)}") }
       none => lines.push("  There is no rule for the label {shape.label}.")
     }
@@ -175,16 +175,16 @@ spec fn has_given_way(derivation: Derivation, rule: Str) -> Bool {
   }
 }
 
-fn passed_over(derivation: Derivation, lineage: Chains) -> List<Text> {
+fn passed_over(traced: Traced) -> List<Text> {
   // It names each rule that gave way, and no other.
   claim every rule: Text {
-    has_given_way(derivation, rule) == any explain(miss) returned _ { miss.rule == rule }
+    has_given_way(traced.derivation, rule) == any explain(miss) returned _ { miss.rule == rule }
   }
 
   var lines = List<Text>()
-  for _, of_one_rule in giving_way(derivation) {
+  for _, of_one_rule in giving_way(traced.derivation) {
     (id, miss) = of_one_rule[0]
-    lines.extend(identify(derivation.layout, lineage, id))
+    lines.extend(traced.identify(id))
     lines.push("  {explain(miss)}")
     others = of_one_rule.size - 1
     if others > 0 {
@@ -193,16 +193,6 @@ fn passed_over(derivation: Derivation, lineage: Chains) -> List<Text> {
   }
 
   lines
-}
-
-fn identify(site: Layout, lineage: Chains, id: Id) -> List<Text> {
-  shape = site.shapes[id]
-  start = shape.block.height.start
-  elevation = if start == 0 { "on the ground" } else { "{metres(start)} m up" }
-  [
-    "{shape.label}, {size(shape)} m, at ({place(shape)}), {elevation}",
-    "  Rules: {chain(lineage, id)}",
-  ]
 }
 
 fn explain(miss: Miss) -> Text { "Rule {miss.rule} doesn't fit: {miss.reason.explanation()}." }
@@ -295,15 +285,16 @@ fn warning(rule: Str, plot_names: [Text]) -> Text {
 // One drawing with its table of parts, which stands for a run of floors that are alike.
 data Sheet { elevations: List<Int>, regions: List<Region>, rows: List<List<Text>> }
 
-fn sheets(site: Layout, lineage: Chains, floor: FloorNumber?) -> List<Sheet> {
+fn sheets(traced: Traced, floor: FloorNumber?) -> List<Sheet> {
   claim every sheet in result { drawing.are_apart(sheet.regions) }
 
   // Each unresolved box, and each built part that's asked for, is on a sheet for its height, even
   // where sheets merge.
-  claim every shape in site.shapes {
+  claim every shape in traced.derivation.layout.shapes {
     if plans.must_be_seen(shape, floor) { is_on_a_sheet(result, shape, shape.block.height.start) }
   }
 
+  site = traced.derivation.layout
   var all = List<Sheet>()
   chosen = plans.plans(site, floor)
   for at, plan in chosen {
@@ -311,7 +302,7 @@ fn sheets(site: Layout, lineage: Chains, floor: FloorNumber?) -> List<Sheet> {
       every id in done.parts { is_on_a_sheet(all, site.shapes[id], done.elevation) }
     }
 
-    sheet = sheet_for(site, lineage, plan)
+    sheet = sheet_for(traced, plan)
     prove every i in 0..plan.parts.size {
       every j in 0..i {
         not site.shapes[plan.parts[i]].block.overlaps(site.shapes[plan.parts[j]].block)
@@ -374,16 +365,17 @@ spec fn stands_for(region: Region, part: Shape) -> Bool {
     and if part.fate is :unresolved { region.key.starts_with("?") } else { true }
 }
 
-fn sheet_for(site: Layout, lineage: Chains, plan: Plan) -> Sheet {
+fn sheet_for(traced: Traced, plan: Plan) -> Sheet {
+  spec shapes = traced.derivation.layout.shapes
   claim result.elevations == [plan.elevation] and result.regions.size == plan.parts.size
-  claim every at, id in plan.parts { stands_for(result.regions[at], site.shapes[id]) }
+  claim every at, id in plan.parts { stands_for(result.regions[at], shapes[id]) }
 
   var sheet = Sheet { elevations: [plan.elevation], regions: [], rows: [] }
   for position, id in plan.parts {
     invariant sheet.elevations == [plan.elevation] and sheet.regions.size == position
-    invariant every at, region in sheet.regions { stands_for(region, site.shapes[plan.parts[at]]) }
+    invariant every at, region in sheet.regions { stands_for(region, shapes[plan.parts[at]]) }
 
-    part = site.shapes[id]
+    part = traced.derivation.layout.shapes[id]
     block = part.block
     state = state_of(part)
     key = "{state.mark}{position + 1}"
@@ -403,26 +395,9 @@ fn sheet_for(site: Layout, lineage: Chains, plan: Plan) -> Sheet {
       size(part),
       square_metres(block.footprint()),
       place(part),
-      chain(lineage, id),
+      traced.chain(id),
     ])
   }
 
   sheet
-}
-
-// Only what's indoors has a height.
-fn size(shape: Shape) -> Text {
-  ground = "{metres(shape.block.width.size())} × {metres(shape.block.depth.size())}"
-  if shape.is_indoors { "{ground} × {metres(shape.block.height.size())}" } else { ground }
-}
-
-fn place(shape: Shape) -> Text {
-  "{metres(shape.block.width.start)}, {metres(shape.block.depth.start)}"
-}
-
-// A rule that was used several times in a row is named once, with the count.
-fn chain(lineage: Chains, id: Id) -> Text {
-  runs = lineage.behind(id)
-  if runs.is_empty() { return "(none)" }
-  runs.map(run => if run.times == 1 { run.rule } else { "{run.rule} ×{run.times}" }).join(" > ")
 }

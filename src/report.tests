@@ -1,14 +1,11 @@
 import big { Integer }
 import ./samples { run }
 
-fn chains_of(derivation: Derivation) -> Chains { Chains.of(derivation.layout) }
-
 // Gives each sheet's title, and then the key, label and state of its parts.
 fn outline(derivation: Derivation, floor: Int? = none) -> List<Text> {
-  sheets(derivation.layout, chains_of(derivation), floor.map(number => Integer.from_int(number)))
-    .map(sheet => {
-      "{sheet.title()}: {sheet.rows.map(row => row[..3].join(" ")).join(", ")}"
-    })
+  sheets(Traced.of(derivation), floor.map(number => Integer.from_int(number))).map(sheet => {
+    "{sheet.title()}: {sheet.rows.map(row => row[..3].join(" ")).join(", ")}"
+  })
 }
 
 test "a tall floor and an unresolved box show on the plans that cut them" {
@@ -73,10 +70,8 @@ test "one floor's plans aren't merged, however many are alike" {
       rule d: flat -> built
       """,
   )
-  expect sheets(derivation.layout, chains_of(derivation), none).last()?.title()
-    == "Plan at 4, 5, 6 m"
-  expect sheets(derivation.layout, chains_of(derivation), Integer.from_int(3))
-      .map(sheet => sheet.title())
+  expect sheets(Traced.of(derivation), none).last()?.title() == "Plan at 4, 5, 6 m"
+  expect sheets(Traced.of(derivation), Integer.from_int(3)).map(sheet => sheet.title())
     == ["Plan at 3 m", "Plan at 4 m", "Plan at 5 m", "Plan at 6 m"]
 }
 
@@ -88,7 +83,7 @@ test "a rule that's used again and again is named once" {
       rule air: plot, strip -> open
       """,
   )
-  expect chain(chains_of(derivation), derivation.layout.shapes.size - 1) == "peel ×4 > air"
+  expect Traced.of(derivation).chain(derivation.layout.shapes.size - 1) == "peel ×4 > air"
 }
 
 test "an unresolved box is reported with why each rule didn't fit" {
@@ -100,7 +95,7 @@ test "an unresolved box is reported with why each rule didn't fit" {
       rule c: house -> repeat depth every 6 as bay
       """,
   )
-  expect unresolved(derivation, chains_of(derivation)) == [
+  expect unresolved(Traced.of(derivation)) == [
     "house, 4 × 5 m, at (0, 0), on the ground",
     "  Rules: a",
     "  Rule b doesn't fit: its condition is false.",
@@ -109,7 +104,7 @@ test "an unresolved box is reported with why each rule didn't fit" {
     "  Rules: a",
     "  There is no rule for the label shed.",
   ]
-  expect passed_over(derivation, chains_of(derivation)).is_empty()
+  expect passed_over(Traced.of(derivation)).is_empty()
 }
 
 test "falling back on a laxer rule is pointed out, unless a condition asked for it" {
@@ -122,7 +117,7 @@ test "falling back on a laxer rule is pointed out, unless a condition asked for 
       rule lax: bay -> open
       """,
   )
-  expect passed_over(derivation, chains_of(derivation)) == [
+  expect passed_over(Traced.of(derivation)) == [
     "bay, 3 × 5 m, at (0, 0), on the ground",
     "  Rules: a > lax",
     "  Rule strict doesn't fit: its strips would leave nothing of the box.",
@@ -160,8 +155,7 @@ table Reason | draft: Str                                | words: Str {
 test "each reason for not fitting is put in words" {
   reason = each(Reason.all)
   derivation = run("plot a width 9 depth 5 far 1", "rule a: {reason.draft}")
-  expect unresolved(derivation, chains_of(derivation)).last()
-    == "  Rule a doesn't fit: {reason.words}."
+  expect unresolved(Traced.of(derivation)).last() == "  Rule a doesn't fit: {reason.words}."
 }
 
 test "ground that's refused or unresolved isn't counted as open" {
@@ -203,6 +197,6 @@ test "every exemption has a line, in the order written, with its cap however lar
     "Exempt duct: 0.000033 m² of 10 m², up to 0.000033 m²",
     "Exempt bin: 0 m² of 10 m², up to 0 m²",
   ]
-  expect refusals(derivation.layout, chains_of(derivation)).last()
+  expect refusals(Traced.of(derivation)).last()
     == "  Another 70 m² would make 139.999967 m², and 100 m² is allowed."
 }
