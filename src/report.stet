@@ -2,15 +2,16 @@
 import decimal
 import unicode
 import ./derive { Derivation, Miss }
-import ./drawing { Fill, Region }
-import ./layout { Id, Shape }
+import ./drawing
+import ./layout { Id }
 import ./measure { metres, square_metres }
-import ./plans { FloorNumber, Plan }
+import ./plans { FloorNumber }
 import ./plots { Plot }
 import ./rules { Draft }
+import ./sheets
 import ./tally
 import ./totals
-import ./traced { Traced, place, size }
+import ./traced { Traced }
 
 pub const legend = """
   Plans have the front at the bottom. Blank is built, · is open, ? is unresolved, and x is a floor
@@ -24,7 +25,7 @@ pub fn describe(derivation: Derivation, columns: Int, floor: FloorNumber? = none
   claim every shape in derivation.layout.shapes {
     if plans.must_be_seen(shape, floor) {
       any drawing.draw(_, regions, _) returned _ {
-        any region in regions { stands_for(region, shape) }
+        any region in regions { sheets.stands_for(region, shape) }
       }
     }
   }
@@ -35,7 +36,7 @@ pub fn describe(derivation: Derivation, columns: Int, floor: FloorNumber? = none
   }
 
   traced = Traced.of(derivation)
-  all = sheets(traced, floor)
+  all = sheets.of(traced, floor)
   for at, sheet in all {
     invariant every done in 0..at {
       any drawing.draw(_, regions, _) returned _ { regions == all[done].regions }
@@ -43,7 +44,7 @@ pub fn describe(derivation: Derivation, columns: Int, floor: FloorNumber? = none
 
     text.add("\n{sheet.title()}\n")
     text.add(drawing.draw(derivation.plot, sheet.regions, columns))
-    text.add(unicode.format_table([copy part_headings] + sheet.rows, part_alignments))
+    text.add(sheet.table_of_parts())
   }
 
   text.add(section("Floors not added", refusals(traced)))
@@ -280,124 +281,4 @@ spec fn has_warned_of(rule: Str, derivations: [Derivation]) -> Bool {
 
 fn warning(rule: Str, plot_names: [Text]) -> Text {
   "Rule {rule} didn't fit, and a later one was used, on: {plot_names.join(", ")}\n"
-}
-
-// One drawing with its table of parts, which stands for a run of floors that are alike.
-data Sheet { elevations: List<Int>, regions: List<Region>, rows: List<List<Text>> }
-
-fn sheets(traced: Traced, floor: FloorNumber?) -> List<Sheet> {
-  claim every sheet in result { drawing.are_apart(sheet.regions) }
-
-  // Each unresolved box, and each built part that's asked for, is on a sheet for its height, even
-  // where sheets merge.
-  claim every shape in traced.derivation.layout.shapes {
-    if plans.must_be_seen(shape, floor) { is_on_a_sheet(result, shape, shape.block.height.start) }
-  }
-
-  site = traced.derivation.layout
-  var all = List<Sheet>()
-  chosen = plans.plans(site, floor)
-  for at, plan in chosen {
-    invariant every done in chosen[..at] {
-      every id in done.parts { is_on_a_sheet(all, site.shapes[id], done.elevation) }
-    }
-
-    sheet = sheet_for(traced, plan)
-    prove every i in 0..plan.parts.size {
-      every j in 0..i {
-        not site.shapes[plan.parts[i]].block.overlaps(site.shapes[plan.parts[j]].block)
-      }
-    } by {
-      layout.parts_are_apart(site, plan.parts[i], plan.parts[j])
-    }
-
-    if floor is none and all.size > 1 and all[all.size - 1].is_like(sheet) {
-      all[all.size - 1].elevations.push(plan.elevation)
-    } else {
-      all.push(sheet)
-    }
-  }
-
-  all
-}
-
-spec fn is_on_a_sheet(all: [Sheet], part: Shape, elevation: Int) -> Bool {
-  any sheet in all {
-    sheet.elevations.has(elevation) and any region in sheet.regions { stands_for(region, part) }
-  }
-}
-
-fn Sheet.is_like(self, other: Sheet) -> Bool { @rows == other.rows and @regions == other.regions }
-
-fn Sheet.title(self) -> Text {
-  if @elevations == [0] { return "Ground plan" }
-  "Plan at {@elevations.map(elevation => metres(elevation)).join(", ")} m"
-}
-
-const part_headings: List<Text> = [
-  "Part", "Label", "State", "Size m", "Area m²", "Place m", "Rules",
-]
-
-const part_alignments: List<unicode.Align> = [:right, :left, :left, :left, :right]
-
-table State  | word: Str    | mark: Str | fill: Fill {
-  built      | "built"      | ""        | :blank
-  open       | "open"       | ""        | :dots
-  refused    | "refused"    | "x"       | :crosses
-  unresolved | "UNRESOLVED" | "?"       | :queries
-}
-
-fn state_of(part: Shape) -> State {
-  match part.fate {
-    :built => :built
-    :open => :open
-    :refused(_, _) => :refused
-    :unresolved => :unresolved
-    :divided(_) => panic("a plan only has parts")
-  }
-}
-
-// The region is where the part is, and is marked with question marks just if that's unresolved.
-spec fn stands_for(region: Region, part: Shape) -> Bool {
-  region.width == part.block.width
-    and region.depth == part.block.depth
-    and (region.fill is :queries) == (part.fate is :unresolved)
-    and if part.fate is :unresolved { region.key.starts_with("?") } else { true }
-}
-
-fn sheet_for(traced: Traced, plan: Plan) -> Sheet {
-  spec shapes = traced.derivation.layout.shapes
-  claim result.elevations == [plan.elevation] and result.regions.size == plan.parts.size
-  claim every at, id in plan.parts { stands_for(result.regions[at], shapes[id]) }
-
-  var sheet = Sheet { elevations: [plan.elevation], regions: [], rows: [] }
-  for position, id in plan.parts {
-    invariant sheet.elevations == [plan.elevation] and sheet.regions.size == position
-    invariant every at, region in sheet.regions { stands_for(region, shapes[plan.parts[at]]) }
-
-    part = traced.derivation.layout.shapes[id]
-    block = part.block
-    state = state_of(part)
-    key = "{state.mark}{position + 1}"
-    origin = if block.height.start < plan.elevation { " from below" } else { "" }
-    sheet.regions.push(Region {
-      width: block.width,
-      depth: block.depth,
-      fill: state.fill,
-      key,
-      label: part.label,
-    })
-
-    sheet.rows.push([
-      key,
-      part.label,
-      "{state.word}{origin}",
-      size(part),
-      square_metres(block.footprint()),
-      place(part),
-      traced.chain(id),
-    ])
-  }
-
-  sheet
 }
