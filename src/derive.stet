@@ -13,6 +13,8 @@ import ./tally { Tally, have_same_terms }
 // A rule that was for a box's label, and wasn't used on it.
 pub data Miss { rule: Text, reason: Misfit }
 
+pub fn Miss.explanation(self) -> Text { "Rule {@rule} doesn't fit: {@reason.explanation()}." }
+
 pub type Derivation {
   pub readonly plot: Plot,
   pub readonly layout: Layout,

@@ -1,9 +1,9 @@
 // What's printed for a plot.
 import decimal
 import unicode
-import ./derive { Derivation, Miss }
+import ./derive { Derivation }
 import ./drawing
-import ./layout { Id }
+import ./giving_way
 import ./measure { metres, square_metres }
 import ./plans { FloorNumber }
 import ./plots { Plot }
@@ -49,7 +49,8 @@ pub fn describe(derivation: Derivation, columns: Int, floor: FloorNumber? = none
 
   text.add(section("Floors not added", refusals(traced)))
   text.add(section("Unresolved", unresolved(traced)))
-  text + section("Rules that didn't fit, where a later one was used", passed_over(traced))
+  text
+    + section("Rules that didn't fit, where a later one was used", giving_way.report_lines(traced))
 }
 
 fn heading(plot: Plot) -> Text {
@@ -137,66 +138,13 @@ fn unresolved(traced: Traced) -> List<Text> {
     if shape.fate is not :unresolved { continue }
     lines.extend(traced.identify(id))
     match traced.derivation.misses.get(id) {
-      some(misses) => for miss in misses { lines.push("  {explain(miss)}") }
+      some(misses) => for miss in misses { lines.push("  {miss.explanation()}") }
       none => lines.push("  There is no rule for the label {shape.label}.")
     }
   }
 
   lines
 }
-
-// A strict rule that's too large for a box lets a laxer one in, which its author may not expect.
-// This returns each such rule, with the boxes where that happened.
-fn giving_way(derivation: Derivation) -> Map<Text, List<(Id, Miss)>> {
-  claim every rule: Text { result.has(rule) == has_given_way(derivation, rule) }
-  claim every rule, found in result { found.size > 0 and found[0].1.rule == rule }
-
-  var cases = Map<Text, List<(Id, Miss)>>()
-  for id, misses in derivation.misses {
-    if derivation.layout.shapes[id].fate is :unresolved { continue }
-    spec before = cases
-    for at, miss in misses {
-      invariant every rule, _ in before { cases.has(rule) }
-      invariant every done in misses[..at] {
-        done.reason is :condition_false or cases.has(done.rule)
-      }
-
-      if miss.reason is not :condition_false { cases.get_or_insert(miss.rule, []).push((id, miss)) }
-    }
-  }
-
-  cases
-}
-
-// The rule's condition held for a box that it didn't fit, and that box didn't stay unresolved.
-spec fn has_given_way(derivation: Derivation, rule: Str) -> Bool {
-  any id, misses in derivation.misses {
-    derivation.layout.shapes[id].fate is not :unresolved
-      and any miss in misses { miss.rule == rule and miss.reason is not :condition_false }
-  }
-}
-
-fn passed_over(traced: Traced) -> List<Text> {
-  // It names each rule that gave way, and no other.
-  claim every rule: Text {
-    has_given_way(traced.derivation, rule) == any explain(miss) returned _ { miss.rule == rule }
-  }
-
-  var lines = List<Text>()
-  for _, of_one_rule in giving_way(traced.derivation) {
-    (id, miss) = of_one_rule[0]
-    lines.extend(traced.identify(id))
-    lines.push("  {explain(miss)}")
-    others = of_one_rule.size - 1
-    if others > 0 {
-      lines.push("  Nor did it fit {others.with_noun("other box", "other boxes")}.")
-    }
-  }
-
-  lines
-}
-
-fn explain(miss: Miss) -> Text { "Rule {miss.rule} doesn't fit: {miss.reason.explanation()}." }
 
 // Compares the plots, and names the rules that gave way on any and those that none tried out.
 pub fn summary(derivations: [Derivation], draft: Draft) -> Text {
@@ -237,48 +185,7 @@ pub fn summary(derivations: [Derivation], draft: Draft) -> Text {
     List<unicode.Align>.filled_by(rows[0].size, at => if at == 0 { :left } else { :right })
   unused = draft.rules.map(rule => rule.name).filter(name => not used.has(name))
   footnote = if unused.is_empty() { "" } else { "Rules never used: {unused.join(", ")}\n" }
-  "SUMMARY\n{unicode.format_table(rows, alignments)}{warnings(derivations, draft)}{footnote}"
-}
-
-fn warnings(derivations: [Derivation], draft: Draft) -> Text {
-  // It names a rule with each plot on which it gave way, and with no other.
-  claim every rule in draft.rules { has_warned_of(rule.name, derivations) }
-  claim before warning(rule, names) {
-    every name in names {
-      any derivation in derivations {
-        derivation.plot.name == name and has_given_way(derivation, rule)
-      }
-    }
-  }
-
-  found = derivations.map(derivation => giving_way(derivation))
-  var text = ""
-  for position, rule in draft.rules {
-    invariant every done in draft.rules[..position] { has_warned_of(done.name, derivations) }
-
-    var names = List<Text>()
-    for at, derivation in derivations {
-      invariant every done in 0..at {
-        if found[done].has(rule.name) { names.has(derivations[done].plot.name) }
-      }
-
-      if found[at].has(rule.name) { names.push(derivation.plot.name) }
-    }
-
-    if not names.is_empty() { text.add(warning(rule.name, names)) }
-  }
-
-  text
-}
-
-spec fn has_warned_of(rule: Str, derivations: [Derivation]) -> Bool {
-  every derivation in derivations {
-    if has_given_way(derivation, rule) {
-      any warning(named, names) returned _ { named == rule and names.has(derivation.plot.name) }
-    }
-  }
-}
-
-fn warning(rule: Str, plot_names: [Text]) -> Text {
-  "Rule {rule} didn't fit, and a later one was used, on: {plot_names.join(", ")}\n"
+  "SUMMARY\n{unicode.format_table(rows, alignments)}"
+    + giving_way.summary_lines(derivations, draft)
+    + footnote
 }
