@@ -10,6 +10,7 @@ import ./plans { FloorNumber }
 import ./plots { Plot }
 import ./report
 import ./rules
+import ./summary
 
 // Shows what draft building rules would allow on sample plots.
 data Options {
@@ -63,13 +64,13 @@ fn explain(stop: Stopped, plot: Plot, options: Options) -> BadInput {
 fn run(options: Options) -> u8 {
   // The exit code is 1 if a box is unresolved on any plot in the summary, and otherwise 0.
   claim if succeeds {
-    any report.summary(derivations, _) returned _ {
+    any summary.of(derivations, _) returned _ {
       result == if are_all_resolved(derivations) { 0 } else { 1 }
     }
   }
 
   // The summary has every plot that was chosen.
-  claim before report.summary(derivations, _) {
+  claim before summary.of(derivations, _) {
     any chosen_plots(_) returned samples {
       derivations.size == samples.size
         and every at, plot in samples { derivations[at].plot == plot }
@@ -91,7 +92,7 @@ fn run(options: Options) -> u8 {
     }
   }
 
-  io.write_stdout(report.summary(derivations, draft))
+  io.write_stdout(summary.of(derivations, draft))
   if derivations.any(derivation => derivation.has_unresolved()) { 1 } else { 0 }
 }
 

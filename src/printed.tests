@@ -4,6 +4,7 @@ import big { Integer }
 import ./derive { Derivation }
 import ./model { Model, Piece, Sample, Sketch, Small, Waivers, label, run_both, with_and_without }
 import ./report
+import ./summary
 
 fn decimal(units: Int, places: Size) -> Text {
   one = 10.pow(places)
@@ -304,7 +305,7 @@ test "the summary names a rule on just the plots whose reports list it as giving
   }
 
   // No box gets the draft's first rule, so that's always among those never used.
-  below_table = report.summary(derivations, draft).lines()[2 + derivations.size..].join("\n")
+  below_table = summary.of(derivations, draft).lines()[2 + derivations.size..].join("\n")
   expect below_table.starts_with("{expected}Rules never used: x")
 }
 
