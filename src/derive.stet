@@ -7,6 +7,7 @@ import ./layout { Floor, Id, Layout, Shape }
 import ./measure { area_places, length_places }
 import ./neighbours { Columns }
 import ./plots { Plot }
+import ./queue { Queue, Turn }
 import ./rules { Draft, Rule, Stack }
 import ./tally { Tally, have_same_terms }
 
@@ -45,9 +46,6 @@ data Choice { misses: List<Miss>, fit: (Size, Step)? }
 // What became of a box when it was tried. One that stacks has yet to try its floor.
 type Outcome = used(rule: Size) | stacks(Growth) | unresolved | waits
 
-// A box's place in the queue: its height, whether it's waiting for its neighbours, and its age.
-type Turn = (Int, Bool, Id)
-
 // The draft is at fault, and there's no result for this plot.
 pub data Stopped {
   rule: Text?,  // none if it was an exemption's cap
@@ -60,8 +58,8 @@ pub type Cause = division_by_zero | too_many_boxes | too_high
 // A stack would reach beyond the longest Length.
 data TooHigh {}
 
-// Takes the lowest shape first. At one height it takes the oldest, but leaves those that wait for
-// their neighbours until there are no others.
+// Gives the boxes their turns, in the queue's order. Each turn leads to a list of later ones, and
+// that's the only way for a box after the plot itself to join the queue.
 pub fn derive(plot: Plot, draft: Draft, max_boxes: Int) -> Derivation {
   // No draft can count more than the plot allows.
   claim if succeeds {
@@ -92,56 +90,39 @@ pub fn derive(plot: Plot, draft: Draft, max_boxes: Int) -> Derivation {
 
   start = Layout.new(plot.block(), plot.allowance, rules.plot_label, tallies_for(plot, draft))
   spec unused = start.tallies
-  var derivation = Derivation { plot, layout: start }, queue = Heap<Turn>(), queued = 0
+  var derivation = Derivation { plot, layout: start }, queue = Queue.new()
+  queue.add([derivation.turn(layout.root, has_waited: false)])
   loop {
-    invariant derivation.plot == plot and 0 <= queued <= derivation.layout.shapes.size
-    invariant derivation.layout.counted <= plot.allowance
+    invariant derivation.plot == plot and derivation.layout.counted <= plot.allowance
     invariant have_same_terms(derivation.layout.tallies, unused)
-    invariant every id in 0..queued {
-      has_had_its_turn(derivation, id, draft) or is_queued(queue.items(), id)
+    invariant every turn in queue.turns() { is_turn_of(derivation, turn) }
+    invariant every id in 0..derivation.layout.shapes.size {
+      has_had_its_turn(derivation, id, draft) or is_queued(queue.turns(), id)
     }
 
-    invariant is_heap(queue.items(), (a, b) => a < b)
-    invariant every turn in queue.items() { is_turn_of(derivation, turn) }
-
-    for id in queued..derivation.layout.shapes.size {
-      invariant is_heap(queue.items(), (a, b) => a < b)
-      invariant every turn in queue.items() { is_turn_of(derivation, turn) }
-
-      invariant every earlier in 0..id {
-        has_had_its_turn(derivation, earlier, draft) or is_queued(queue.items(), earlier)
+    Turn { id, has_waited, .. } = queue.take_first() else return derivation
+    later_turns: List<Turn> = match derivation.develop(id, draft, max_boxes, has_waited) {
+      :used(rule) => {
+        derivation.limit_boxes(draft.rules[rule], max_boxes)
+        derivation.turns_of_pieces(id)
       }
-
-      if derivation.layout.shapes[id].fate is :unresolved {
-        queue.push(derivation.turn(id, has_waited: false), (a, b) => a < b)
-      }
+      :stacks(growth) => derivation.grow(id, growth, draft, max_boxes)
+      :waits => [derivation.turn(id, has_waited: true)]
+      :unresolved => []
     }
 
-    queued = derivation.layout.shapes.size
-    (height, has_waited, id) = queue.pop((a, b) => a < b) else return derivation
-    match derivation.develop(id, draft, max_boxes, has_waited) {
-      :used(rule) => derivation.limit_boxes(draft.rules[rule], max_boxes)
-      :stacks(growth) => {
-        turns = derivation.grow(id, growth, draft, max_boxes)
-        for at, next in turns {
-          invariant is_heap(queue.items(), (a, b) => a < b)
-          invariant every turn in queue.items() { is_turn_of(derivation, turn) }
-
-          invariant every other in 0..derivation.layout.shapes.size {
-            has_had_its_turn(derivation, other, draft)
-              or is_queued(queue.items(), other)
-              or is_queued(turns[at..], other)
-          }
-
-          queue.push(next, (a, b) => a < b)
-        }
-
-        queued = derivation.layout.shapes.size
-      }
-      :waits => queue.push((height, true, id), (a, b) => a < b)
-      :unresolved => {}
-    }
+    queue.add(later_turns)
   }
+}
+
+fn Derivation.turn(self, id: Id, has_waited: Bool) -> Turn {
+  Turn { height: @layout.shapes[id].block.height.start, has_waited, id }
+}
+
+// A box that's built or left open has no pieces.
+fn Derivation.turns_of_pieces(self, id: Id) -> List<Turn> {
+  :divided(pieces) = @layout.shapes[id].fate else return []
+  List.filled_by(pieces.end - pieces.first, at => @turn(pieces.first + at, has_waited: false))
 }
 
 fn Derivation.limit_boxes(self, last_used: Rule, max_boxes: Int) {
@@ -195,13 +176,13 @@ spec fn came_to_wait(derivation: Derivation, id: Int) -> Bool {
 }
 
 spec fn is_turn_of(derivation: Derivation, turn: Turn) -> Bool {
-  turn.2 < derivation.layout.shapes.size
-    and turn.0 == elevation(derivation, turn.2)
-    and if turn.1 { came_to_wait(derivation, turn.2) } else { true }
+  turn.id < derivation.layout.shapes.size
+    and turn.height == elevation(derivation, turn.id)
+    and if turn.has_waited { came_to_wait(derivation, turn.id) } else { true }
 }
 
-spec fn is_queued(queue: [Turn], id: Int) -> Bool {
-  any turn in queue { turn.2 == id }
+spec fn is_queued(turns: [Turn], id: Int) -> Bool {
+  any turn in turns { turn.id == id }
 }
 
 pub fn Derivation.has_unresolved(self) -> Bool {
@@ -582,10 +563,6 @@ spec fn Derivation.has_only_carved(self, before: Derivation, storey: Id, air: Id
       @layout.shapes[other] == before.layout.shapes[other]
         and @misses.get(other) == before.misses.get(other)
     }
-}
-
-fn Derivation.turn(self, id: Id, has_waited: Bool) -> Turn {
-  (@layout.shapes[id].block.height.start, has_waited, id)
 }
 
 fn Derivation.value(self, id: Id, formula: Formula) -> Fraction {
