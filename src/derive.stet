@@ -3,7 +3,7 @@ import ./conditions { Contact }
 import ./division { Division, Misfit, TooManyPieces }
 import ./formulas { DivisionByZero, Formula, Quantity }
 import ./fraction { Fraction }
-import ./layout { Floor, Id, Layout, Shape }
+import ./layout { Floor, Id, Layout, Shape, Trial }
 import ./measure { area_places, length_places }
 import ./neighbours { Columns }
 import ./plots { Plot }
@@ -401,8 +401,8 @@ fn Derivation.plan_growth(self, id: Id, stack: Stack, rule: Size) -> Growth {
   Growth { rule, floors_left, height: millimetres, label: stack.label, rest: stack.rest }
 }
 
-// Adds one floor, if the allowance has room for what it counts. Returns the turns that the new
-// boxes still have to take.
+// Tries a stack's next floor: adds it, carves it, keeps or refuses it, and plans what's above it.
+// Returns the turns that the new boxes still have to take.
 fn Derivation.grow(edit self, id: Id, growth: Growth, draft: Draft, max_boxes: Int) -> List<Turn> {
   require id < @layout.shapes.size
 
@@ -469,40 +469,20 @@ fn Derivation.grow(edit self, id: Id, growth: Growth, draft: Draft, max_boxes: I
 
   // A chain names a stack's rule only once.
   trial = @layout.add_floor(id, if growth.is_first { rule.name } else { none }, floor)
-  (first, air) = (trial.storey, trial.air())
+  air = trial.air()
+
+  // Only an exemption can make a floor count for less than its footprint. Without one, the floor
+  // can be judged as it is, and takes its turn like any other box.
   var turns: List<Turn> = if draft.exemptions.is_empty() {
-    [@turn(first, has_waited: false)]
+    [@turn(trial.storey, has_waited: false)]
   } else {
     @limit_boxes(rule, max_boxes)
-    @carve(first, air, draft, max_boxes)
+    @carve(trial.storey, air, draft, max_boxes)
   }
 
-  end = @layout.shapes.size
-  if not @layout.judge_floor(trial) {
-    // Their misses are the latest, so removing them keeps the others in order.
-    spec carved = @misses
-    for piece in first..end {
-      invariant every other: Id {
-        @misses.get(other) == if first <= other < piece { none } else { carved.get(other) }
-      }
-
-      _ = @misses.swap_remove(piece)
-    }
-
-    return []
-  }
-
+  if not @keep_or_refuse(trial) { return [] }
   @limit_boxes(rule, max_boxes)
-  @columns.add(@layout, id)
-  if growth.floors_left != 1 {
-    floors_left = growth.floors_left.map(count => count - 1)
-    @growing[air] = Growth { ..growth, is_first: false, floors_left }
-  } else if growth.rest is none {
-    @layout.finish(air, none)
-    return turns
-  }
-
-  turns.push(@turn(air, has_waited: false))
+  if @plan_above(air, growth) is some(turn) { turns.push(turn) }
   turns
 }
 
@@ -563,6 +543,45 @@ spec fn Derivation.has_only_carved(self, before: Derivation, storey: Id, air: Id
       @layout.shapes[other] == before.layout.shapes[other]
         and @misses.get(other) == before.misses.get(other)
     }
+}
+
+// Has the layout judge a floor, and brings the records that are kept beside the layout into step
+// with it. Returns whether the floor was kept.
+fn Derivation.keep_or_refuse(edit self, take trial: Trial) -> Bool {
+  proved require trial.can_be_undone(@layout)
+
+  (cut_from, first, end) = (trial.id, trial.storey, @layout.shapes.size)
+  if @layout.judge_floor(trial) {
+    @columns.add(@layout, cut_from)
+    return true
+  }
+
+  // The floor's ids will be used again. Its misses are the latest, so removing them keeps the
+  // others in order.
+  spec carved = @misses
+  for piece in first..end {
+    invariant every other: Id {
+      @misses.get(other) == if first <= other < piece { none } else { carved.get(other) }
+    }
+
+    _ = @misses.swap_remove(piece)
+  }
+
+  false
+}
+
+// The air above a floor that was kept gets the stack's next floor, or goes on to other rules, or is
+// left open as a roof. Returns its turn, unless it's a roof.
+fn Derivation.plan_above(edit self, air: Id, growth: Growth) -> Turn? {
+  if growth.floors_left != 1 {
+    floors_left = growth.floors_left.map(count => count - 1)
+    @growing[air] = Growth { ..growth, is_first: false, floors_left }
+  } else if growth.rest is none {
+    @layout.finish(air, none)
+    return none
+  }
+
+  @turn(air, has_waited: false)
 }
 
 fn Derivation.value(self, id: Id, formula: Formula) -> Fraction {
