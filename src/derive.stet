@@ -1,7 +1,7 @@
 // Applies the rules to a plot until no box is left to try.
 import ./conditions { Contact }
 import ./division { Division, Misfit, TooManyPieces }
-import ./formulas { DivisionByZero, Formula, Quantity }
+import ./formulas { DivisionByZero, Formula, PlotQuantity, Quantity }
 import ./fraction { Fraction }
 import ./layout { Floor, Id, Layout, Shape, Trial }
 import ./measure { area_places, length_places }
@@ -9,7 +9,7 @@ import ./neighbours { Columns }
 import ./plots { Plot }
 import ./queue { Queue, Turn }
 import ./rules { Draft, Rule, Stack }
-import ./tally { Tally, have_same_terms }
+import ./tally { Cap, Tally, have_same_terms }
 
 // A rule that was for a box's label, and wasn't used on it.
 pub data Miss { rule: Text, reason: Misfit }
@@ -137,16 +137,20 @@ fn tallies_for(plot: Plot, draft: Draft) -> List<Tally> {
     }
   }
 
-  bare = Derivation { plot, layout: Layout.new(plot.block(), plot.allowance, rules.plot_label, []) }
   draft.exemptions.map(exemption => {
-    cap = exemption.cap.map(
-      formula => tally.cap_of(bare.value(layout.root, formula))
-    ) catch DivisionByZero(_) {
+    cap = exemption.cap.map(formula => cap_on(plot, formula)) catch DivisionByZero(_) {
       fail Stopped { rule: none, line: exemption.line, cause: :division_by_zero }
     }
 
     Tally { labels: exemption.labels, cap }
   })
+}
+
+fn cap_on(plot: Plot, formula: Formula) -> Cap {
+  tally.cap_of(formula.value(quantity => {
+    :of_plot(of_plot) = quantity else panic("a draft is refused if a cap has any other measure")
+    look_up_on(plot, of_plot)
+  }))
 }
 
 // The box has been dealt with, or else there's a reason on record for each rule that's for it.
@@ -605,12 +609,18 @@ fn Derivation.look_up(self, id: Id, quantity: Quantity) -> Fraction {
     :built => Fraction.of(@layout.built, area_places)
     :counted => Fraction.of(@layout.counted, area_places)
     :covered => Fraction.of(@layout.covered, area_places)
-    :allowance => Fraction.of(@layout.allowance, area_places)
-    :plot_width => Fraction.of(@plot.width, length_places)
-    :plot_depth => Fraction.of(@plot.depth, length_places)
-    :plot_area => Fraction.of(@plot.area(), area_places)
-    :road(side) => Fraction.of(@plot.roads.get(side) else 0, length_places)
     :setback(side) => Fraction.of(@plot.setback(block, side), length_places)
+    :of_plot(of_plot) => look_up_on(@plot, of_plot)
+  }
+}
+
+fn look_up_on(plot: Plot, quantity: PlotQuantity) -> Fraction {
+  match quantity {
+    :allowance => Fraction.of(plot.allowance, area_places)
+    :width => Fraction.of(plot.width, length_places)
+    :depth => Fraction.of(plot.depth, length_places)
+    :area => Fraction.of(plot.area(), area_places)
+    :road(side) => Fraction.of(plot.roads.get(side) else 0, length_places)
   }
 }
 

@@ -14,12 +14,11 @@ pub type Quantity =
   | built
   | counted
   | covered
-  | allowance
-  | plot_width
-  | plot_depth
-  | plot_area
-  | road(Side)
   | setback(Side)
+  | of_plot(PlotQuantity)
+
+// These are known before any rule is used.
+pub type PlotQuantity = allowance | width | depth | area | road(Side)
 
 fn quantity_named(name: Str) -> Quantity? {
   match name.cut('.') {
@@ -31,19 +30,14 @@ fn quantity_named(name: Str) -> Quantity? {
     ("built", none) => :built
     ("counted", none) => :counted
     ("covered", none) => :covered
-    ("allowance", none) => :allowance
-    ("plot", some("width")) => :plot_width
-    ("plot", some("depth")) => :plot_depth
-    ("plot", some("area")) => :plot_area
-    ("road", some(side)) => :road(try Side.from_name(side))
+    ("allowance", none) => :of_plot(:allowance)
+    ("plot", some("width")) => :of_plot(:width)
+    ("plot", some("depth")) => :of_plot(:depth)
+    ("plot", some("area")) => :of_plot(:area)
+    ("road", some(side)) => :of_plot(:road(try Side.from_name(side)))
     ("setback", some(side)) => :setback(try Side.from_name(side))
     else => none
   }
-}
-
-// Returns whether it's known before any rule is used.
-pub fn Quantity.is_of_the_plot(self) -> Bool {
-  self is :allowance | :plot_width | :plot_depth | :plot_area | :road(_)
 }
 
 pub type Operator = plus | minus | times | divided_by | min | max

@@ -168,7 +168,7 @@ fn parse_cap(edit input: Scanner) -> Formula {
   start = syntax.next_offset(edit input)
   cap = formulas.parse(edit input)
   cap.refuse_bare_percentage(input)
-  if not cap.quantities().all(quantity => quantity.is_of_the_plot()) {
+  if not cap.quantities().all(quantity => quantity is :of_plot(_)) {
     fail input.error_at(start, "a cap's only measures are allowance, plot.… and road.…")
   }
 
