@@ -5,7 +5,7 @@ import ./formulas { DivisionByZero, Formula, PlotQuantity, Quantity }
 import ./fraction { Fraction }
 import ./layout { Floor, Id, Layout, Shape, Trial }
 import ./measure { area_places, length_places }
-import ./neighbours { Columns }
+import ./neighbours { StackIndex }
 import ./plots { Plot }
 import ./queue { Queue, Turn }
 import ./rules { Draft, Rule, Stack }
@@ -21,7 +21,7 @@ pub type Derivation {
   pub readonly layout: Layout,
   pub readonly misses: Map<Id, List<Miss>> = Map(),
   growing: Map<Id, Growth> = Map(),  // the shapes that are the top of an unfinished stack
-  columns: Columns = Columns.new(),
+  pub readonly stacks: StackIndex = StackIndex.new(),  // of the floors that were kept
 }
   claim @layout.allowance == @plot.allowance and @layout.site == @plot.block()
   claim every id, _ in @misses { id < @layout.shapes.size }
@@ -87,6 +87,9 @@ pub fn derive(plot: Plot, draft: Draft, max_boxes: Int) -> Derivation {
       }
     }
   }
+
+  // The search for neighbours is told of every floor that's kept.
+  claim after Layout.judge_floor(_, trial) returned true { StackIndex.record(id: trial.id) called }
 
   start = Layout.new(plot.block(), plot.allowance, rules.plot_label, tallies_for(plot, draft))
   spec unused = start.tallies
@@ -556,7 +559,7 @@ fn Derivation.keep_or_refuse(edit self, take trial: Trial) -> Bool {
 
   (cut_from, first, end) = (trial.id, trial.storey, @layout.shapes.size)
   if @layout.judge_floor(trial) {
-    @columns.add(@layout, cut_from)
+    @stacks.record(@layout, cut_from)
     return true
   }
 
@@ -629,7 +632,7 @@ fn Derivation.has(self, id: Id, contact: Contact) -> Bool {
   match contact {
     :road(sides) => sides.any(side => @plot.roads.has(side) and @plot.setback(block, side) == 0)
     :beside(label, sides) =>
-      sides.any(side => neighbours.is_beside(@layout, @columns, id, side, label))
-    :over(label) => neighbours.is_over(@layout, @columns, id, label)
+      sides.any(side => neighbours.is_beside(@layout, @stacks, id, side, label))
+    :over(label) => neighbours.is_over(@layout, @stacks, id, label)
   }
 }

@@ -18,6 +18,13 @@ pub type Fate =
 
 pub data Children { first: Id, end: Id, row: Axis? }
 
+// Only a stack cuts a box by its height. The floor is the first child, and the air is the last.
+pub fn Children.are_floor_and_air(self) -> Bool { @row == :height }
+
+// Children fill their parent, so an only child is the same box again, under its own label. That's
+// what `relabel` makes, and so does a cut that leaves one piece.
+pub fn Children.is_relabelling(self) -> Bool { @end == @first + 1 }
+
 // A labelled box.
 pub data Shape {
   block: Block,

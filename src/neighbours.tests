@@ -1,4 +1,5 @@
 import ./derive
+import ./geometry { Axis }
 import ./plots
 import ./rules
 
@@ -43,22 +44,18 @@ fn meet(one: Block, other: Block, axis: Axis) -> Bool {
     and Axis.all.all(across => across == axis or one.span(across).overlaps(other.span(across)))
 }
 
-test "skipping up a column finds just the neighbours that a look at every shape finds" (
+test "skipping up a pile finds just the neighbours that a look at every shape finds" (
   towers: Towers,
 ) {
   plot = plots.parse("plot a width {5 * towers.size} depth 8 far 99")[0]
-  site = derive.derive(plot, rules.parse(draft_for(towers)), max_boxes: 10_000).layout
-  var columns = Columns.new()
-  for id, shape in site.shapes {
-    if shape.fate is :divided(children) and children.row == :height { columns.add(site, id) }
-  }
-
+  derivation = derive.derive(plot, rules.parse(draft_for(towers)), max_boxes: 10_000)
+  (site, stacks) = (derivation.layout, derivation.stacks)
   for label, others in site.shapes.group_by(shape => shape.label) {
     for id, shape in site.shapes {
-      expect is_over(site, columns, id, label)
+      expect is_over(site, stacks, id, label)
         == others.any(other => meet(other.block, shape.block, :height))
       for side in Side.all {
-        expect is_beside(site, columns, id, side, label) == others.any(other => {
+        expect is_beside(site, stacks, id, side, label) == others.any(other => {
           if side.is_at_start {
             meet(other.block, shape.block, side.axis)
           } else {
