@@ -373,6 +373,7 @@ fn Derivation.step_for(self, id: Id, rule: Rule, position: Size, max_boxes: Int)
     }
     :repeat(axis, size, label, rest) =>
       division.repeat(block, axis, @value(id, size), label, rest, max_boxes)
+    :relabel(label) => division.relabel(block, label)
     :stack(stack) => return :stack(@plan_growth(id, stack, position))
     :open if @layout.shapes[id].is_indoors => fail Misfit.indoors
     :built if not @layout.shapes[id].is_indoors => fail Misfit.not_indoors

@@ -40,6 +40,12 @@ pub fn Misfit.explanation(self) -> Text {
   }
 }
 
+// The whole box becomes its own only piece, so that it keeps its old label for its neighbours and
+// gets a link in its chain.
+pub fn relabel(parent: Block, label: Str) -> Division {
+  Division { parent, pieces: [parent], labels: [label], row: none }
+}
+
 pub data Edge { side: Side, size: Fraction, label: Text }
 
 pub fn trim(parent: Block, edges: [Edge], rest: Str) -> Division {

@@ -54,6 +54,7 @@ pub type Action =
   | split(Axis, List<Part>)
   | repeat(Axis, size: Formula, label: Text, rest: Text?)
   | stack(Stack)
+  | relabel(Text)
   | open
   | built
 
@@ -72,6 +73,7 @@ fn Action.labels(self) -> List<Text> {
     :split(_, parts) => parts.map(part => part.label)
     :repeat(_, _, label, rest) => [label, rest else label]
     :stack(stack) => [stack.label, stack.rest else roof_label]
+    :relabel(label) => [label]
     :open | :built => []
   }
 }
@@ -200,7 +202,7 @@ fn parse_action(edit input: Scanner) -> Action {
   if syntax.eat_keyword(edit input, "split") { return parse_split(edit input) }
   if syntax.eat_keyword(edit input, "repeat") { return parse_repeat(edit input) }
   if syntax.eat_keyword(edit input, "stack") { return parse_stack(edit input) }
-  if syntax.eat_keyword(edit input, "relabel") { return :trim([], parse_as_label(edit input)) }
+  if syntax.eat_keyword(edit input, "relabel") { return :relabel(parse_as_label(edit input)) }
   if syntax.eat_keyword(edit input, "open") { return :open }
   if syntax.eat_keyword(edit input, "built") { return :built }
   fail input.error("expected trim, split, repeat, stack, relabel, open or built")
