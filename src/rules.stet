@@ -17,9 +17,13 @@ pub type Draft { pub readonly rules: List<Rule>, pub readonly exemptions: List<E
   claim share_no_label(@exemptions)
 
   // No rule is for a label that no box could have, where a later rule would take its place unseen.
-  claim every rule in @rules {
-    every label in rule.labels { label == plot_label or is_given(@rules, label) }
+  claim are_for_given_labels(@rules)
+
+spec fn are_for_given_labels(rules: [Rule]) -> Bool {
+  every rule in rules {
+    every label in rule.labels { label == plot_label or is_given(rules, label) }
   }
+}
 
 spec fn is_given(rules: [Rule], label: Text) -> Bool {
   any rule in rules { rule.action.labels().has(label) }
@@ -39,6 +43,7 @@ pub data Exemption { line: Int, labels: List<Text>, cap: Formula? }
 pub data Rule {
   name: Text,
   line: Int,
+  offset: Size,        // where it begins in the file
   labels: List<Text>,  // the boxes that it's for
   condition: Condition?,
   action: Action,
@@ -82,22 +87,81 @@ const comma_advice = "this comma could be inside a number or between two, so lea
   + "with any others in the number, or put a space after it"
 
 pub fn parse(text: Str) -> Draft {
-  var input = syntax.scanner(text), rules = List<Rule>(), names = Set<Text>()
-  var starts = List<Size>(), exemptions = List<Exemption>(), exempted = Map<Text, Size>()
+  var input = syntax.scanner(text)
+  Unchecked { rules, exemptions, exempted } = parse_unchecked(edit input)
+  refuse_labels_not_given(input, rules, exempted)
+  Draft { rules, exemptions }
+}
+
+// A draft that has been read to its end. Only then is it known which labels its rules give.
+data Unchecked {
+  rules: List<Rule>,
+  exemptions: List<Exemption>,
+  exempted: Map<Text, Size>,  // each label that's exempt, with its place in the file
+}
+
+// A misspelt label would match no box, with nothing to show for it.
+fn refuse_labels_not_given(input: Scanner, rules: [Rule], exempted: Map<Text, Size>) {
+  claim if succeeds { are_for_given_labels(rules) }
+
+  given = Set.of(rules.flat_map(rule => rule.action.labels()))
+  for mention in mentions(rules, exempted) {
+    if given.has(mention.label) { continue }
+    fail input.error_at(mention.offset, "{mention.words()}, but no rule gives a box that label")
+  }
+}
+
+// A place where a draft names a label that some rule has to give.
+data Mention { label: Text, offset: Size, role: Role }
+type Role = in_condition(rule: Text) | in_exemption | before_arrow(rule: Text)
+
+fn Mention.words(self) -> Text {
+  match @role {
+    :in_condition(rule) => "rule {rule} looks for `{@label}`"
+    :in_exemption => "`{@label}` is exempted"
+    :before_arrow(rule) => "rule {rule} is for `{@label}`"
+  }
+}
+
+// Only the first mistake is reported, so this order decides the message for a draft with several.
+// It goes by role, and only then by place in the file.
+fn mentions(rules: [Rule], exempted: Map<Text, Size>) -> List<Mention> {
+  in_conditions = rules.flat_map(rule => (rule.condition?.labels() else []).map(label => Mention {
+    label,
+    offset: rule.offset,
+    role: :in_condition(rule.name),
+  }))
+
+  in_exemptions = exempted.map((label, offset) => Mention { label, offset, role: :in_exemption })
+  before_arrows = rules.flat_map(
+    rule => rule.labels
+      .filter(label => label != plot_label)
+      .map(label => Mention { label, offset: rule.offset, role: :before_arrow(rule.name) })
+  )
+
+  in_conditions + in_exemptions + before_arrows
+}
+
+// Stops at the first mistake that shows in what has been read so far.
+fn parse_unchecked(edit input: Scanner) -> Unchecked {
+  claim if succeeds { share_no_label(result.exemptions) }
+
+  var rules = List<Rule>(), names = Set<Text>()
+  var exemptions = List<Exemption>(), exempted = Map<Text, Size>()
   lines = scan.LineIndex.new(input.text)
   while input.skip_to_token() is not none {
     invariant every exemption in exemptions {
       every label in exemption.labels { exempted.has(label) }
     }
 
-    start = input.offset()
+    line = lines.line_at(input.offset())
     rule = {
       if syntax.eat_keyword(edit input, "exempt") {
-        exemptions.push(parse_exemption(edit input, lines.line_at(start), edit exempted))
+        exemptions.push(parse_exemption(edit input, line, edit exempted))
         continue
       }
 
-      parse_rule(edit input, lines.line_at(start))
+      parse_rule(edit input, line)
     } catch e {
       fail match e {
         scan.ParseError(mistake) => mistake
@@ -107,38 +171,14 @@ pub fn parse(text: Str) -> Draft {
     }
 
     if names.has(rule.name) {
-      fail input.error_at(start, "two rules are named {rule.name}")
+      fail input.error_at(rule.offset, "two rules are named {rule.name}")
     }
 
     names.add(rule.name)
     rules.push(rule)
-    starts.push(start)
   }
 
-  // A misspelt neighbour would make its condition false everywhere, with nothing to show for it.
-  made = Set.of(rules.flat_map(rule => rule.action.labels()))
-  for position, rule in rules {
-    for label in rule.condition?.labels() else [] {
-      if made.has(label) { continue }
-      message = "rule {rule.name} looks for `{label}`, but no rule gives a box that label"
-      fail input.error_at(starts[position], message)
-    }
-  }
-
-  for label, start in exempted {
-    if made.has(label) { continue }
-    fail input.error_at(start, "`{label}` is exempted, but no rule gives a box that label")
-  }
-
-  for position, rule in rules {
-    for label in rule.labels {
-      if label == plot_label or made.has(label) { continue }
-      message = "rule {rule.name} is for `{label}`, but no rule gives a box that label"
-      fail input.error_at(starts[position], message)
-    }
-  }
-
-  Draft { rules, exemptions }
+  Unchecked { rules, exemptions, exempted }
 }
 
 // exempt stairs, lift up to 15% * allowance
@@ -182,6 +222,7 @@ fn parse_cap(edit input: Scanner) -> Formula {
 }
 
 fn parse_rule(edit input: Scanner, line: Int) -> Rule {
+  offset = syntax.next_offset(edit input)
   if not syntax.eat_keyword(edit input, "rule") { fail input.error("expected `rule` or `exempt`") }
   name = syntax.read_name(edit input, "the rule's name")
   input.expect_token(":")
@@ -194,7 +235,7 @@ fn parse_rule(edit input: Scanner, line: Int) -> Rule {
   }
 
   input.expect_token("->")
-  Rule { name, line, labels, condition, action: parse_action(edit input) }
+  Rule { name, line, offset, labels, condition, action: parse_action(edit input) }
 }
 
 fn parse_action(edit input: Scanner) -> Action {
