@@ -38,11 +38,11 @@ spec fn repeated(rule: Text, times: Int) -> [Text] {
   if times <= 0 { [] } else { repeated(rule, times - 1) + [rule] }
 }
 
-pub fn Chains.of(site: Layout) -> Chains {
-  claim result.shapes == site.shapes
+pub fn Chains.of(layout: Layout) -> Chains {
+  claim result.shapes == layout.shapes
 
   var links = List<Link?>()
-  for id, shape in site.shapes {
+  for id, shape in layout.shapes {
     invariant links.size == id
 
     inherited = if shape.parent is some(parent) { links[parent] } else { none }
@@ -58,7 +58,7 @@ pub fn Chains.of(site: Layout) -> Chains {
     links.push(link)
   }
 
-  Chains { shapes: proof_only(site.shapes), links }
+  Chains { shapes: proof_only(layout.shapes), links }
 }
 
 // Returns the rules that led to a shape and then the one used on it, starting from the plot.

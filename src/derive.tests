@@ -7,11 +7,11 @@ const corner_plot = "plot a width 10 depth 20 road front 9 road left 6 far 1"
 // Describes each part, with the rules behind it.
 fn Derivation.parts(self) -> List<Text> {
   var lines = List<Text>()
-  lineage = Chains.of(@layout)
+  chains = Chains.of(@layout)
   for id, shape in @layout.shapes {
     if not shape.is_part() { continue }
     size = "{metres(shape.block.width.size())}x{metres(shape.block.depth.size())}"
-    chain = lineage.behind(id).flat_map(each => List.filled(each.times, each.rule))
+    chain = chains.behind(id).flat_map(each => List.filled(each.times, each.rule))
     lines.push("{shape.label} {size} {shape.fate}: {chain.join(" ")}")
   }
 
@@ -396,7 +396,7 @@ test "`counted` leaves out what's exempt, and the other measures don't" {
     == ["parking@0 built", "upper@3 open"]
 }
 
-test "exempt floors can add up to more than any allowance, until today's limits stop them" {
+test "exempt floors can add up to more than any allowance, until they're too many boxes or too high" {
   plot = "plot vast width 1000000 depth 1000000 far 1"
   draft = """
     exempt deck

@@ -17,9 +17,10 @@ pub fn heading(plot: Plot) -> Text {
 }
 
 pub fn of(derivation: Derivation) -> Text {
-  site = derivation.layout
-  sums = totals.of(site)
-  var ground = "{square_metres(site.covered)} m² covered, {square_metres(sums.open_ground)} m² open"
+  layout = derivation.layout
+  sums = totals.of(layout)
+  var ground =
+    "{square_metres(layout.covered)} m² covered, {square_metres(sums.open_ground)} m² open"
   if sums.refused_ground > 0 {
     ground.add(", {square_metres(sums.refused_ground)} m² refused")
   }
@@ -37,18 +38,18 @@ pub fn of(derivation: Derivation) -> Text {
 }
 
 fn floor_area(derivation: Derivation) -> List<Text> {
-  site = derivation.layout
-  built = "{square_metres(site.built)} m²"
-  limit = "of {square_metres(site.allowance)} m² allowed, FAR {floor_area_ratio(derivation)}"
-  if site.tallies.is_empty() { return ["Floor area: {built} {limit}"] }
+  layout = derivation.layout
+  built = "{square_metres(layout.built)} m²"
+  limit = "of {square_metres(layout.allowance)} m² allowed, FAR {floor_area_ratio(derivation)}"
+  if layout.tallies.is_empty() { return ["Floor area: {built} {limit}"] }
 
-  exemptions = site.tallies.map(each => {
+  exemptions = layout.tallies.map(each => {
     areas = "{square_metres(each.exempt())} m² of {square_metres(each.built)} m²"
     up_to = each.cap.map(cap => ", up to {tally.cap_text(cap)} m²") else ""
     "Exempt {each.labels.join(", ")}: {areas}{up_to}"
   })
 
-  ["Floor area: {built} built, {square_metres(site.counted)} m² counted {limit}"] + exemptions
+  ["Floor area: {built} built, {square_metres(layout.counted)} m² counted {limit}"] + exemptions
 }
 
 // This rounds down, so that it never seems to exceed the ratio that the plot allows.

@@ -40,7 +40,7 @@ pub data Shape {
 pub fn Shape.is_part(self) -> Bool { @fate is not :divided(_) }
 
 pub type Layout {
-  pub readonly site: Block,
+  pub readonly site: Block,  // the plot, and all the air above it
   pub readonly allowance: Area,
   pub readonly shapes: List<Shape>,
   pub readonly tallies: List<Tally>,  // one for each exemption
@@ -135,20 +135,20 @@ spec fn parts_at(shapes: [Shape], point: Point) -> Int {
 }
 
 // Two parts never overlap.
-pub proof fn parts_are_apart(site: Layout, one: Id, other: Id) {
-  require one < site.shapes.size and other < site.shapes.size and one != other
-  require site.shapes[one].is_part() and site.shapes[other].is_part()
-  claim not site.shapes[one].block.overlaps(site.shapes[other].block)
+pub proof fn parts_are_apart(layout: Layout, one: Id, other: Id) {
+  require one < layout.shapes.size and other < layout.shapes.size and one != other
+  require layout.shapes[one].is_part() and layout.shapes[other].is_part()
+  claim not layout.shapes[one].block.overlaps(layout.shapes[other].block)
 
-  a = site.shapes[one].block
-  b = site.shapes[other].block
+  a = layout.shapes[one].block
+  b = layout.shapes[other].block
   corner = Point {
     x: max(a.width.start, b.width.start),
     y: max(a.depth.start, b.depth.start),
     z: max(a.height.start, b.height.start),
   }
 
-  prove parts_at(site.shapes, corner) <= 1
+  prove parts_at(layout.shapes, corner) <= 1
   prove not (covers(a, corner) and covers(b, corner))
 }
 

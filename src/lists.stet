@@ -3,14 +3,14 @@ import ./measure { square_metres }
 import ./traced { Traced }
 
 pub fn refusals(traced: Traced) -> List<Text> {
-  site = traced.derivation.layout
+  layout = traced.derivation.layout
   var lines = List<Text>()
-  for id, shape in site.shapes {
+  for id, shape in layout.shapes {
     :refused(counted_so_far, more) = shape.fate else continue
     lines.extend(traced.identify(id))
     lines.push(
       "  Another {square_metres(more)} m² would make {square_metres(counted_so_far + more)} m², "
-        + "and {square_metres(site.allowance)} m² is allowed."
+        + "and {square_metres(layout.allowance)} m² is allowed."
     )
   }
 

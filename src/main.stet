@@ -19,11 +19,11 @@ data Options {
   plot: Text?,                    // try only this plot
   floor: FloorNumber?,            // draw only floor N (0 is the ground) and what's unresolved
   summary: Bool,                  // print only the table that compares the plots
-  columns: Columns = 48,          // draw a plot's longer side N characters long
+  columns: DrawingWidth = 48,     // draw a plot's longer side N characters long
   max_boxes: MaxBoxes = 100_000,  // stop a draft that makes more than N boxes on one plot
 }
 
-type Columns = Int where 1 <= it <= 1000
+type DrawingWidth = Int where 1 <= it <= 1000
 type MaxBoxes = Int where it >= 1
 
 Options is cli.Cli {

@@ -633,17 +633,17 @@ test "every box, its state and its chain are the model's" (
   sample: Sample,
 ) {
   (derivation, model) = run_both(sketches, with_and_without(waivers), sample) else return
-  site = derivation.layout
-  expect site.built == model.built and site.shapes.size == model.pieces.size
-  expect site.counted == model.counted()
-  lineage = Chains.of(site)
+  layout = derivation.layout
+  expect layout.built == model.built and layout.shapes.size == model.pieces.size
+  expect layout.counted == model.counted()
+  chains = Chains.of(layout)
   for id, piece in model.pieces {
-    shape = site.shapes[id]
+    shape = layout.shapes[id]
     spans = [shape.block.width, shape.block.depth, shape.block.height]
     expect spans.map(span => span.start) == piece.low and spans.map(span => span.end) == piece.high
     expect shape.label == label(piece.tier) and "{shape.fate}".starts_with(piece.state)
     expect shape.level == model.floors_beneath(piece)
-    expect lineage.behind(id).flat_map(run => List.filled(run.times, run.rule)) == piece.chain
+    expect chains.behind(id).flat_map(run => List.filled(run.times, run.rule)) == piece.chain
     misses = derivation.misses.get(id) else []
     expect misses.map(miss => "{miss.rule} {"{miss.reason}".cut('(').0}") == piece.misses
   }
@@ -664,13 +664,13 @@ test "many rules that relabel in a circle are stopped, as in the model" {
 
 test "the totals are the model's" (sketches: List<Sketch>, waivers: Waivers, sample: Sample) {
   (derivation, model) = run_both(sketches, with_and_without(waivers), sample) else return
-  site = derivation.layout
-  sums = totals.of(site)
+  layout = derivation.layout
+  sums = totals.of(layout)
   parts = model.pieces.filter(piece => piece.state != "divided")
   ground = parts.filter(part => part.low[2] == 0)
-  expect site.covered == ground.filter(part => part.is_indoors).sum(part => part.area())
+  expect layout.covered == ground.filter(part => part.is_indoors).sum(part => part.area())
   expect sums.open_ground == ground.filter(part => part.state == "open").sum(part => part.area())
-  expect site.covered + sums.open_ground + sums.refused_ground + sums.unresolved_ground
+  expect layout.covered + sums.open_ground + sums.refused_ground + sums.unresolved_ground
     == sample.area()
   expect sums.height == (parts.map(part => part.low[2]).max() else 0)
   expect sums.floors == (parts.map(part => model.floors_beneath(part)).max() else 0)

@@ -1,7 +1,7 @@
 // Finds what lies against a box. A box that has since been divided still counts, under the label
 // that it had, so a rule needn't know how far its neighbours have got.
 import ./geometry { Block, Side }
-import ./layout { Children, Id, Layout, Shape }
+import ./layout { Children, Id, Layout, Shape, root }
 
 // The open-air shapes on one footprint lie one inside another, so a tall stack is a long branch of
 // the tree. This lets a search skip up it.
@@ -26,47 +26,49 @@ fn footprint_of(block: Block) -> Footprint {
 pub fn StackIndex.new() -> StackIndex { StackIndex {} }
 
 // Records that a floor was cut from this shape, and kept.
-pub fn StackIndex.record(edit self, site: Layout, id: Id) {
-  block = site.shapes[id].block
+pub fn StackIndex.record(edit self, layout: Layout, id: Id) {
+  block = layout.shapes[id].block
   edit pile = @by_footprint.get_or_insert(footprint_of(block), Pile {})
   pile.stacked.push(id)
   var next: Id? = id
-  while next is some(current) and site.shapes[current].block == block {
-    label = site.shapes[current].label
+  while next is some(current) and layout.shapes[current].block == block {
+    label = layout.shapes[current].label
     if not pile.lowest_with.has(label) { pile.lowest_with[label] = current }
-    next = site.shapes[current].parent
+    next = layout.shapes[current].parent
   }
 }
 
 // Returns the highest of its stacked shapes that begins at this elevation or below.
-fn Pile.highest_up_to(self, site: Layout, elevation: Int) -> Id? {
-  @stacked.get(@stacked.partition_point(id => site.shapes[id].block.height.start <= elevation) - 1)
+fn Pile.highest_up_to(self, layout: Layout, elevation: Int) -> Id? {
+  @stacked.get(
+    @stacked.partition_point(id => layout.shapes[id].block.height.start <= elevation) - 1
+  )
 }
 
 // Returns whether a shape with this label shares some of that side's wall. A corner isn't enough.
-pub fn is_beside(site: Layout, stacks: StackIndex, id: Id, side: Side, label: Str) -> Bool {
-  block = site.shapes[id].block
+pub fn is_beside(layout: Layout, stacks: StackIndex, id: Id, side: Side, label: Str) -> Bool {
+  block = layout.shapes[id].block
   face = block.layer_outside(side.axis, side.is_at_start) else return false
-  Search { site, stacks, block, face, label }.has_neighbour_in(layout.root)
+  Search { layout, stacks, block, face, label }.has_neighbour_in(root)
 }
 
 // Returns whether a shape with this label is directly under some of this one.
-pub fn is_over(site: Layout, stacks: StackIndex, id: Id, label: Str) -> Bool {
-  block = site.shapes[id].block
+pub fn is_over(layout: Layout, stacks: StackIndex, id: Id, label: Str) -> Bool {
+  block = layout.shapes[id].block
   face = block.layer_outside(:height, is_at_start: true) else return false
 
   // The floor beneath was cut from the nearest ancestor that begins lower.
   var around = id
-  while not site.shapes[around].block.overlaps(face) {
-    around = site.shapes[around].parent else panic("the plot begins on the ground")
+  while not layout.shapes[around].block.overlaps(face) {
+    around = layout.shapes[around].parent else panic("the plot begins on the ground")
   }
 
-  Search { site, stacks, block, face, label }.has_neighbour_in(around)
+  Search { layout, stacks, block, face, label }.has_neighbour_in(around)
 }
 
 // A search for a shape with one label, against one face of a block.
 type Search {
-  site: read Layout,
+  layout: read Layout,
   stacks: read StackIndex,
   block: Block,
   face: Block,  // the millimetre of space just outside the block
@@ -78,7 +80,7 @@ type Search {
 fn Search.has_neighbour_in(self, around: Id) -> Bool {
   var to_visit: List<Id> = [around]
   while to_visit.pop() is some(current) {
-    shape = @site.shapes[current]
+    shape = @layout.shapes[current]
     if not shape.block.overlaps(@face) { continue }
     if @is_neighbour(shape) { return true }
     :divided(children) = shape.fate else continue
@@ -102,7 +104,7 @@ fn Search.is_neighbour(self, shape: Shape) -> Bool {
 // a very long row, so this searches it by halves.
 fn Search.within_reach(self, children: Children) -> (Id, Id) {
   axis = children.row else return (children.first, children.end)
-  (row, span) = (@site.shapes[children.first..children.end], @face.span(axis))
+  (row, span) = (@layout.shapes[children.first..children.end], @face.span(axis))
   (
     children.first + row.partition_point(shape => shape.block.span(axis).end <= span.start),
     children.first + row.partition_point(shape => shape.block.span(axis).start < span.end),
@@ -113,17 +115,17 @@ fn Search.within_reach(self, children: Children) -> (Id, Id) {
 // in place of its children.
 fn Search.skip_up_from(self, id: Id, children: Children) -> Id? {
   // This only saves looking up a pile that plainly ends here, as in a tower that steps back.
-  if not children.are_floor_and_air() or not keeps_footprint(@site.shapes[children.end - 1]) {
+  if not children.are_floor_and_air() or not keeps_footprint(@layout.shapes[children.end - 1]) {
     return none
   }
 
-  pile = try @stacks.by_footprint.get(footprint_of(@site.shapes[id].block))
-  higher = try pile.highest_up_to(@site, @face.height.start)
+  pile = try @stacks.by_footprint.get(footprint_of(@layout.shapes[id].block))
+  higher = try pile.highest_up_to(@layout, @face.height.start)
   if higher <= id { return none }  // A higher shape in a pile is also a later one.
 
   // The floors that end below the face can't reach it. The air that they were cut from does, but
   // the lowest with a label can answer for the rest.
-  if pile.lowest_with.get(@label) is some(air) and @is_neighbour(@site.shapes[air]) { return air }
+  if pile.lowest_with.get(@label) is some(air) and @is_neighbour(@layout.shapes[air]) { return air }
   higher
 }
 

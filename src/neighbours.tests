@@ -49,13 +49,13 @@ test "skipping up a pile finds just the neighbours that a look at every shape fi
 ) {
   plot = plots.parse("plot a width {5 * towers.size} depth 8 far 99")[0]
   derivation = derive.derive(plot, rules.parse(draft_for(towers)), max_boxes: 10_000)
-  (site, stacks) = (derivation.layout, derivation.stacks)
-  for label, others in site.shapes.group_by(shape => shape.label) {
-    for id, shape in site.shapes {
-      expect is_over(site, stacks, id, label)
+  (layout, stacks) = (derivation.layout, derivation.stacks)
+  for label, others in layout.shapes.group_by(shape => shape.label) {
+    for id, shape in layout.shapes {
+      expect is_over(layout, stacks, id, label)
         == others.any(other => meet(other.block, shape.block, :height))
       for side in Side.all {
-        expect is_beside(site, stacks, id, side, label) == others.any(other => {
+        expect is_beside(layout, stacks, id, side, label) == others.any(other => {
           if side.is_at_start {
             meet(other.block, shape.block, side.axis)
           } else {

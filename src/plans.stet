@@ -10,25 +10,25 @@ pub type FloorNumber = Integer where it.sign() >= 0, "must be at least 0"
 
 // There's a plan of the ground, and one wherever a floor or an unresolved box begins. Given a
 // floor, this returns just that floor's and those where an unresolved box begins.
-pub fn plans(site: Layout, floor: FloorNumber?) -> List<Plan> {
+pub fn plans(layout: Layout, floor: FloorNumber?) -> List<Plan> {
   // Each unresolved box, and each built part that's asked for, is on a plan where it begins.
-  claim every id, shape in site.shapes {
+  claim every id, shape in layout.shapes {
     if must_be_seen(shape, floor) { is_planned(result, id, shape.block.height.start) }
   }
 
   // A plan shows only parts that are really at its height.
   claim every plan in result {
-    every id in plan.parts { is_part_at(site.shapes, id, plan.elevation) }
+    every id in plan.parts { is_part_at(layout.shapes, id, plan.elevation) }
   }
 
   // A plan's parts depend on its height alone, and not on which floor was asked for.
-  claim every plan in result { has_its_parts(plan, site.shapes) }
+  claim every plan in result { has_its_parts(plan, layout.shapes) }
 
   // Given a floor, the plans are all at heights where it or an unresolved box begins.
   claim if floor is some(number) {
     every plan in result {
-      begins_at(site.shapes, number.value(), plan.elevation)
-        or is_unresolved_from(site.shapes, plan.elevation)
+      begins_at(layout.shapes, number.value(), plan.elevation)
+        or is_unresolved_from(layout.shapes, plan.elevation)
     }
   }
 
@@ -39,21 +39,21 @@ pub fn plans(site: Layout, floor: FloorNumber?) -> List<Plan> {
   claim every plan in result { are_distinct(plan.parts) }
 
   var starting_at = Map<Int, List<Id>>()
-  for id, shape in site.shapes {
+  for id, shape in layout.shapes {
     invariant every elevation, ids in starting_at {
       are_distinct(ids) and every part in ids {
-        part < id and site.shapes[part].block.height.start == elevation
+        part < id and layout.shapes[part].block.height.start == elevation
       }
     }
 
     invariant every earlier in 0..id {
-      if site.shapes[earlier].is_part() {
-        starting_at.get(site.shapes[earlier].block.height.start) is some(ids) and ids.has(earlier)
+      if layout.shapes[earlier].is_part() {
+        starting_at.get(layout.shapes[earlier].block.height.start) is some(ids) and ids.has(earlier)
       }
     }
 
     invariant every elevation, ids in starting_at {
-      every part in ids { is_part_at(site.shapes, part, elevation) }
+      every part in ids { is_part_at(layout.shapes, part, elevation) }
     }
 
     if shape.is_part() {
@@ -65,7 +65,7 @@ pub fn plans(site: Layout, floor: FloorNumber?) -> List<Plan> {
   elevations = starting_at.keys().sorted()
   for at, elevation in elevations {
     invariant are_distinct(rising) and every plan in found { are_distinct(plan.parts) }
-    invariant every id, shape in site.shapes {
+    invariant every id, shape in layout.shapes {
       if must_be_seen(shape, floor) and elevations[..at].has(shape.block.height.start) {
         is_planned(found, id, shape.block.height.start)
       }
@@ -73,16 +73,16 @@ pub fn plans(site: Layout, floor: FloorNumber?) -> List<Plan> {
 
     invariant every id in rising {
       at > 0
-        and id < site.shapes.size
-        and site.shapes[id].is_part()
-        and site.shapes[id].block.height.start <= elevations[at - 1]
+        and id < layout.shapes.size
+        and layout.shapes[id].is_part()
+        and layout.shapes[id].block.height.start <= elevations[at - 1]
     }
 
-    invariant every id in rising { needs_plan(site.shapes[id]) }
-    invariant every id, shape in site.shapes {
+    invariant every id in rising { shows_from_below(layout.shapes[id]) }
+    invariant every id, shape in layout.shapes {
       if at > 0
           and shape.is_part()
-          and needs_plan(shape)
+          and shows_from_below(shape)
           and shape.block.height.start <= elevations[at - 1] < shape.block.height.end {
         rising.has(id)
       }
@@ -90,48 +90,50 @@ pub fn plans(site: Layout, floor: FloorNumber?) -> List<Plan> {
 
     prove at == 0 or elevations[at - 1] < elevation
     starting = starting_at.get(elevation) else panic("it's one of the keys")
-    rising.retain(id => site.shapes[id].block.height.end > elevation)
-    if starting.any(id => calls_for_plan(site.shapes[id], floor)) {
+    rising.retain(id => layout.shapes[id].block.height.end > elevation)
+    if starting.any(id => gets_a_plan(layout.shapes[id], floor)) {
       parts = (rising + starting).sorted_by(id => {
-        (site.shapes[id].block.depth.start, site.shapes[id].block.width.start)
+        (layout.shapes[id].block.depth.start, layout.shapes[id].block.width.start)
       })
 
       prove are_distinct(rising + starting)
       prove are_distinct(parts)
-      prove every shape in site.shapes {
+      prove every shape in layout.shapes {
         if shape.is_part() and shape.block.height.start < elevation {
           at > 0 and shape.block.height.start <= elevations[at - 1]
         }
       }
 
-      prove every id, shape in site.shapes { parts.has(id) == belongs_at(shape, elevation) }
+      prove every id, shape in layout.shapes { parts.has(id) == belongs_at(shape, elevation) }
       found.push(Plan { elevation, parts })
     }
 
-    // These also show on each higher plan that they pass through.
-    rising.extend(starting.filter(id => needs_plan(site.shapes[id])))
+    rising.extend(starting.filter(id => shows_from_below(layout.shapes[id])))
   }
 
   found
 }
 
-// Returns whether there's to be a plan where this part begins. The ground has one even if it's
-// bare.
-fn calls_for_plan(part: Shape, floor: FloorNumber?) -> Bool {
-  number = floor else return part.block.height.start == 0 or needs_plan(part)
-  part.fate is :unresolved or is_of_floor(part, number)
+// Returns whether there's to be a plan at the height where this part begins.
+fn gets_a_plan(part: Shape, floor: FloorNumber?) -> Bool {
+  if part.fate is :unresolved { return true }
+  if floor is some(number) { is_of_floor(part, number) } else { is_of_any_floor(part) }
 }
 
+// Returns whether this part is also on each higher plan that it passes through.
+fn shows_from_below(part: Shape) -> Bool { part.is_indoors or part.fate is :unresolved }
+
 // Floor 0 is all the ground, so every plot has it.
-pub fn has_floor(site: Layout, number: FloorNumber) -> Bool {
-  site.shapes.any(shape => is_of_floor(shape, number))
+pub fn has_floor(layout: Layout, number: FloorNumber) -> Bool {
+  layout.shapes.any(shape => is_of_floor(shape, number))
 }
 
 fn is_of_floor(shape: Shape, number: FloorNumber) -> Bool {
-  number.to_int() == shape.level and (shape.block.height.start == 0 or shape.is_indoors)
+  number.to_int() == shape.level and is_of_any_floor(shape)
 }
 
-fn needs_plan(part: Shape) -> Bool { part.is_indoors or part.fate is :unresolved }
+// The ground counts as a floor even where it's bare.
+fn is_of_any_floor(shape: Shape) -> Bool { shape.block.height.start == 0 or shape.is_indoors }
 
 // Asking for one floor never hides an unresolved box.
 pub spec fn must_be_seen(shape: Shape, floor: FloorNumber?) -> Bool {

@@ -1,7 +1,7 @@
 // What's shown of each plan: the regions to draw, and the table of parts that goes under them.
 import unicode
 import ./drawing { Fill, Region }
-import ./layout { Shape }
+import ./layout { Shape, parts_are_apart }
 import ./measure { metres, square_metres }
 import ./plans { FloorNumber, Plan }
 import ./traced { Traced, place, size }
@@ -19,21 +19,21 @@ pub fn of(traced: Traced, floor: FloorNumber?) -> List<Sheet> {
     if plans.must_be_seen(shape, floor) { is_on_a_sheet(result, shape, shape.block.height.start) }
   }
 
-  site = traced.derivation.layout
+  layout = traced.derivation.layout
   var all = List<Sheet>()
-  chosen = plans.plans(site, floor)
+  chosen = plans.plans(layout, floor)
   for at, plan in chosen {
     invariant every done in chosen[..at] {
-      every id in done.parts { is_on_a_sheet(all, site.shapes[id], done.elevation) }
+      every id in done.parts { is_on_a_sheet(all, layout.shapes[id], done.elevation) }
     }
 
     sheet = sheet_for(traced, plan)
     prove every i in 0..plan.parts.size {
       every j in 0..i {
-        not site.shapes[plan.parts[i]].block.overlaps(site.shapes[plan.parts[j]].block)
+        not layout.shapes[plan.parts[i]].block.overlaps(layout.shapes[plan.parts[j]].block)
       }
     } by {
-      layout.parts_are_apart(site, plan.parts[i], plan.parts[j])
+      parts_are_apart(layout, plan.parts[i], plan.parts[j])
     }
 
     if floor is none and all.last() is some(below) and below.can_stand_for(sheet) {

@@ -26,16 +26,16 @@ fn table_of_plots(derivations: [Derivation], has_exemptions: Bool) -> Text {
 }
 
 fn row_for(derivation: Derivation, has_exemptions: Bool) -> List<Text> {
-  site = derivation.layout
-  sums = totals.of(site)
+  layout = derivation.layout
+  sums = totals.of(layout)
   var row: List<Text> = [
     derivation.plot.name,
     square_metres(derivation.plot.area()),
-    square_metres(site.allowance),
-    square_metres(site.built),
+    square_metres(layout.allowance),
+    square_metres(layout.built),
   ]
   if has_exemptions {
-    row.append([square_metres(site.built - site.counted), square_metres(site.counted)])
+    row.append([square_metres(layout.built - layout.counted), square_metres(layout.counted)])
   }
 
   row.append([

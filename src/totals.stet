@@ -12,9 +12,9 @@ pub data Totals {
   unresolved: Int = 0,
 }
 
-pub fn of(site: Layout) -> Totals {
+pub fn of(layout: Layout) -> Totals {
   var totals = Totals {}
-  for shape in site.shapes {
+  for shape in layout.shapes {
     if shape.is_indoors {
       totals.floors = max(totals.floors, shape.level + 1)
       totals.height = max(totals.height, shape.block.height.end)
