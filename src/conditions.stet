@@ -58,7 +58,7 @@ pub fn Condition.holds(self, look_up: fn(Quantity) -> Fraction, has: fn(Contact)
 }
 
 // Returns the labels of the neighbours that it asks about.
-pub fn Condition.labels(self) -> List<Text> {
+pub fn Condition.labels(self) -> List<Str> {
   match self {
     :contact(:beside(label, _) | :over(label)) => [label]
     :contact(:road(_)) | :compare(_, _, _) => []

@@ -112,8 +112,8 @@ fn refuse_labels_not_given(input: Scanner, rules: [Rule], exempted: Map<Text, Si
 }
 
 // A place where a draft names a label that some rule has to give.
-data Mention { label: Text, offset: Size, role: Role }
-type Role = in_condition(rule: Text) | in_exemption | before_arrow(rule: Text)
+data Mention { label: Str, offset: Size, role: Role }
+type Role = in_condition(rule: Str) | in_exemption | before_arrow(rule: Str)
 
 fn Mention.words(self) -> Text {
   match @role {
@@ -126,20 +126,22 @@ fn Mention.words(self) -> Text {
 // Only the first mistake is reported, so this order decides the message for a draft with several.
 // It goes by role, and only then by place in the file.
 fn mentions(rules: [Rule], exempted: Map<Text, Size>) -> List<Mention> {
-  in_conditions = rules.flat_map(rule => (rule.condition?.labels() else []).map(label => Mention {
-    label,
-    offset: rule.offset,
-    role: :in_condition(rule.name),
-  }))
+  var all = List<Mention>()
+  for rule in rules {
+    for label in rule.condition?.labels() else [] {
+      all.push(Mention { label, offset: rule.offset, role: :in_condition(rule.name) })
+    }
+  }
 
-  in_exemptions = exempted.map((label, offset) => Mention { label, offset, role: :in_exemption })
-  before_arrows = rules.flat_map(
-    rule => rule.labels
-      .filter(label => label != plot_label)
-      .map(label => Mention { label, offset: rule.offset, role: :before_arrow(rule.name) })
-  )
+  for label, offset in exempted { all.push(Mention { label, offset, role: :in_exemption }) }
+  for rule in rules {
+    for label in rule.labels {
+      if label == plot_label { continue }
+      all.push(Mention { label, offset: rule.offset, role: :before_arrow(rule.name) })
+    }
+  }
 
-  in_conditions + in_exemptions + before_arrows
+  all
 }
 
 // Stops at the first mistake that shows in what has been read so far.

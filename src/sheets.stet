@@ -64,7 +64,7 @@ pub fn Sheet.title(self) -> Text {
   "Plan at {@elevations.map(elevation => metres(elevation)).join(", ")} m"
 }
 
-pub fn Sheet.table_of_parts(self) -> Text {
+pub fn Sheet.table_of_parts(take self) -> Text {
   unicode.format_table([copy part_headings] + @rows, part_alignments)
 }
 
