@@ -94,7 +94,7 @@ pub fn derive(plot: Plot, draft: Draft, max_boxes: Int) -> Derivation {
   start = Layout.new(plot.block(), plot.allowance, rules.plot_label, tallies_for(plot, draft))
   spec unused = start.tallies
   var derivation = Derivation { plot, layout: start }, queue = Queue.new()
-  queue.add([derivation.turn(layout.root, has_waited: false)])
+  queue.add(derivation.turns_from(layout.root))
   loop {
     invariant derivation.plot == plot and derivation.layout.counted <= plot.allowance
     invariant have_same_terms(derivation.layout.tallies, unused)
@@ -104,14 +104,25 @@ pub fn derive(plot: Plot, draft: Draft, max_boxes: Int) -> Derivation {
     }
 
     Turn { id, has_waited, .. } = queue.take_first() else return derivation
+    prove every other in 0..derivation.layout.shapes.size {
+      other == id or has_had_its_turn(derivation, other, draft) or is_queued(queue.turns(), other)
+    }
+
+    first_piece = derivation.layout.shapes.size
     later_turns: List<Turn> = match derivation.develop(id, draft, max_boxes, has_waited) {
       :used(rule) => {
         derivation.limit_boxes(draft.rules[rule], max_boxes)
-        derivation.turns_of_pieces(id)
+        derivation.turns_from(first_piece)
       }
       :stacks(growth) => derivation.grow(id, growth, draft, max_boxes)
       :waits => [derivation.turn(id, has_waited: true)]
       :unresolved => []
+    }
+
+    prove every other in 0..derivation.layout.shapes.size {
+      has_had_its_turn(derivation, other, draft)
+        or is_queued(queue.turns(), other)
+        or is_queued(later_turns, other)
     }
 
     queue.add(later_turns)
@@ -122,10 +133,12 @@ fn Derivation.turn(self, id: Id, has_waited: Bool) -> Turn {
   Turn { height: @layout.shapes[id].block.height.start, has_waited, id }
 }
 
-// A box that's built or left open has no pieces.
-fn Derivation.turns_of_pieces(self, id: Id) -> List<Turn> {
-  :divided(pieces) = @layout.shapes[id].fate else return []
-  List.filled_by(pieces.end - pieces.first, at => @turn(pieces.first + at, has_waited: false))
+// Returns a first turn for this box and each younger one.
+fn Derivation.turns_from(self, first: Id) -> List<Turn> {
+  claim every id in first..@layout.shapes.size { is_queued(result, id) }
+  claim every turn in result { is_turn_of(self, turn) and not turn.has_waited }
+
+  List.filled_by(@layout.shapes.size - first, at => @turn(first + at, has_waited: false))
 }
 
 fn Derivation.limit_boxes(self, last_used: Rule, max_boxes: Int) {

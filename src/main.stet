@@ -81,9 +81,15 @@ fn run(options: Options) -> u8 {
   draft = read_file(options.rules, text => rules.parse(text))
 
   // A draft that has to be stopped on any plot prints no results.
-  derivations = samples.map(plot => {
-    derive.derive(plot, draft, options.max_boxes) catch stop { fail explain(stop, plot, options) }
-  })
+  var derivations = List<derive.Derivation>()
+  for at, plot in samples {
+    invariant derivations.size == at
+      and every done in 0..at { derivations[done].plot == samples[done] }
+
+    derivations.push(derive.derive(plot, draft, options.max_boxes) catch stop {
+      fail explain(stop, plot, options)
+    })
+  }
 
   if not options.summary {
     io.write_stdout(report.legend + "\n")

@@ -17,11 +17,22 @@ pub fn Queue.new() -> Queue { Queue { heap: Heap<Turn>() } }
 pub spec fn Queue.turns(self) -> [Turn] { @heap.items() }
 
 pub fn Queue.add(edit self, turns: [Turn]) {
-  claim every turn: Turn {
-    @turns().has(turn) == ((old self).turns().has(turn) or turns.has(turn))
-  }
+  claim every turn in (old self).turns() { @turns().has(turn) }
+  claim every turn in turns { @turns().has(turn) }
+  claim every turn in @turns() { (old self).turns().has(turn) or turns.has(turn) }
 
   for turn in turns { @heap.push(turn, goes_before) }
 }
 
-pub fn Queue.take_first(edit self) -> Turn? { @heap.pop(goes_before) }
+pub fn Queue.take_first(edit self) -> Turn? {
+  claim (result is none) == (old self).turns().is_empty()
+  claim if result is some(first) {
+    (old self).turns().has(first) and every turn in (old self).turns() { first <= turn }
+  }
+
+  // The others stay.
+  claim every turn in (old self).turns() { result == turn or @turns().has(turn) }
+  claim every turn in @turns() { (old self).turns().has(turn) }
+
+  @heap.pop(goes_before)
+}

@@ -126,6 +126,12 @@ fn Mention.words(self) -> Text {
 // Only the first mistake is reported, so this order decides the message for a draft with several.
 // It goes by role, and only then by place in the file.
 fn mentions(rules: [Rule], exempted: Map<Text, Size>) -> List<Mention> {
+  claim every rule in rules {
+    every label in rule.labels {
+      label == plot_label or any each in result { each.label == label }
+    }
+  }
+
   var all = List<Mention>()
   for rule in rules {
     for label in rule.condition?.labels() else [] {
