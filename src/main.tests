@@ -5,20 +5,48 @@ fn with_files(plots: Str, draft: Str, scene: fn()) {
   scenarios.run(main, autostart: false, files: [("plots", plots), ("rules", draft)], scene)
 }
 
+// Runs the command on these two files, with the options after them.
+fn plotrules(plots: Str, draft: Str, options: Str = "") -> CommandResult {
+  var result = CommandResult {}
+  with_files(plots, draft, () => { result = run_command("plots rules {options}") })
+  result
+}
+
+// A mistake in the files or the options prints a message, and no results.
+fn refusal(message: Str) -> CommandResult {
+  CommandResult { exit_code: 2, stderr: "plotrules: {message}\n" }
+}
+
+fn is_refusal_with(result: CommandResult, words: Str) -> Bool {
+  result.exit_code == 2 and result.stdout == "" and result.stderr.contains(words)
+}
+
+// These fit plots whose names have up to four letters.
+const summary_heading = """
+  SUMMARY
+  Plot  Area m²  Allowed m²  Built m²   FAR  Floors  Height m  Open m²  Refused  Unresolved
+  """
+
+const exempt_summary_heading = """
+  SUMMARY
+  Plot  Area m²  Allowed m²  Built m²  Exempt m²  Counted m²   FAR  Floors  Height m  Open m²  Refused  Unresolved
+  """
+
 const two_plots = """
   plot a width 10 depth 8 road front 9 allowance 200
   plot b width 5 depth 2 far 1
   """
 
-const house = """
+const house_with_unresolved_yard = """
   rule setback: plot -> trim front 2 as yard, rest as house
   rule up: house -> stack floors of 3 as storey
   rule use: storey -> built
-  rule air: yard -> open
   """
 
+const house = house_with_unresolved_yard + "\nrule air: yard -> open"
+
 test "a plot's plans are printed, with the rules behind each part" with scenarios {
-  expected = """
+  stdout = """
     {report.legend}
     PLOT a
     10 m wide, 8 m deep, 80 m²
@@ -61,79 +89,62 @@ test "a plot's plans are printed, with the rules behind each part" with scenario
         Rules: setback > up
         Another 60 m² would make 240 m², and 200 m² is allowed.
 
-    SUMMARY
-    Plot  Area m²  Allowed m²  Built m²   FAR  Floors  Height m  Open m²  Refused  Unresolved
+    {summary_heading}
     a          80         200       180  2.25       3         9       20        1           0
 
     """
-  with_files(two_plots, house, () => {
-    expect run_command("plots rules --plot a --columns 20") == CommandResult { stdout: expected }
-  })
+  expect plotrules(two_plots, house, "--plot a --columns 20") == CommandResult { stdout }
 }
 
 test "an unresolved box makes the exit code 1" with scenarios {
-  with_files(two_plots, house, () => {
-    result = run_command("plots rules")
-    expect result.exit_code == 1 and result.stdout.contains("?1  plot   UNRESOLVED")
-  })
+  result = plotrules(two_plots, house)
+  expect result.exit_code == 1 and result.stdout.contains("?1  plot   UNRESOLVED")
 }
 
 test "an unresolved box on any plot makes the exit code 1, and nothing else does" with scenarios {
   // The setback leaves nothing of a plot that's 2 m deep. A deeper one has a floor refused.
   depths = [each(2, 8), each(2, 8), each(2, 8)]
   lines = List.filled_by(3, at => "plot p{at} width 10 depth {depths[at]} far 1\n")
-  with_files(lines.join(""), house, () => {
-    expected = if depths.has(2) { 1 } else { 0 }
-    expect run_command("plots rules").exit_code == expected
-    expect run_command("plots rules --summary").exit_code == expected
-    expect run_command("plots rules --plot p1").exit_code == if depths[1] == 2 { 1 } else { 0 }
-  })
+  plots = lines.join("")
+  expected = if depths.has(2) { 1 } else { 0 }
+  expect plotrules(plots, house).exit_code == expected
+  expect plotrules(plots, house, "--summary").exit_code == expected
+  expect plotrules(plots, house, "--plot p1").exit_code == if depths[1] == 2 { 1 } else { 0 }
 }
 
 test "one unresolved box among resolved ones makes the exit code 1" with scenarios {
-  with_files(two_plots, house.replace("rule air: yard -> open", ""), () => {
-    result = run_command("plots rules --plot a")
-    expect result.exit_code == 1 and result.stdout.contains("?1  yard    UNRESOLVED")
-  })
+  result = plotrules(two_plots, house_with_unresolved_yard, "--plot a")
+  expect result.exit_code == 1 and result.stdout.contains("?1  yard    UNRESOLVED")
 }
 
 test "the summary compares the plots, and names the rules that weren't used" with scenarios {
   stdout = """
-    SUMMARY
-    Plot  Area m²  Allowed m²  Built m²   FAR  Floors  Height m  Open m²  Refused  Unresolved
+    {summary_heading}
     a          80         200       180  2.25       3         9       20        1           0
     b          10          10         0  0.00       0         0        0        0           1
     Rules never used: spare
 
     """
-  with_files(two_plots, house + " rule spare: yard -> open", () => {
-    expect run_command("plots rules --summary") == CommandResult { exit_code: 1, stdout }
-  })
+  expect plotrules(two_plots, house + " rule spare: yard -> open", "--summary")
+    == CommandResult { exit_code: 1, stdout }
 }
 
 test "every plot gets its own report, in the order of the file" with scenarios {
-  with_files(two_plots, house, () => {
-    lines = run_command("plots rules --columns 1").stdout.lines()
-    expect lines.filter(line => line.starts_with("PLOT ")).join(", ") == "PLOT a, PLOT b"
-  })
+  lines = plotrules(two_plots, house, "--columns 1").stdout.lines()
+  expect lines.filter(line => line.starts_with("PLOT ")).join(", ") == "PLOT a, PLOT b"
 }
 
 test "a draft may make as many boxes as --max-boxes, and not one more" with scenarios {
   // The plot itself counts as one.
-  with_files(two_plots, "rule a: plot -> repeat width every 1 as x", () => {
-    expect run_command("plots rules --max-boxes 11").exit_code == 1
-    expect run_command("plots rules --max-boxes 10").exit_code == 2
-  })
+  draft = "rule a: plot -> repeat width every 1 as x"
+  expect plotrules(two_plots, draft, "--max-boxes 11").exit_code == 1
+  expect plotrules(two_plots, draft, "--max-boxes 10").exit_code == 2
 }
 
 test "an option that's out of range is refused" with scenarios {
   option = each("--columns 0", "--columns 1001", "--max-boxes 0")
-  with_files(two_plots, house, () => {
-    result = run_command("plots rules {option}")
-    expect result.exit_code == 2
-      and result.stdout == ""
-      and result.stderr.contains(option.cut(' ').0)
-  })
+  result = plotrules(two_plots, house, option)
+  expect is_refusal_with(result, option.cut(' ').0)
 }
 
 table Mistake | arguments: Str               | draft: Str             | message: Str {
@@ -150,8 +161,7 @@ table Mistake | arguments: Str               | draft: Str             | message:
 test "a mistake is reported with its place, and no results are printed" with scenarios {
   mistake = each(Mistake.all)
   with_files(two_plots, mistake.draft, () => {
-    expect run_command(mistake.arguments)
-      == CommandResult { exit_code: 2, stderr: "plotrules: {mistake.message}\n" }
+    expect run_command(mistake.arguments) == refusal(mistake.message)
   })
 }
 
@@ -169,21 +179,8 @@ const sample_summary = """
   """
 
 test "the examples give the summary that README.md shows" with scenarios {
-  with_files(sample_plots, sample_draft, () => {
-    result = run_command("plots rules")
-    expect result.exit_code == 1 and result.stdout.ends_with(sample_summary)
-  })
-}
-
-const summary_heading = """
-  SUMMARY
-  Plot  Area m²  Allowed m²  Built m²   FAR  Floors  Height m  Open m²  Refused  Unresolved
-  """
-
-fn expect_summary(plots: Str, draft: Str, stdout: Str) {
-  with_files(plots, draft, () => {
-    expect run_command("plots rules --summary") == CommandResult { stdout }
-  })
+  result = plotrules(sample_plots, sample_draft)
+  expect result.exit_code == 1 and result.stdout.ends_with(sample_summary)
 }
 
 test "a plot and its mirror image get the same figures" with scenarios {
@@ -199,12 +196,13 @@ test "a plot and its mirror image get the same figures" with scenarios {
     rule shops: shop -> stack 1 floor of 4 as room
     rule use: room -> built
     """
-  expect_summary(plots, draft, """
+  stdout = """
     {summary_heading}
     west      160        1000       280  1.75       3         9       40        0           0
     east      160        1000       280  1.75       3         9       40        0           0
 
-    """)
+    """
+  expect plotrules(plots, draft, "--summary") == CommandResult { stdout }
 }
 
 test "a box that waits sees a later label, and gets the allowance after the others" with scenarios {
@@ -220,13 +218,14 @@ test "a box that waits sees a later label, and gets the allowance after the othe
     rule air: court -> open
     rule use: room -> built
     """
-  expect_summary(plots, draft, """
+  stdout = """
     SUMMARY
     Plot   Area m²  Allowed m²  Built m²   FAR  Floors  Height m  Open m²  Refused  Unresolved
     roomy      200        1000       460  2.30       4        12       40        0           0
     tight      200         120        60  0.30       1         3       40        1           0
 
-    """)
+    """
+  expect plotrules(plots, draft, "--summary") == CommandResult { stdout }
 }
 
 test "boxes that all wait go by age, so towers can be spaced out" with scenarios {
@@ -238,11 +237,13 @@ test "boxes that all wait go by age, so towers can be spaced out" with scenarios
     rule up: tower -> stack 2 floors of 3 as room
     rule use: room -> built
     """
-  expect_summary("plot row width 20 depth 10 allowance 1000", draft, """
+  stdout = """
     {summary_heading}
     row       200        1000       240  1.20       2         6       80        0           0
 
-    """)
+    """
+  expect plotrules("plot row width 20 depth 10 allowance 1000", draft, "--summary")
+    == CommandResult { stdout }
 }
 
 const deep_plot = "plot a width 20 depth 40 road front 12 allowance 2000"
@@ -253,20 +254,12 @@ const house_and_yard = """
   rule air: yard -> open
   """
 
-fn expect_refusal(draft: Str, message: Str) {
-  with_files(deep_plot, "{draft}\n{house_and_yard}", () => {
-    expect run_command("plots rules --summary")
-      == CommandResult { exit_code: 2, stderr: "plotrules: {message}\n" }
-  })
-}
-
 const of_what = "say what this is a percentage of, as in `10% * depth` or `60% * plot.area`"
 
 test "a bare percentage isn't read as metres" with scenarios {
-  expect_refusal(
-    "rule setback: plot -> trim front max(3, 10%) as yard, rest as house",
-    "rules:1:41: {of_what}",
-  )
+  draft = "rule setback: plot -> trim front max(3, 10%) as yard, rest as house"
+  expect plotrules(deep_plot, "{draft}\n{house_and_yard}", "--summary")
+    == refusal("rules:1:41: {of_what}")
 }
 
 test "a bare percentage isn't compared with square metres" with scenarios {
@@ -274,7 +267,8 @@ test "a bare percentage isn't compared with square metres" with scenarios {
     rule setback: plot -> trim front 20 as yard, rest as house
     rule cover: house when covered + area > 60% -> open
     """
-  expect_refusal(draft, "rules:2:41: {of_what}")
+  expect plotrules(deep_plot, "{draft}\n{house_and_yard}", "--summary")
+    == refusal("rules:2:41: {of_what}")
 }
 
 test "percentages of something, and commas between numbers, are accepted" with scenarios {
@@ -285,11 +279,12 @@ test "percentages of something, and commas between numbers, are accepted" with s
     rule cover: block when (covered + area) / plot.area <= 50% -> relabel as house
     {house_and_yard}
     """
-  expect_summary(deep_plot, draft, """
+  stdout = """
     {summary_heading}
     a         800        2000       780  0.97       2         6      410        0           0
 
-    """)
+    """
+  expect plotrules(deep_plot, draft, "--summary") == CommandResult { stdout }
 }
 
 const stray_comma = "this comma could be inside a number or between two, so leave it out, "
@@ -301,21 +296,20 @@ test "a number that's written with commas isn't read as several" with scenarios 
     rule big: plot when area > min({number}, allowance) -> open
     rule setback: plot -> trim front 4 as yard, rest as house
     """
-  expect_refusal(draft, "rules:1:{column}: {stray_comma}")
+  expect plotrules(deep_plot, "{draft}\n{house_and_yard}", "--summary")
+    == refusal("rules:1:{column}: {stray_comma}")
 }
 
 test "a comment ends at a lone CR" with scenarios {
   plots = "plot a width 10 depth 10 allowance 100 # first\rplot b width 10 depth 20 allowance 100\r"
-  expect_summary(
-    plots,
-    "# all open\rrule air: plot -> open\r",
-    """
-      {summary_heading}
-      a         100         100         0  0.00       0         0      100        0           0
-      b         200         100         0  0.00       0         0      200        0           0
+  draft = "# all open\rrule air: plot -> open\r"
+  stdout = """
+    {summary_heading}
+    a         100         100         0  0.00       0         0      100        0           0
+    b         200         100         0  0.00       0         0      200        0           0
 
-      """,
-  )
+    """
+  expect plotrules(plots, draft, "--summary") == CommandResult { stdout }
 }
 
 table LineEnd | written: Str {
@@ -348,18 +342,14 @@ test "results and line numbers are the same, however the lines end" with scenari
     ("", "rule z: # for?\n  -> open", "rules:31:3: expected a label"),
     ("", "rule z: plot when 1 / 0 > 0 -> open", "rules:30: on plot sliver, rule z divides by zero"),
   )
-  with_files(
-    with_line_ends(sample_plots + plot, ends),
-    with_line_ends(sample_draft + rule, ends),
-    () => {
-      expect run_command("plots rules --summary")
-        == if message.is_empty() {
-          CommandResult { exit_code: 1, stdout: sample_summary }
-        } else {
-          CommandResult { exit_code: 2, stderr: "plotrules: {message}\n" }
-        }
-    },
-  )
+  plots = with_line_ends(sample_plots + plot, ends)
+  draft = with_line_ends(sample_draft + rule, ends)
+  expect plotrules(plots, draft, "--summary")
+    == if message.is_empty() {
+      CommandResult { exit_code: 1, stdout: sample_summary }
+    } else {
+      refusal(message)
+    }
 }
 
 const stilts = """
@@ -389,7 +379,7 @@ test "a floor is judged by what it counts" with scenarios {
     nil        150           0       100        100           0  0.00       1       2.4       50        1           0
 
     """
-  expect_summary(plots, draft, stdout)
+  expect plotrules(plots, draft, "--summary") == CommandResult { stdout }
 }
 
 test "the plans show what's exempt, and the figures say how much" with scenarios {
@@ -459,14 +449,11 @@ test "the plans show what's exempt, and the figures say how much" with scenarios
         Rules: setback > stilt > up
         Another 100 m² would make 350 m², and 250 m² is allowed.
 
-    SUMMARY
-    Plot  Area m²  Allowed m²  Built m²  Exempt m²  Counted m²   FAR  Floors  Height m  Open m²  Refused  Unresolved
+    {exempt_summary_heading}
     a         150         250       400        150         250  1.66       4      11.4       50        1           0
 
     """
-  with_files(plots, draft, () => {
-    expect run_command("plots rules --columns 30") == CommandResult { stdout }
-  })
+  expect plotrules(plots, draft, "--columns 30") == CommandResult { stdout }
 }
 
 test "a cap is worked out for each plot, and its labels share it" with scenarios {
@@ -492,7 +479,7 @@ test "a cap is worked out for each plot, and its labels share it" with scenarios
     lane        240         320       300          0         300  1.25       2         6       40        2           0
 
     """
-  expect_summary(plots, draft, stdout)
+  expect plotrules(plots, draft, "--summary") == CommandResult { stdout }
 }
 
 test "a rule can ask for the counted area" with scenarios {
@@ -505,12 +492,11 @@ test "a rule can ask for the counted area" with scenarios {
     rule use: parking, flat -> built
     """
   stdout = """
-    SUMMARY
-    Plot  Area m²  Allowed m²  Built m²  Exempt m²  Counted m²   FAR  Floors  Height m  Open m²  Refused  Unresolved
+    {exempt_summary_heading}
     a         100        1000       300  66.666666  233.333334  2.33       3       8.4        0        0           0
 
     """
-  expect_summary(plots, draft, stdout)
+  expect plotrules(plots, draft, "--summary") == CommandResult { stdout }
 }
 
 test "a piece that waits or is unresolved counts in full" with scenarios {
@@ -532,9 +518,7 @@ test "a piece that waits or is unresolved counts in full" with scenarios {
     tight      100         179       100         20          80  0.80       1         3        0        1           1
 
     """
-  with_files(plots, draft, () => {
-    expect run_command("plots rules --summary") == CommandResult { exit_code: 1, stdout }
-  })
+  expect plotrules(plots, draft, "--summary") == CommandResult { exit_code: 1, stdout }
 }
 
 test "a refused floor leaves no neighbours, used rules or used cap" with scenarios {
@@ -550,13 +534,12 @@ test "a refused floor leaves no neighbours, used rules or used cap" with scenari
     rule use: shop, flat, stairs -> built
     """
   stdout = """
-    SUMMARY
-    Plot  Area m²  Allowed m²  Built m²  Exempt m²  Counted m²   FAR  Floors  Height m  Open m²  Refused  Unresolved
+    {exempt_summary_heading}
     a         200         100       100         20          80  0.40       2         6        0        2           0
     Rules never used: foyer, buffer
 
     """
-  expect_summary(plots, draft, stdout)
+  expect plotrules(plots, draft, "--summary") == CommandResult { stdout }
 }
 
 test "a cap that consults what's built, or a misspelt label, is refused" with scenarios {
@@ -564,10 +547,11 @@ test "a cap that consults what's built, or a misspelt label, is refused" with sc
     ("stairs up to 10% * built", "1:21: a cap's only measures are allowance, plot.… and road.…"),
     ("parking, stiars", "1:17: `stiars` is exempted, but no rule gives a box that label"),
   )
-  with_files("plot a width 10 depth 15 allowance 240", "exempt {exemption}\n{stilts}", () => {
-    expect run_command("plots rules --summary")
-      == CommandResult { exit_code: 2, stderr: "plotrules: rules:{message}\n" }
-  })
+  expect plotrules(
+    "plot a width 10 depth 15 allowance 240",
+    "exempt {exemption}\n{stilts}",
+    "--summary",
+  ) == refusal("rules:{message}")
 }
 
 const parked_draft = """
@@ -585,16 +569,9 @@ const parked_plots = """
   plot b width 12 depth 10 road front 6 allowance 100
   """
 
-// The report is what follows the legend.
-fn expect_report(plots: Str, draft: Str, options: Str, expected: Str) {
-  with_files(plots, draft, () => {
-    expect run_command("plots rules --columns 24 {options}")
-      == CommandResult { stdout: "{report.legend}\n{expected}" }
-  })
-}
-
 test "--floor 0 prints the ground plan alone" with scenarios {
-  expected = """
+  stdout = """
+    {report.legend}
     PLOT a
     12 m wide, 10 m deep, 120 m²
     Roads: front 9 m
@@ -625,12 +602,12 @@ test "--floor 0 prints the ground plan alone" with scenarios {
         Rules: setback > stilt > up
         Another 96 m² would make 384 m², and 300 m² is allowed.
 
-    SUMMARY
-    Plot  Area m²  Allowed m²  Built m²  Exempt m²  Counted m²   FAR  Floors  Height m  Open m²  Refused  Unresolved
+    {exempt_summary_heading}
     a         120         300       384         96         288  2.40       4      11.4       24        1           0
 
     """
-  expect_report(parked_plots.lines()[0], parked_draft, "--floor 0", expected)
+  expect plotrules(parked_plots.lines()[0], parked_draft, "--columns 24 --floor 0")
+    == CommandResult { stdout }
 }
 
 test "--floor counts stilts as a floor, and says when a plot hasn't that floor" with scenarios {
@@ -667,12 +644,12 @@ test "--floor counts stilts as a floor, and says when a plot hasn't that floor" 
 
     """
   summary = """
-    SUMMARY
-    Plot  Area m²  Allowed m²  Built m²  Exempt m²  Counted m²   FAR  Floors  Height m  Open m²  Refused  Unresolved
+    {exempt_summary_heading}
     a         120         300       384         96         288  2.40       4      11.4       24        1           0
 
     """
-  expect_report(parked_plots.lines()[0], parked_draft, "--floor 2", "{first}\n{summary}")
+  expect plotrules(parked_plots.lines()[0], parked_draft, "--columns 24 --floor 2")
+    == CommandResult { stdout: "{report.legend}\n{first}\n{summary}" }
 
   second = """
     PLOT b
@@ -690,13 +667,13 @@ test "--floor counts stilts as a floor, and says when a plot hasn't that floor" 
         Rules: setback > stilt > up
         Another 96 m² would make 192 m², and 100 m² is allowed.
 
-    SUMMARY
-    Plot  Area m²  Allowed m²  Built m²  Exempt m²  Counted m²   FAR  Floors  Height m  Open m²  Refused  Unresolved
+    {exempt_summary_heading}
     a         120         300       384         96         288  2.40       4      11.4       24        1           0
     b         120         100       192         96          96  0.80       2       5.4       24        1           0
 
     """
-  expect_report(parked_plots, parked_draft, "--floor 2", "{first}\n{second}")
+  expect plotrules(parked_plots, parked_draft, "--columns 24 --floor 2")
+    == CommandResult { stdout: "{report.legend}\n{first}\n{second}" }
 }
 
 test "with --floor, wings with different floor heights give a plan each" with scenarios {
@@ -706,7 +683,8 @@ test "with --floor, wings with different floor heights give a plan each" with sc
     rule up: homes -> stack 4 floors of 3 as flat
     rule use: shop, flat -> built
     """
-  expected = """
+  stdout = """
+    {report.legend}
     PLOT a
     20 m wide, 8 m deep, 160 m²
     Roads: none
@@ -736,12 +714,12 @@ test "with --floor, wings with different floor heights give a plan each" with sc
        1  shop   built             10 × 8 × 4.5       80  0, 0     wings > tall > use
        2  flat   built from below  10 × 8 × 3         80  10, 0    wings > up > use
 
-    SUMMARY
-    Plot  Area m²  Allowed m²  Built m²   FAR  Floors  Height m  Open m²  Refused  Unresolved
+    {summary_heading}
     a         160         640       480  3.00       4        12        0        0           0
 
     """
-  expect_report("plot a width 20 depth 8 far 4", draft, "--floor 1", expected)
+  expect plotrules("plot a width 20 depth 8 far 4", draft, "--columns 24 --floor 1")
+    == CommandResult { stdout }
 }
 
 test "with --floor, two heights are printed separately even if they're alike" with scenarios {
@@ -752,7 +730,8 @@ test "with --floor, two heights are printed separately even if they're alike" wi
     rule up: homes -> stack 4 floors of 3 as flat
     rule use: shop, flat -> built
     """
-  expected = """
+  stdout = """
+    {report.legend}
     PLOT a
     20 m wide, 8 m deep, 160 m²
     Roads: none
@@ -782,12 +761,12 @@ test "with --floor, two heights are printed separately even if they're alike" wi
        1  flat   built  10 × 8 × 3       80  0, 0     wings > tall > more > use
        2  flat   built  10 × 8 × 3       80  10, 0    wings > up > use
 
-    SUMMARY
-    Plot  Area m²  Allowed m²  Built m²   FAR  Floors  Height m  Open m²  Refused  Unresolved
+    {summary_heading}
     a         160         640       560  3.50       4        12        0        0           0
 
     """
-  expect_report("plot a width 20 depth 8 far 4", draft, "--floor 2", expected)
+  expect plotrules("plot a width 20 depth 8 far 4", draft, "--columns 24 --floor 2")
+    == CommandResult { stdout }
 }
 
 test "--floor 0 gives the ground plan even if nothing is built" with scenarios {
@@ -795,7 +774,8 @@ test "--floor 0 gives the ground plan even if nothing is built" with scenarios {
     plot a width 12 depth 10 road front 9 allowance 300
     plot b width 12 depth 10 road front 6 allowance 0
     """
-  expected = """
+  stdout = """
+    {report.legend}
     PLOT b
     12 m wide, 10 m deep, 120 m²
     Roads: front 6 m
@@ -825,60 +805,47 @@ test "--floor 0 gives the ground plan even if nothing is built" with scenarios {
         Rules: setback > stilt
         Another 96 m² would make 96 m², and 0 m² is allowed.
 
-    SUMMARY
-    Plot  Area m²  Allowed m²  Built m²   FAR  Floors  Height m  Open m²  Refused  Unresolved
+    {summary_heading}
     b         120           0         0  0.00       0         0       24        1           0
     Rules never used: up, core, use
 
     """
-  expect_report(plots, parked_draft.replace("exempt parking", ""), "--plot b --floor 0", expected)
+  expect plotrules(
+    plots,
+    parked_draft.replace("exempt parking", ""),
+    "--columns 24 --plot b --floor 0",
+  ) == CommandResult { stdout }
 }
 
 test "--floor changes nothing with --summary" with scenarios {
   stdout = """
-    SUMMARY
-    Plot  Area m²  Allowed m²  Built m²  Exempt m²  Counted m²   FAR  Floors  Height m  Open m²  Refused  Unresolved
+    {exempt_summary_heading}
     a         120         300       384         96         288  2.40       4      11.4       24        1           0
     b         120         100       192         96          96  0.80       2       5.4       24        1           0
 
     """
-  with_files(parked_plots, parked_draft, () => {
-    expect run_command("plots rules --summary --floor 1") == CommandResult { stdout }
-  })
+  expect plotrules(parked_plots, parked_draft, "--summary --floor 1") == CommandResult { stdout }
 }
 
 test "a box that's unresolved on another floor is still listed, and sets the exit code"
     with scenarios {
-  with_files(two_plots, house.replace("rule air: yard -> open", ""), () => {
-    result = run_command("plots rules --plot a --floor 3")
-    expect result.exit_code == 1 and result.stdout.contains("\nUnresolved\n  yard, 10 × 2 m")
-  })
+  result = plotrules(two_plots, house_with_unresolved_yard, "--plot a --floor 3")
+  expect result.exit_code == 1 and result.stdout.contains("\nUnresolved\n  yard, 10 × 2 m")
 }
 
 test "a floor's number may be of any size, and is printed plainly" with scenarios {
   // The last would be floor 1 if it were cut to 64 bits.
   (given, printed) =
     each(("+4", "4"), ("004", "4"), ("18446744073709551617", "18446744073709551617"))
-  with_files(two_plots, house, () => {
-    result = run_command("plots rules --plot a --floor {given}")
-    expect result.exit_code == 0
-      and result.stdout.contains(" open\n\nThis plot has no floor {printed}.\n\nFloors not added\n")
-  })
+  result = plotrules(two_plots, house, "--plot a --floor {given}")
+  expect result.exit_code == 0
+    and result.stdout.contains(" open\n\nThis plot has no floor {printed}.\n\nFloors not added\n")
 }
 
 test "a floor that isn't a whole number, 0 or more, is refused" with scenarios {
   option = each(" -1", " 1.5", " 2.0", " 1,000", " ground", "=", "", " -1 --summary")
-  with_files(parked_plots, parked_draft, () => {
-    result = run_command("plots rules --floor{option}")
-    expect result.exit_code == 2 and result.stdout == "" and result.stderr.contains("--floor")
-  })
-}
-
-fn expect_unresolved_report(plots: Str, draft: Str, options: Str, expected: Str) {
-  with_files(plots, draft, () => {
-    expect run_command("plots rules --columns 20 {options}")
-      == CommandResult { exit_code: 1, stdout: "{report.legend}\n{expected}" }
-  })
+  result = plotrules(parked_plots, parked_draft, "--floor{option}")
+  expect is_refusal_with(result, "--floor")
 }
 
 test "--floor 0 also draws a storey that's unresolved higher up" with scenarios {
@@ -889,7 +856,8 @@ test "--floor 0 also draws a storey that's unresolved higher up" with scenarios 
     rule up: house -> stack 2 floors of 3 as storey
     rule shop: storey when level = 0 -> built
     """
-  expected = """
+  stdout = """
+    {report.legend}
     PLOT a
     10 m wide, 8 m deep, 80 m²
     Roads: front 9 m
@@ -931,12 +899,11 @@ test "--floor 0 also draws a storey that's unresolved higher up" with scenarios 
         Rules: setback > up
         Rule shop doesn't fit: its condition is false.
 
-    SUMMARY
-    Plot  Area m²  Allowed m²  Built m²   FAR  Floors  Height m  Open m²  Refused  Unresolved
+    {summary_heading}
     a          80         200       120  1.50       2         6       20        0           1
 
     """
-  expect_unresolved_report(plots, draft, "--floor 0", expected)
+  expect plotrules(plots, draft, "--columns 20 --floor 0") == CommandResult { exit_code: 1, stdout }
 }
 
 test "a plot without the floor says so, and then draws what's unresolved" with scenarios {
@@ -948,7 +915,8 @@ test "a plot without the floor says so, and then draws what's unresolved" with s
     rule up: plot when road.front >= 6 -> stack 2 floors of 3 as storey, rest as upper
     rule use: storey -> built
     """
-  expected = """
+  stdout = """
+    {report.legend}
     PLOT tall
     10 m wide, 6 m deep, 60 m²
     Roads: front 9 m
@@ -1006,7 +974,7 @@ test "a plot without the floor says so, and then draws what's unresolved" with s
     landlocked       60         180         0  0.00       0         0        0        0           1
 
     """
-  expect_unresolved_report(plots, draft, "--floor 2", expected)
+  expect plotrules(plots, draft, "--columns 20 --floor 2") == CommandResult { exit_code: 1, stdout }
 }
 
 test "with --floor, each unresolved height gets a plan of its own, lowest first" with scenarios {
@@ -1016,7 +984,8 @@ test "with --floor, each unresolved height gets a plan of its own, lowest first"
     rule up: wing -> stack 4 floors of 3 as storey
     rule use: storey when level <= 1 -> built
     """
-  expected = """
+  stdout = """
+    {report.legend}
     PLOT a
     10 m wide, 6 m deep, 60 m²
     Roads: none
@@ -1083,12 +1052,11 @@ test "with --floor, each unresolved height gets a plan of its own, lowest first"
         Rules: cut > up
         Rule use doesn't fit: its condition is false.
 
-    SUMMARY
-    Plot  Area m²  Allowed m²  Built m²   FAR  Floors  Height m  Open m²  Refused  Unresolved
+    {summary_heading}
     a          60         180       144  2.40       4        12        0        0           3
 
     """
-  expect_unresolved_report(plots, draft, "--floor 1", expected)
+  expect plotrules(plots, draft, "--columns 20 --floor 1") == CommandResult { exit_code: 1, stdout }
 }
 
 test "a misspelt label before the arrow doesn't let a laxer rule take over" with scenarios {
@@ -1099,10 +1067,8 @@ test "a misspelt label before the arrow doesn't let a laxer rule take over" with
     rule use: storey -> built
     """
   message = "rules:2:1: rule strict is for `anex`, but no rule gives a box that label"
-  with_files("plot a width 10 depth 10 far 3", draft, () => {
-    expect run_command("plots rules {each("--summary", "")}")
-      == CommandResult { exit_code: 2, stderr: "plotrules: {message}\n" }
-  })
+  expect plotrules("plot a width 10 depth 10 far 3", draft, each("--summary", ""))
+    == refusal(message)
 }
 
 test "the summary says where a setback was dropped" with scenarios {
@@ -1134,22 +1100,17 @@ test "the summary says where a setback was dropped" with scenarios {
     Rules never used: highway
 
     """
-  with_files(plots, draft, () => {
-    expect run_command("plots rules --summary") == CommandResult { stdout }
-    expect run_command("plots rules").stdout.ends_with("\n\n{stdout}")
-    expect run_command("plots rules --plot shallow --summary").stdout.ends_with(
-      "0\nRule strict didn't fit, and a later one was used, on: shallow\nRules never used: highway, strict, row\n"
-    )
-  })
+  expect plotrules(plots, draft, "--summary") == CommandResult { stdout }
+  expect plotrules(plots, draft).stdout.ends_with("\n\n{stdout}")
+  expect plotrules(plots, draft, "--plot shallow --summary").stdout.ends_with(
+    "0\nRule strict didn't fit, and a later one was used, on: shallow\nRules never used: highway, strict, row\n"
+  )
 }
 
 test "--plot a --plot b is refused, and doesn't pass for a run of both" with scenarios {
   plots = "plot a width 10 depth 10 far 1\nplot b width 12 depth 10 far 1"
-  with_files(plots, "rule air: plot when width > 10 -> open", () => {
-    result = run_command("plots rules --plot a --plot b --summary")
-    expect result.exit_code == 2 and result.stdout == ""
-    expect result.stderr.contains("--plot was given twice")
-  })
+  result = plotrules(plots, "rule air: plot when width > 10 -> open", "--plot a --plot b --summary")
+  expect is_refusal_with(result, "--plot was given twice")
 }
 
 test "any option that's given twice is refused and named, even with the same value" with scenarios {
@@ -1162,8 +1123,7 @@ test "any option that's given twice is refused and named, even with the same val
   )
   with_files(two_plots, house, () => {
     result = run_command("{option} plots rules {again}")
-    expect result.exit_code == 2 and result.stdout == ""
-    expect result.stderr.contains("{option.cut(' ').0} was given twice")
+    expect is_refusal_with(result, "{option.cut(' ').0} was given twice")
   })
 }
 
@@ -1174,10 +1134,8 @@ test "no option that the help lists can be given twice" with scenarios {
     for line in lines {
       (name, value) = line.trim().cut_text("  ").0.cut(' ')
       option: Text = if value is none { name } else { "{name} 1" }
-      expect run_command("plots rules {option} {option}") == CommandResult {
-        exit_code: 2,
-        stderr: "plotrules: {name} was given twice (see --help)\n",
-      }
+      expect run_command("plots rules {option} {option}")
+        == refusal("{name} was given twice (see --help)")
     }
   })
 }
@@ -1226,14 +1184,11 @@ test "rounded sizes are printed as they are, and roads on their own sides" with 
        2  room   built  3.334 × 4 × 3.333   13.336  3.333, 0  up > rooms > use
        3  room   built  3.333 × 4 × 3.333   13.332  6.667, 0  up > rooms > use
 
-    SUMMARY
-    Plot  Area m²  Allowed m²  Built m²   FAR  Floors  Height m  Open m²  Refused  Unresolved
+    {summary_heading}
     a          40         120       120  3.00       3     9.999        0        0           0
 
     """
-  with_files(plots, draft, () => {
-    expect run_command("plots rules --columns 30") == CommandResult { stdout }
-  })
+  expect plotrules(plots, draft, "--columns 30") == CommandResult { stdout }
 }
 
 test "a report lists a thin unresolved box, and each rule that gave way" with scenarios {
@@ -1285,17 +1240,14 @@ test "a report lists a thin unresolved box, and each rule that gave way" with sc
         Rules: edge > peel ×2 > air
         Rule peel doesn't fit: its strips would leave nothing of the box.
 
-    SUMMARY
-    Plot  Area m²  Allowed m²  Built m²   FAR  Floors  Height m  Open m²  Refused  Unresolved
+    {summary_heading}
     a         108         108         0  0.00       0         0  107.991        0           1
     Rule peel didn't fit, and a later one was used, on: a
     Rule deep didn't fit, and a later one was used, on: a
     Rules never used: deep
 
     """
-  with_files(plots, draft, () => {
-    expect run_command("plots rules --columns 24") == CommandResult { exit_code: 1, stdout }
-  })
+  expect plotrules(plots, draft, "--columns 24") == CommandResult { exit_code: 1, stdout }
 }
 
 test "a floor touches the air above a neighbouring stack, under the label that it once had"
@@ -1317,7 +1269,7 @@ test "a floor touches the air above a neighbouring stack, under the label that i
     a         200        6000      3500         70        3430  17.15      20        45        0        0           0
 
     """
-  expect_summary(plots, draft, stdout)
+  expect plotrules(plots, draft, "--summary") == CommandResult { stdout }
 }
 
 test "`touches` misses a neighbour that begins higher up" with scenarios {
@@ -1331,13 +1283,12 @@ test "`touches` misses a neighbour that begins higher up" with scenarios {
     rule use: shop, flat -> built
     """
   stdout = """
-    SUMMARY
-    Plot  Area m²  Allowed m²  Built m²   FAR  Floors  Height m  Open m²  Refused  Unresolved
+    {summary_heading}
     a         200        1800       700  3.50       4        12        0        0           0
     Rules never used: light
 
     """
-  expect_summary(plots, draft, stdout)
+  expect plotrules(plots, draft, "--summary") == CommandResult { stdout }
 }
 
 test "`over` isn't true of a wing's label, and the height and floors can be different wings'"
@@ -1352,13 +1303,12 @@ test "`over` isn't true of a wing's label, and the height and floors can be diff
     rule use: room, shop -> built
     """
   stdout = """
-    SUMMARY
-    Plot  Area m²  Allowed m²  Built m²   FAR  Floors  Height m  Open m²  Refused  Unresolved
+    {summary_heading}
     a         200        1800       400  2.00       3        12        0        0           0
     Rules never used: garden
 
     """
-  expect_summary(plots, draft, stdout)
+  expect plotrules(plots, draft, "--summary") == CommandResult { stdout }
 }
 
 test "a misspelt label is reported in a condition first, and then in an exemption" with scenarios {
@@ -1372,10 +1322,8 @@ test "a misspelt label is reported in a condition first, and then in an exemptio
     rule core: storey -> split depth into rest as flat, 2 as stairs
     rule use: flat, stairs{condition} -> built
     """
-  stderr = "plotrules: rules:{message}, but no rule gives a box that label\n"
-  with_files("plot a width 10 depth 10 far 2", draft, () => {
-    expect run_command("plots rules --summary") == CommandResult { exit_code: 2, stderr }
-  })
+  expect plotrules("plot a width 10 depth 10 far 2", draft, "--summary")
+    == refusal("rules:{message}, but no rule gives a box that label")
 }
 
 test "a size that divides by zero on a later plot leaves no results for the first" with scenarios {
@@ -1389,8 +1337,5 @@ test "a size that divides by zero on a later plot leaves no results for the firs
     rule use: storey -> built
     rule air: yard -> open
     """
-  stderr = "plotrules: rules:1: on plot b, rule setback divides by zero\n"
-  with_files(plots, draft, () => {
-    expect run_command("plots rules") == CommandResult { exit_code: 2, stderr }
-  })
+  expect plotrules(plots, draft) == refusal("rules:1: on plot b, rule setback divides by zero")
 }
