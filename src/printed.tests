@@ -228,6 +228,50 @@ test "each part is drawn in its place and to scale, with its key and fill, howev
   }
 }
 
+test "every unresolved box is reported, and every key in a table is on its plan" (
+  sketches: List<Sketch>,
+  waivers: Waivers,
+  sample: Sample,
+  columns: Small,
+) {
+  (derivation, boxes) = run_both(sketches, with_and_without(waivers), sample) else return
+  text = report.describe(derivation, columns * columns)
+  var drawn = Set<Text>(), copies = 0, shown = 0
+  for line in text.lines() {
+    if line.starts_with("Ground plan") or line.starts_with("Plan at") {
+      drawn = Set()
+      copies = line.count(",") + 1
+    } else if line.contains("│") or line.contains("├") {
+      drawn.extend(keys_in(line))
+    } else if copies > 0 and line.words().first() is some(key) and keys_in(key) == [key] {
+      expect drawn.has(key)
+      if line.contains("UNRESOLVED") and not line.contains("from below") { shown += copies }
+    }
+  }
+
+  unresolved = boxes.pieces.count(piece => piece.state == "unresolved")
+  listed = (text.cut_text("\nUnresolved\n").1 else "").cut_text("\n\n").0.count("    Rules: ")
+  expect shown == unresolved and listed == unresolved
+}
+
+// Finds each number that isn't part of a label, with the ? or x before it.
+fn keys_in(line: Str) -> List<Text> {
+  var keys = List<Text>(), previous = Char(' ')
+  for character in line.chars {
+    if character.is_digit() {
+      if not previous.is_digit() {
+        keys.push(if previous is '?' | 'x' | 't' { "{previous}" } else { "" })
+      }
+
+      keys[keys.size - 1].push_char(character)
+    }
+
+    previous = character
+  }
+
+  keys.filter(key => not key.starts_with("t"))
+}
+
 fn lines_under(text: Str, title: Str) -> List<Text> {
   section = (text.cut_text("\n{title}\n").1 else "").cut_text("\n\n").0
   section.lines().map(line => "{line.trim().cut_text(" doesn't fit: ").0}")
