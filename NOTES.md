@@ -23,8 +23,8 @@
 These are the ones that neither SPEC.md nor README.md gives.
 
 ### Sizes
-- A cut or a floor's height is rounded to the nearest millimetre, and a half goes up. So equal shares
-  may differ by one, and a piece that comes to nothing is left out.
+- When a cut or a floor's height is rounded, half a millimetre goes up. Equal shares may differ by a
+  millimetre.
 - A plot's sizes have to be whole millimetres, up to 1,000 km. An allowance from a FAR is rounded
   down to a square millimetre, and the FAR that's printed is rounded down to two places.
 - A negative cap is 0. A cap may be of any size, and so may the exempt area.
@@ -58,9 +58,8 @@ These are the ones that neither SPEC.md nor README.md gives.
 ### What's printed
 - The full report has a plan of the ground, and one at each height where a floor or an unresolved box
   begins. So a terrace at the very top has no plan. A run of upper plans that are alike is printed once.
-- A plan is to scale, to the nearest character, except that a part too thin for its number is drawn
-  wider, and two walls that would fall on one line are drawn one apart. Either moves the walls just
-  beyond it, no further than it has to. The plan's table is exact.
+- A plan is to scale, to the nearest character, but two walls that would fall on one line are drawn one
+  apart. That, or widening a thin part, moves the walls just beyond, no further than it has to.
 - The reasons that are given for a box that waited are those of its second try.
 - A rule counts as having given way even if the later rule's floor is refused, or its pieces end
   unresolved.

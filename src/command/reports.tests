@@ -3,6 +3,9 @@ import server/scenarios { CommandResult }
 import ../main { house, plotrules, summary_heading, two_plots }
 import ../report
 
+const house_plots: Str = embed "../../examples/house.plots"
+const house_rules: Str = embed "../../examples/house.rules"
+
 test "a plot's plans are printed, with the rules behind each part" with scenarios {
   stdout = """
     {report.legend}
@@ -52,6 +55,9 @@ test "a plot's plans are printed, with the rules behind each part" with scenario
 
     """
   expect plotrules(two_plots, house, "--plot a --columns 20") == CommandResult { stdout }
+
+  // This is the report that README.md shows.
+  expect plotrules(house_plots, house_rules, "--columns 20") == CommandResult { stdout }
 }
 
 test "every plot gets its own report, in the order of the file" with scenarios {
