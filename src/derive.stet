@@ -104,6 +104,8 @@ pub fn derive(plot: Plot, draft: Draft, max_boxes: Int) -> Derivation {
     }
 
     Turn { id, has_waited, .. } = queue.take_first() else return derivation
+
+    // Only this box has left the queue.
     prove every other in 0..derivation.layout.shapes.size {
       other == id or has_had_its_turn(derivation, other, draft) or is_queued(queue.turns(), other)
     }
@@ -119,6 +121,7 @@ pub fn derive(plot: Plot, draft: Draft, max_boxes: Int) -> Derivation {
       :unresolved => []
     }
 
+    // This box and its pieces have each had their turn, or are about to join the queue.
     prove every other in 0..derivation.layout.shapes.size {
       has_had_its_turn(derivation, other, draft)
         or is_queued(queue.turns(), other)
